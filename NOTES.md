@@ -1,0 +1,25 @@
+# Notes
+
+## Open questions about the spec
+- **What does "favor the least satisfied member" weigh against placing more people?** Someone who
+  gets no trio counts as the least satisfied of all. So more trios always win, and only then is the
+  worst-ranked placement improved, and then the next worst.
+- **May one family pay more so that the other stays within its budget?** No. A split that bent to a
+  budget would give that budget away. Each share follows from the hours and the nanny's rates, and
+  a budget only says yes or no.
+- **Is the shared rate split evenly, or by the number of children?** Evenly.
+- **Is it a share if the two families' hours never overlap?** No. The spec has the children cared
+  for together, so a trio needs some shared time.
+- **Is there overtime, tax or an agency fee?** The spec names none, so none is added.
+
+## Rules that must always hold
+1. I'm only proposed with two others whom I listed, and who both listed me.
+2. The nanny never works outside her hours, or beyond her limits on hours and children, at any time
+   of the week. Everyone's conditions on ages, pets and hosting are met.
+3. Our two payments add up to the nanny's pay to the cent, she gets at least what she asked for, and
+   neither of us pays more than our budget.
+4. The schedule covers all the hours that my children need, and I pay for no others.
+5. I'm in at most one trio in a round, and I'm never left out while two others whom I could share
+   with are left out too.
+6. Nobody else can read or change what I submitted, not even the agency, and nothing can be
+   submitted or changed after closing.
