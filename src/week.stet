@@ -1,0 +1,50 @@
+// A repeating week of local time, divided into quarter hours.
+import json { Json }
+
+pub const quarters_per_hour = 4
+pub const quarters_per_day = 96
+pub const slots_per_week = 672
+
+pub type Day = monday | tuesday | wednesday | thursday | friday | saturday | sunday
+
+type Quarter = Int where 0 <= it <= quarters_per_day
+
+// A time from "00:00" to "24:00", counted in quarter hours.
+pub data TimeOfDay { quarter: Quarter }
+
+pub TimeOfDay is Shown {
+  fn text(self) -> Text {
+    "{(@quarter / quarters_per_hour).zero_pad(2)}:{(@quarter % quarters_per_hour * 15).zero_pad(2)}"
+  }
+}
+
+pub TimeOfDay is FromText {
+  misfit = "must be a time on the quarter hour, from 00:00 to 24:00"
+
+  fn read(text: Str) -> TimeOfDay? {
+    (hour_text, rest) = text.cut(':')
+    minute_text = try rest
+    if hour_text.size != 2 or minute_text.size != 2 { return none }
+    (hour, minute) = (try hour_text.to_u64(), try minute_text.to_u64())
+    if hour > 24 or minute >= 60 or minute % 15 != 0 { return none }
+    TimeOfDay { quarter: try Quarter.of(Int(hour) * quarters_per_hour + Int(minute) / 15) }
+  }
+}
+
+// Part of one day, including `from` and excluding `to`.
+pub data Span { day: Day, from: TimeOfDay, to: TimeOfDay }
+  where from.quarter < to.quarter, "must end after it starts"
+
+pub Span is Json
+
+// A slot is one quarter hour of the week. Slot 0 begins at 00:00 on Monday.
+pub fn Day.first_slot(self) -> Int { Int(self) * quarters_per_day }
+
+pub fn Span.covers(self, slot: Int) -> Bool {
+  @day.first_slot() + @from.quarter <= slot < @day.first_slot() + @to.quarter
+}
+
+// The spans may overlap, and be in any order.
+pub type Hours = List<Span> where 1 <= it.size <= 28, "must have 1 to 28 spans"
+
+pub fn covers(hours: [Span], slot: Int) -> Bool { hours.any(span => span.covers(slot)) }
