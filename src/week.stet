@@ -40,11 +40,26 @@ pub Span is Json
 // A slot is one quarter hour of the week. Slot 0 begins at 00:00 on Monday.
 pub fn Day.first_slot(self) -> Int { Int(self) * quarters_per_day }
 
-pub fn Span.covers(self, slot: Int) -> Bool {
-  @day.first_slot() + @from.quarter <= slot < @day.first_slot() + @to.quarter
-}
+pub fn Span.start(self) -> Int { @day.first_slot() + @from.quarter }
+pub fn Span.end(self) -> Int { @day.first_slot() + @to.quarter }
+pub fn Span.covers(self, slot: Int) -> Bool { @start() <= slot < @end() }
 
 // The spans may overlap, and be in any order.
 pub type Hours = List<Span> where 1 <= it.size <= 28, "must have 1 to 28 spans"
 
 pub fn covers(hours: [Span], slot: Int) -> Bool { hours.any(span => span.covers(slot)) }
+
+// The first slot after the day that this one is in.
+pub fn end_of_day(slot: Int) -> Int { (slot / quarters_per_day + 1) * quarters_per_day }
+
+pub fn Span.of_slots(start: Int, end: Int) -> Span {
+  require 0 <= start < slots_per_week and start < end <= end_of_day(start)
+  claim result.start() == start and result.end() == end
+
+  day = Day.all[start / quarters_per_day]
+  Span {
+    day,
+    from: TimeOfDay { quarter: start - day.first_slot() },
+    to: TimeOfDay { quarter: end - day.first_slot() },
+  }
+}

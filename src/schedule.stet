@@ -1,0 +1,64 @@
+// The weekly schedule that a trio is sent.
+import ./submission { Family }
+import ./week { Span, slots_per_week }
+
+// A stretch of one day in which the nanny has the same number of each family's children.
+pub data Block { span: Span, host_children: Int, guest_children: Int }
+
+pub spec fn Block.is_true_to(self, host: Family, guest: Family) -> Bool {
+  @host_children + @guest_children > 0 and every slot in @span.start()..@span.end() {
+    host.children_at(slot) == @host_children and guest.children_at(slot) == @guest_children
+  }
+}
+
+// The blocks are in order, don't overlap, and cover exactly the times at which a child needs care.
+pub spec fn is_schedule_for(blocks: [Block], host: Family, guest: Family) -> Bool {
+  every block in blocks { block.is_true_to(host, guest) }
+    and every i in 1..blocks.size { blocks[i - 1].span.end() <= blocks[i].span.start() }
+    and covers_needs(blocks, host, guest, slots_per_week)
+}
+
+spec fn covers_needs(blocks: [Block], host: Family, guest: Family, until: Int) -> Bool {
+  every slot in 0..until {
+    if host.children_at(slot) + guest.children_at(slot) > 0 {
+      any block in blocks { block.span.covers(slot) }
+    }
+  }
+}
+
+pub fn schedule_for(host: Family, guest: Family) -> List<Block> {
+  claim is_schedule_for(result, host, guest)
+
+  var blocks = List<Block>(), start = 0
+  while start < slots_per_week {
+    invariant covers_needs(blocks, host, guest, start)
+    invariant every block in blocks { block.is_true_to(host, guest) and block.span.end() <= start }
+    invariant every i in 1..blocks.size { blocks[i - 1].span.end() <= blocks[i].span.start() }
+
+    block = block_from(start, host, guest)
+    if block.host_children + block.guest_children > 0 { blocks.push(block) }
+    start = block.span.end()
+  }
+
+  blocks
+}
+
+// Returns the longest block that begins at this slot, even if it has no children.
+fn block_from(start: Int, host: Family, guest: Family) -> Block {
+  require 0 <= start < slots_per_week
+  claim result.span.start() == start
+  claim every slot in start..result.span.end() {
+    host.children_at(slot) == result.host_children
+      and guest.children_at(slot) == result.guest_children
+  }
+
+  (host_children, guest_children) = (host.children_at(start), guest.children_at(start))
+  var end = start + 1
+  while end < week.end_of_day(start)
+      and host.children_at(end) == host_children
+      and guest.children_at(end) == guest_children {
+    end += 1
+  }
+
+  Block { span: Span.of_slots(start, end), host_children, guest_children }
+}
