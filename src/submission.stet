@@ -74,3 +74,11 @@ pub fn Family.children_at(self, slot: Int) -> Int {
 pub fn Family.infants_at(self, slot: Int) -> Int {
   @children.count(child => child.age_months < infant_months and week.covers(child.hours, slot))
 }
+
+pub fn Family.has_listed(self, nanny_id: Str, family_id: Str) -> Bool {
+  @ranked_nannies.has(nanny_id) and @ranked_families.has(family_id)
+}
+
+pub fn Nanny.has_listed(self, first_id: Str, second_id: Str) -> Bool {
+  @ranked_families.has(first_id) and @ranked_families.has(second_id)
+}

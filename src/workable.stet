@@ -1,5 +1,5 @@
-// What a workable trio is, in terms of just what its members submitted. This is the specification
-// that trio.stet is proved against, so it's written to be read, and none of it runs.
+// What a workable trio is, in terms of just what its members submitted. quotes.stet and pool.stet
+// are proved against this, so it's written to be read, and none of it runs.
 import ./pricing { Price }
 import ./submission { Family, Nanny }
 import ./week { Day, quarters_per_day, slots_per_week }

@@ -1,0 +1,110 @@
+// Everyone who submitted in a round, and the trios that they could form.
+import ./submission { Submission }
+import ./quotes { Carer, Household, Quote }
+import ./workable
+
+// Both are by member id.
+pub data Pool { families: Map<Text, Household> = Map(), nannies: Map<Text, Carer> = Map() }
+
+pub fn Pool.add(edit self, id: Str, submission: Submission) {
+  match submission {
+    :family(family) => @families[id] = Household(family)
+    :nanny(nanny) => @nannies[id] = Carer(nanny)
+  }
+}
+
+// Three member ids. All of the week's care is at the host's home.
+pub data Trio { nanny: Text, host: Text, guest: Text }
+
+pub fn Trio.has(self, id: Str) -> Bool { id == @nanny or id == @host or id == @guest }
+
+pub fn Trio.overlaps(self, other: Trio) -> Bool {
+  other.has(@nanny) or other.has(@host) or other.has(@guest)
+}
+
+pub data Offer { trio: Trio, quote: Quote }
+
+pub spec fn Pool.is_workable(self, offer: Offer) -> Bool {
+  Offer { trio, quote } = offer
+  host = @families.get(trio.host)?.family else return false
+  guest = @families.get(trio.guest)?.family else return false
+  nanny = @nannies.get(trio.nanny)?.nanny else return false
+  workable.have_listed_each_other(trio.host, host, trio.guest, guest, trio.nanny, nanny)
+    and workable.can_share(host, guest, nanny)
+    and quote.is_for(host, guest, nanny)
+    and workable.is_affordable(quote.price, host, guest, nanny)
+}
+
+// Returns every workable trio. Three members are in it twice if either family could host.
+pub fn Pool.offers(self) -> List<Offer> {
+  claim every offer in result { @is_workable(offer) }
+  claim every offer: Offer {
+    if @is_workable(offer) {
+      any found in result { found.trio == offer.trio }
+    }
+  }
+
+  var offers = List<Offer>()
+  trios = @listed_by_nannies()
+  for done, trio in trios {
+    invariant every offer: Offer {
+      if @is_workable(offer) and trios[..done].has(offer.trio) {
+        any found in offers { found.trio == offer.trio }
+      }
+    }
+
+    if @offer_for(trio) is some(offer) { offers.push(offer) }
+  }
+
+  offers
+}
+
+spec fn Pool.is_listed_by_nanny(self, trio: Trio) -> Bool {
+  @nannies.get(trio.nanny) is some(carer) and carer.nanny.has_listed(trio.host, trio.guest)
+}
+
+fn Pool.listed_by_nannies(self) -> List<Trio> {
+  claim every trio: Trio {
+    if @is_listed_by_nanny(trio) { result.has(trio) }
+  }
+
+  var trios = List<Trio>()
+  for nanny, carer in @nannies {
+    invariant every trio: Trio {
+      if @is_listed_by_nanny(trio) and not _rest.has(trio.nanny) { trios.has(trio) }
+    }
+
+    trios.append(pairings(nanny, carer.nanny.ranked_families))
+  }
+
+  trios
+}
+
+fn pairings(nanny: Str, families: [Text]) -> List<Trio> {
+  claim every trio: Trio {
+    if trio.nanny == nanny and families.has(trio.host) and families.has(trio.guest) {
+      result.has(trio)
+    }
+  }
+
+  families.flat_map(host => families.map(guest => Trio { nanny, host, guest }))
+}
+
+fn Pool.offer_for(self, take trio: Trio) -> Offer? {
+  claim if result is some(offer) { offer.trio == old trio and @is_workable(offer) }
+  claim if result is none {
+    every offer: Offer {
+      if offer.trio == old trio { not @is_workable(offer) }
+    }
+  }
+
+  host = try @families.get(trio.host)
+  guest = try @families.get(trio.guest)
+  carer = try @nannies.get(trio.nanny)
+  is_mutual = trio.host != trio.guest
+    and host.family.has_listed(trio.nanny, trio.guest)
+    and guest.family.has_listed(trio.nanny, trio.host)
+    and carer.nanny.has_listed(trio.host, trio.guest)
+  if not is_mutual { return none }
+  Offer { quote: try quotes.assess(host, guest, carer), trio }
+}
