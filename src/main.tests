@@ -1,6 +1,6 @@
 // These tests run the real server on a simulated network, disk and clock.
 import json
-import server/scenarios { TestClient, anonymous, as_user, day, kill, start, wait }
+import server/scenarios { Reply, TestClient, anonymous, as_user, day, kill, start, wait }
 
 fn with_server(scene: fn()) {
   scenarios.run(main, settings: ["AGENCY_NAME=agency", "AGENCY_PASSWORD=agency password"], scene)
@@ -19,6 +19,25 @@ fn round_body(name: Str, closes_at: Moment) -> Text {
   json.object().put("name", name).put("closes_at", "{closes_at}").finish()
 }
 
+// A round that closes in a day.
+data TestRound { agency: TestClient, path: Text }
+data Person { client: TestClient, id: Text }
+
+fn open_round(name: Str = "Spring") -> TestRound {
+  agency = log_in("agency")
+  id = agency.post("/rounds", round_body(name, Clock.now() + day)).text_at("id")
+  TestRound { agency, path: "/rounds/{id}" }
+}
+
+fn TestRound.enroll(self, name: Str, role: Str) -> Reply {
+  @agency.post("{@path}/parties", json.object().put("name", name).put("role", role).finish())
+}
+
+fn TestRound.add(self, name: Str, role: Str) -> Person {
+  client = sign_up(name)
+  Person { client, id: @enroll(name, role).text_at("id") }
+}
+
 test "only the agency opens a round, and it has to close in the future" with scenarios {
   with_server(() => {
     (agency, spring) = (log_in("agency"), round_body("Spring", Clock.now() + day))
@@ -26,6 +45,38 @@ test "only the agency opens a round, and it has to close in the future" with sce
     expect sign_up("ann").post("/rounds", spring).status() == 403
     expect agency.post("/rounds", round_body("Past", Clock.now() - 1s)).status() == 400
     expect agency.post("/rounds", spring).text_at("name") == "Spring"
+  })
+}
+
+test "a round and its roster are only shown to the agency and its parties" with scenarios {
+  with_server(() => {
+    (spring, fall) = (open_round("Spring"), open_round("Fall"))
+    (ann, bo) = (spring.add("ann", "family"), fall.add("bo", "nanny"))
+    expect ann.client.get(spring.path).text_at("name") == "Spring"
+    expect ann.client.get("/rounds").int_at("rounds.size") == 1
+    expect ann.client.get("{spring.path}/parties").json_at("parties.0")
+      == json.object().put("id", ann.id).put("name", "ann").put("role", "family").finish()
+    expect bo.client.get(spring.path).status() == 404
+    expect bo.client.get("{spring.path}/parties").status() == 404
+
+    next = spring.agency.get("/rounds?limit=1").text_at("next")
+    expect spring.agency.get("/rounds?from={next}").int_at("rounds.size") == 1
+  })
+}
+
+test "the agency enrolls a member once, and can change the roster until closing" with scenarios {
+  with_server(() => {
+    round = open_round()
+    (ann, bo) = (round.add("ann", "family"), round.add("bo", "family"))
+    expect round.enroll("ANN", "nanny").text_at("error") == "enrolled"
+    expect round.enroll("nobody", "nanny").status() == 400
+    expect bo.client.delete("{round.path}/parties/{ann.id}").status() == 403
+    expect round.agency.delete("{round.path}/parties/{ann.id}").status() == 204
+    expect ann.client.get(round.path).status() == 404
+
+    wait(day)
+    expect round.enroll("ann", "family").text_at("error") == "closed"
+    expect round.agency.delete("{round.path}/parties/{bo.id}").text_at("error") == "closed"
   })
 }
 

@@ -2,21 +2,59 @@
 import codec
 import error
 import json { Json }
-import server/http { Created, Reply, Request, Response, Staff }
+import server/http { Created, Reply, Request, Response, SignedIn, Staff }
 import server/verbs { Verbs }
+import ./access
 import ./state { database, Round, RoundName }
 
-pub fn add_routes(edit router: http.Router<Text>) { router.write("POST /rounds", open) }
+pub fn add_routes(edit router: http.Router<Text>) {
+  router.write("POST /rounds", open)
+  router.read("GET /rounds", list)
+  router.read("GET /rounds/:round", show)
+}
+
+// Fails with 409 once the round has closed.
+pub fn check_open(round: Round, now: Moment) {
+  if not round.is_open(now) { fail error.conflict("The round has closed.", code: "closed") }
+}
+
+data RoundView is Json { id: Text, name: Text, closes_at: Moment }
+
+fn view_of(id: Str, round: Round) -> RoundView {
+  RoundView { id, name: round.name, closes_at: round.closes_at }
+}
 
 data NewRound is Json { name: RoundName, closes_at: Moment }
-data RoundView is Json { id: Text, name: Text, closes_at: Moment }
 
 fn open(agency: Staff<Text>, request: Request, new: NewRound) -> Response {
   // An id from `tx.new_id()` would show how many changes have been saved, sealed ones included.
   id = codec.hex(Random.bytes(16))
   database.write(request, agency, (state, tx) => {
     error.check(tx.now < new.closes_at, "closes_at must be in the future")
-    state.rounds.insert(id, Round { name: new.name, closes_at: new.closes_at })
-    Created(RoundView { id, name: new.name, closes_at: new.closes_at }).respond()
+    round = Round { name: new.name, closes_at: new.closes_at }
+    state.rounds.insert(id, round)
+    Created(view_of(id, round)).respond()
   })
+}
+
+type PageSize = Int where 1 <= it <= 200
+data Wanted is http.Query { from: Text = "", limit: PageSize = 50 }
+data RoundsView is Json { rounds: List<RoundView>, next: Text? }
+
+fn list(caller: SignedIn<Text>, request: Request, wanted: Wanted) -> RoundsView {
+  database.read(request, state => {
+    viewer = access.viewer_for(caller)
+    page = access.round_ids(state, viewer, wanted.from, wanted.limit)
+    RoundsView {
+      rounds: page.items.map(id => view_of(id, access.round(state, viewer, id))),
+      next: page.next,
+    }
+  })
+}
+
+fn show(caller: SignedIn<Text>, request: Request, round: Str) -> RoundView {
+  database.read(
+    request,
+    state => view_of(round, access.round(state, access.viewer_for(caller), round)),
+  )
 }

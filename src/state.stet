@@ -10,7 +10,27 @@ pub type RoundName = Text where 1 <= it.char_count() <= 200
 // One pool of families and nannies, who are matched together when it closes.
 pub data Round { name: RoundName, closes_at: Moment }
 
-pub type State { pub rounds: store.Table<Text, Round> = store.Table() }
+pub fn Round.is_open(self, now: Moment) -> Bool { now < @closes_at }
+
+pub type Role = family | nanny
+
+// A member whom the agency has enrolled in a round.
+pub data Party { name: Text, role: Role }
+
+// The id of a round, and the id of a member.
+pub type PartyKey = (Text, Text)
+
+pub data PartyIndexes { member: store.Index<Text> }
+
+pub PartyIndexes is store.Indexes<PartyKey, Party> {
+  fn add_keys(edit self, key: PartyKey, _party: Party) { @member.add(key.1) }
+}
+
+pub type State {
+  pub rounds: store.Table<Text, Round> = store.Table(),
+  pub parties: store.Table<PartyKey, Party, store.InMemory, PartyIndexes> = store.Table(),
+}
+
 pub State is store.Tables
 
 pub const database = saved_state.Database<State>.new()
@@ -19,12 +39,20 @@ pub State is saved_state.Stored {
   keeps_members = true
 
   fn rules(before: State, after: State, edit tx: Tx) {
-    State { rounds } = after  // A new table won't compile until it's listed here.
+    State { rounds, parties } = after  // A new table won't compile until it's listed here.
+    is_agency = tx.role >= agency_role
 
-    by_agency = rounds.all_changes(before.rounds, (id, _, _) => {
-      before.rounds.has(id) or tx.role >= agency_role
-    })
+    opened_by_agency =
+      rounds.all_changes(before.rounds, (id, _, _) => before.rounds.has(id) or is_agency)
+    tx.guard_rule("only the agency opens a round", opened_by_agency)
 
-    tx.guard_rule("only the agency opens a round", by_agency)
+    enrolled_by_agency =
+      parties.all_changes(before.parties, (key, _, _) => before.parties.has(key) or is_agency)
+    tx.guard_rule("only the agency enrolls a party", enrolled_by_agency)
+
+    // This keeps the work of matching a round to some seconds.
+    has_room =
+      parties.all_changes(before.parties, ((round, _), _, _) => parties.count_under(round) <= 500)
+    tx.guard_rule("a round has at most 500 parties", has_room, message: "The round is full.")
   }
 }

@@ -9,9 +9,14 @@ fn open_round() -> State {
   state
 }
 
+fn enroll(edit state: State, id: Str) {
+  state.parties.put(("spring", id), Party { name: id, role: :family })
+}
+
 // Returns the rule that this edit by a member breaks, or "" if it's allowed.
 fn broken_rule(before: State, user_id: Str, now: Moment, make_edit: fn(edit State)) -> Text {
-  var after = copy before, tx = saved_state.fake_tx(user_id, now)
+  role = if user_id == "agency" { agency_role } else { 0 }
+  var after = copy before, tx = saved_state.fake_tx(user_id, now, role)
   make_edit(edit after)
   saved_state.run_rules(before, after, edit tx)
   broken = tx.broken_rule else return ""
@@ -22,4 +27,16 @@ test "only the agency opens a round" {
   fall = Round { name: "Fall", closes_at: closing }
   expect broken_rule(open_round(), "ann", Moment.epoch(), state => state.rounds.put("fall", fall))
     == "only the agency opens a round"
+}
+
+test "only the agency enrolls a party, and only 500 of them" {
+  var before = open_round()
+  for number in 0..499 { enroll(edit before, "{number}") }
+  expect broken_rule(before, "ann", Moment.epoch(), state => enroll(edit state, "ann"))
+    == "only the agency enrolls a party"
+  expect broken_rule(before, "agency", Moment.epoch(), state => enroll(edit state, "ann")) == ""
+
+  enroll(edit before, "ann")
+  expect broken_rule(before, "agency", Moment.epoch(), state => enroll(edit state, "bo"))
+    == "The round is full."
 }

@@ -1,0 +1,50 @@
+// The routes for a round's roster. The agency enrolls those whom it has introduced.
+import error
+import json { Json }
+import server/http { Created, Reply, Request, Response, SignedIn, Staff }
+import server/verbs { Verbs }
+import ./access
+import ./rounds
+import ./state { database, Party, Role }
+
+pub fn add_routes(edit router: http.Router<Text>) {
+  router.write("POST /rounds/:round/parties", enroll)
+  router.read("GET /rounds/:round/parties", list)
+  router.write("DELETE /rounds/:round/parties/:party", remove)
+}
+
+data NewParty is Json { name: Text, role: Role }
+data PartyView is Json { id: Text, name: Text, role: Role }
+data Roster is Json { parties: List<PartyView> }
+
+fn enroll(agency: Staff<Text>, request: Request, round: Str, new: NewParty) -> Response {
+  database.write(request, agency, (state, tx) => {
+    rounds.check_open(error.found(state.rounds.get(round)), tx.now)
+    member = error.check_field("name", tx.members.by_name(new.name), "must be a member's name")
+    if state.parties.has((round, member.id)) {
+      fail error.conflict("They're already in this round.", code: "enrolled")
+    }
+
+    state.parties.insert((round, member.id), Party { name: member.name, role: new.role })
+    Created(PartyView { id: member.id, name: member.name, role: new.role }).respond()
+  })
+}
+
+fn list(caller: SignedIn<Text>, request: Request, round: Str) -> Roster {
+  database.read(request, state => {
+    _ = access.round(state, access.viewer_for(caller), round)
+    rows = state.parties.all().under(round).to_list()
+    Roster {
+      parties: rows.map((((_, id), party)) => PartyView { id, name: party.name, role: party.role }),
+    }
+  })
+}
+
+fn remove(agency: Staff<Text>, request: Request, round: Str, party: Str) -> Response {
+  database.write(request, agency, (state, tx) => {
+    _ = error.found(state.parties.get((round, party)))
+    rounds.check_open(error.found(state.rounds.get(round)), tx.now)
+    state.parties.remove((round, party))
+    http.empty(204)
+  })
+}
