@@ -1,23 +1,35 @@
 // Who may see what. Handlers don't test the caller themselves.
 import error
 import server/http
+import server/private_rows { Private, Reader }
 import server/store
 import ./state { agency_role, Round, State }
+import ./submission { Submission }
 
 // Who is asking.
-pub check Viewer { id: Text, is_agency: Bool }
+pub check Viewer { reader: Reader, is_agency: Bool }
 
 pub fn viewer_for(caller: http.SignedIn<Text>) -> Viewer {
-  Viewer { id: caller.id, is_agency: caller.role >= agency_role }
+  claim result.reader.owner == caller.id
+
+  Viewer { reader: private_rows.read_as(caller.id), is_agency: caller.role >= agency_role }
 }
 
 // A round is for the agency and its own parties. Anyone else gets 404, as if it didn't exist.
 pub fn round(state: State, viewer: Viewer, id: Str) -> Round {
-  may_see = viewer.is_agency or state.parties.has((id, viewer.id))
+  may_see = viewer.is_agency or state.parties.has((id, viewer.reader.owner))
   error.found(if may_see { state.rounds.get(id) } else { none })
 }
 
 pub fn round_ids(state: State, viewer: Viewer, cursor: Str, limit: Int) -> store.Page<Text> {
   if viewer.is_agency { return state.rounds.all().page(cursor, limit, (id, _) => id) }
-  state.parties.all_with_key(it => it.member, viewer.id).page(cursor, limit, ((id, _), _) => id)
+  state.parties
+    .all_with_key(it => it.member, viewer.reader.owner)
+    .page(cursor, limit, ((id, _), _) => id)
+}
+
+// The viewer's own submission. Being the agency makes no difference here.
+pub fn own_submission(state: State, viewer: Viewer, round_id: Str) -> Submission {
+  stored = error.found(state.submissions.get((round_id, viewer.reader.owner)))
+  error.found(stored.read(viewer.reader))
 }

@@ -1,6 +1,8 @@
 // These tests run the real server on a simulated network, disk and clock.
 import json
 import server/scenarios { Reply, TestClient, anonymous, as_user, day, kill, start, wait }
+import ./samples { family, nanny }
+import ./submission { Family, Submission }
 
 fn with_server(scene: fn()) {
   scenarios.run(main, settings: ["AGENCY_NAME=agency", "AGENCY_PASSWORD=agency password"], scene)
@@ -36,6 +38,10 @@ fn TestRound.enroll(self, name: Str, role: Str) -> Reply {
 fn TestRound.add(self, name: Str, role: Str) -> Person {
   client = sign_up(name)
   Person { client, id: @enroll(name, role).text_at("id") }
+}
+
+fn TestRound.submit(self, person: Person, submission: Submission) -> Reply {
+  person.client.put("{@path}/submission", json.encode(submission))
 }
 
 test "only the agency opens a round, and it has to close in the future" with scenarios {
@@ -77,6 +83,52 @@ test "the agency enrolls a member once, and can change the roster until closing"
     wait(day)
     expect round.enroll("ann", "family").text_at("error") == "closed"
     expect round.agency.delete("{round.path}/parties/{bo.id}").text_at("error") == "closed"
+  })
+}
+
+test "a party can read, replace and withdraw their own submission until closing" with scenarios {
+  with_server(() => {
+    round = open_round()
+    (ann, nina, path) =
+      (round.add("ann", "family"), round.add("nina", "nanny"), "{round.path}/submission")
+    expect round.submit(ann, :family(family())).status() == 204
+    expect ann.client.delete(path).status() == 204 and ann.client.get(path).status() == 404
+    expect round.submit(ann, :family(family())).status() == 204
+    expect round.submit(ann, :family(family([nina.id]))).status() == 204
+    expect nina.client.get(path).status() == 404 and round.agency.get(path).status() == 404
+
+    wait(day)
+    expect round.submit(ann, :family(family())).text_at("error") == "closed"
+    expect ann.client.delete(path).text_at("error") == "closed"
+    expect json.decode<Submission>(ann.client.get(path).body) == :family(family([nina.id]))
+  })
+}
+
+test "a submission has to fit the roster" with scenarios {
+  with_server(() => {
+    round = open_round()
+    (ann, bo, nina) =
+      (round.add("ann", "family"), round.add("bo", "family"), round.add("nina", "nanny"))
+    outsider = open_round("Fall").add("cy", "family")
+    expect round.submit(outsider, :family(family())).status() == 404
+    expect round.submit(ann, :nanny(nanny())).text_at("field") == "role"
+    expect round.submit(ann, :family(family([bo.id], []))).text_at("field") == "ranked_nannies"
+    for id in [ann.id, nina.id, outsider.id] {
+      expect round.submit(ann, :family(family([], [id]))).text_at("field") == "ranked_families"
+    }
+
+    expect round.submit(nina, :nanny(nanny([outsider.id]))).text_at("field") == "ranked_families"
+  })
+}
+
+test "a party who is taken out of a round starts afresh if they come back" with scenarios {
+  with_server(() => {
+    round = open_round()
+    ann = round.add("ann", "family")
+    expect round.submit(ann, :family(family())).status() == 204
+    expect round.agency.delete("{round.path}/parties/{ann.id}").status() == 204
+    expect round.enroll("ann", "nanny").status() == 201
+    expect ann.client.get("{round.path}/submission").status() == 404
   })
 }
 

@@ -45,6 +45,7 @@ fn remove(agency: Staff<Text>, request: Request, round: Str, party: Str) -> Resp
     _ = error.found(state.parties.get((round, party)))
     rounds.check_open(error.found(state.rounds.get(round)), tx.now)
     state.parties.remove((round, party))
+    state.submissions.remove((round, party))
     http.empty(204)
   })
 }

@@ -1,6 +1,8 @@
 // The stored data, and the rules that every change to it has to pass.
+import server/private_rows { Private }
 import server/saved_state { Tx }
 import server/store
+import ./submission { Submission }
 
 // The role of the agency's accounts. Families and nannies have role 0.
 pub const agency_role = 1
@@ -29,6 +31,7 @@ pub PartyIndexes is store.Indexes<PartyKey, Party> {
 pub type State {
   pub rounds: store.Table<Text, Round> = store.Table(),
   pub parties: store.Table<PartyKey, Party, store.InMemory, PartyIndexes> = store.Table(),
+  pub submissions: store.Table<PartyKey, Private<Submission>> = store.Table(),
 }
 
 pub State is store.Tables
@@ -39,7 +42,8 @@ pub State is saved_state.Stored {
   keeps_members = true
 
   fn rules(before: State, after: State, edit tx: Tx) {
-    State { rounds, parties } = after  // A new table won't compile until it's listed here.
+    // A new table won't compile until it's listed here.
+    State { rounds, parties, submissions } = after
     is_agency = tx.role >= agency_role
 
     opened_by_agency =
@@ -54,5 +58,21 @@ pub State is saved_state.Stored {
     has_room =
       parties.all_changes(before.parties, ((round, _), _, _) => parties.count_under(round) <= 500)
     tx.guard_rule("a round has at most 500 parties", has_room, message: "The round is full.")
+
+    // The agency can take someone out of a round, and their submission goes with them.
+    only_own = submissions.all_changes(before.submissions, (key, _, new) => match new {
+      some(stored) => key.1 == tx.user_id and stored.owner == tx.user_id
+      none => key.1 == tx.user_id or (is_agency and not parties.has(key))
+    })
+
+    kept_only_own = tx.keeps_rule("a submission is only changed by its owner", only_own)
+    proved require kept_only_own
+
+    in_time = submissions.all_changes(before.submissions, (key, _, _) => {
+      before.rounds.get(key.0) is some(round) and round.is_open(tx.now)
+    })
+
+    kept_in_time = tx.keeps_rule("submissions don't change after closing", in_time)
+    proved require kept_in_time
   }
 }

@@ -1,5 +1,6 @@
 // These tests break each rule in `State.rules` on purpose. The routes never do, so nothing else
 // would notice if a rule were weakened or removed.
+import ./samples
 
 const closing = Moment.epoch() + 24h
 
@@ -11,6 +12,10 @@ fn open_round() -> State {
 
 fn enroll(edit state: State, id: Str) {
   state.parties.put(("spring", id), Party { name: id, role: :family })
+}
+
+fn submit(edit state: State, id: Str, owner: Str) {
+  state.submissions.put(("spring", id), Private(owner, Submission.family(samples.family())))
 }
 
 // Returns the rule that this edit by a member breaks, or "" if it's allowed.
@@ -39,4 +44,24 @@ test "only the agency enrolls a party, and only 500 of them" {
   enroll(edit before, "ann")
   expect broken_rule(before, "agency", Moment.epoch(), state => enroll(edit state, "bo"))
     == "The round is full."
+}
+
+test "a submission is only changed by its owner" {
+  var before = open_round()
+  enroll(edit before, "ann")
+  submit(edit before, "ann", "ann")
+  (other, now, rule) =
+    (each("bo", "agency"), Moment.epoch(), "a submission is only changed by its owner")
+  expect broken_rule(before, other, now, state => submit(edit state, "ann", other)) == rule
+  expect broken_rule(before, other, now, state => state.submissions.remove(("spring", "ann")))
+    == rule
+  expect broken_rule(before, "ann", now, state => submit(edit state, "ann", other)) == rule
+}
+
+test "submissions don't change from the moment of closing" {
+  var before = open_round()
+  enroll(edit before, "ann")
+  expect broken_rule(before, "ann", closing - 1ms, state => submit(edit state, "ann", "ann")) == ""
+  expect broken_rule(before, "ann", closing, state => submit(edit state, "ann", "ann"))
+    == "submissions don't change after closing"
 }

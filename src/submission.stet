@@ -62,6 +62,8 @@ pub data Nanny {
 
 pub type Submission = family(Family) | nanny(Nanny)
 pub Submission is Json { tag = :member("role") }
+pub Family is Json
+pub Nanny is Json
 
 pub fn AgeRange.includes(self, child: Child) -> Bool {
   @min_months <= child.age_months <= @max_months
