@@ -33,3 +33,13 @@ pub fn own_submission(state: State, viewer: Viewer, round_id: Str) -> Submission
   stored = error.found(state.submissions.get((round_id, viewer.reader.owner)))
   error.found(stored.read(viewer.reader))
 }
+
+// Opens all of a round's submissions so that they can be matched. package.stet lets only
+// closing.stet call this.
+pub fn unseal(state: State, round_id: Str) -> List<(Text, Submission)> {
+  require state.rounds.get(round_id)?.stage == :matching
+
+  state.submissions.all().under(round_id).to_list().map((((_, id), stored)) => {
+    (id, stored.read(private_rows.read_as(id)) else panic("a submission is under its owner's id"))
+  })
+}

@@ -44,6 +44,7 @@ fn Search.extend(edit self, edit chosen: List<Candidate>, open: [Candidate]) -> 
   if bound.regrets.size == @best_score.regrets.size {
     worst = @best_score.regrets[0]
     if open.any(candidate => candidate.worst_regret() > worst) {
+      // allow(may-not-terminate): `open` loses a party at least every second call.
       return @extend(edit chosen, open.filter(candidate => candidate.worst_regret() <= worst))
     }
   }

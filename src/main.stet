@@ -11,19 +11,21 @@ import server/private_rows
 import server/saved_state
 import ./access
 import ./accounts
+import ./closing
 import ./parties
 import ./rounds
 import ./submissions
 import ./state { agency_role, database }
 
-// A saved submission can only be read for its owner, once they've signed in.
-claim never uses private_rows.read_as except [access.viewer_for]
+// A saved submission can only be read for its owner, once they've signed in, or to match its round.
+claim never uses private_rows.read_as except [access.viewer_for, access.unseal]
 
 fn add_routes(edit router: http.Router<Text>) {
   accounts.add_routes(edit router)
   rounds.add_routes(edit router)
   parties.add_routes(edit router)
   submissions.add_routes(edit router)
+  closing.add_work(edit router)
   router.health("/healthz", () => true)
 }
 

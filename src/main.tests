@@ -1,6 +1,9 @@
 // These tests run the real server on a simulated network, disk and clock.
 import json
-import server/scenarios { Reply, TestClient, anonymous, as_user, day, kill, start, wait }
+import tasks
+import server/scenarios {
+  Reply, TestClient, anonymous, as_user, becomes_true, day, kill, start, wait,
+}
 import ./samples { family, nanny }
 import ./submission { Family, Submission }
 
@@ -42,6 +45,10 @@ fn TestRound.add(self, name: Str, role: Str) -> Person {
 
 fn TestRound.submit(self, person: Person, submission: Submission) -> Reply {
   person.client.put("{@path}/submission", json.encode(submission))
+}
+
+fn TestRound.wait_for_matching(self) {
+  expect becomes_true(1m, () => @agency.get(@path).text_at("status") == "matched")
 }
 
 test "only the agency opens a round, and it has to close in the future" with scenarios {
@@ -129,6 +136,38 @@ test "a party who is taken out of a round starts afresh if they come back" with 
     expect round.agency.delete("{round.path}/parties/{ann.id}").status() == 204
     expect round.enroll("ann", "nanny").status() == 201
     expect ann.client.get("{round.path}/submission").status() == 404
+  })
+}
+
+test "a round is matched at its deadline, even if the server was down then" with scenarios {
+  with_server(() => {
+    round = open_round()
+    wait(day - 1m)
+    expect round.agency.get(round.path).text_at("status") == "open"
+    if each(true, false) {
+      kill()
+      wait(1h)
+      start([])
+    } else {
+      wait(1m)
+    }
+
+    round.wait_for_matching()
+  })
+}
+
+test "the agency can close a round early, and just once" with scenarios {
+  with_server(() => {
+    round = open_round()
+    ann = round.add("ann", "family")
+    expect ann.client.post("{round.path}/close", "").status() == 403
+    statuses = simulate(
+      only: [],
+      () => tasks.map_index(2, _ => round.agency.post("{round.path}/close", "").status()),
+    )
+    expect statuses.sorted() == [202, 409]
+    expect round.submit(ann, :family(family())).text_at("error") == "closed"
+    round.wait_for_matching()
   })
 }
 

@@ -16,6 +16,8 @@ pub fn Pool.add(edit self, id: Str, submission: Submission) {
 // Three member ids. All of the week's care is at the host's home.
 pub data Trio { nanny: Text, host: Text, guest: Text }
 
+pub fn Trio.members(self) -> List<Text> { [@nanny, @host, @guest] }
+
 pub fn Trio.has(self, id: Str) -> Bool { id == @nanny or id == @host or id == @guest }
 
 pub fn Trio.overlaps(self, other: Trio) -> Bool {

@@ -5,12 +5,14 @@ import json { Json }
 import server/http { Created, Reply, Request, Response, SignedIn, Staff }
 import server/verbs { Verbs }
 import ./access
+import ./closing
 import ./state { database, Round, RoundName }
 
 pub fn add_routes(edit router: http.Router<Text>) {
   router.write("POST /rounds", open)
   router.read("GET /rounds", list)
   router.read("GET /rounds/:round", show)
+  router.write("POST /rounds/:round/close", close_early)
 }
 
 // Fails with 409 once the round has closed.
@@ -18,10 +20,17 @@ pub fn check_open(round: Round, now: Moment) {
   if not round.is_open(now) { fail error.conflict("The round has closed.", code: "closed") }
 }
 
-data RoundView is Json { id: Text, name: Text, closes_at: Moment }
+type Status = open | matching | matched
+data RoundView is Json { id: Text, name: Text, closes_at: Moment, status: Status }
 
 fn view_of(id: Str, round: Round) -> RoundView {
-  RoundView { id, name: round.name, closes_at: round.closes_at }
+  status: Status = match round.stage {
+    :open => :open
+    :matching => :matching
+    :matched(_) => :matched
+  }
+
+  RoundView { id, name: round.name, closes_at: round.closes_at, status }
 }
 
 data NewRound is Json { name: RoundName, closes_at: Moment }
@@ -57,4 +66,12 @@ fn show(caller: SignedIn<Text>, request: Request, round: Str) -> RoundView {
     request,
     state => view_of(round, access.round(state, access.viewer_for(caller), round)),
   )
+}
+
+fn close_early(agency: Staff<Text>, request: Request, round: Str) -> Response {
+  database.write(request, agency, (state, tx) => {
+    check_open(error.found(state.rounds.get(round)), tx.now)
+    closing.close(edit state, edit tx, round)
+    http.empty(202)
+  })
 }

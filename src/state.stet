@@ -2,6 +2,7 @@
 import server/private_rows { Private }
 import server/saved_state { Tx }
 import server/store
+import ./matching { Proposal }
 import ./submission { Submission }
 
 // The role of the agency's accounts. Families and nannies have role 0.
@@ -9,10 +10,22 @@ pub const agency_role = 1
 
 pub type RoundName = Text where 1 <= it.char_count() <= 200
 
-// One pool of families and nannies, who are matched together when it closes.
-pub data Round { name: RoundName, closes_at: Moment }
+// A round is `matching` from when it closes until its proposals are saved.
+pub type Stage = open | matching | matched(is_fairest: Bool)
 
-pub fn Round.is_open(self, now: Moment) -> Bool { now < @closes_at }
+// One pool of families and nannies, who are matched together when it closes.
+pub data Round { name: RoundName, closes_at: Moment, stage: Stage = :open }
+
+// The step that closes a round may run late, so this goes by the time as well as the stage.
+pub fn Round.is_open(self, now: Moment) -> Bool { @stage is :open and now < @closes_at }
+
+pub data RoundIndexes { closing: store.Due }
+
+pub RoundIndexes is store.Indexes<Text, Round> {
+  fn add_keys(edit self, _id: Text, round: Round) {
+    if round.stage is :open { @closing.add(round.closes_at) }
+  }
+}
 
 pub type Role = family | nanny
 
@@ -28,10 +41,21 @@ pub PartyIndexes is store.Indexes<PartyKey, Party> {
   fn add_keys(edit self, key: PartyKey, _party: Party) { @member.add(key.1) }
 }
 
+pub data ProposalIndexes { party: store.Index<PartyKey> }
+
+pub ProposalIndexes is store.Indexes<PartyKey, Proposal> {
+  fn add_keys(edit self, key: PartyKey, proposal: Proposal) {
+    for id in proposal.offer.trio.members() { @party.add_unique((key.0, id)) }
+  }
+}
+
 pub type State {
-  pub rounds: store.Table<Text, Round> = store.Table(),
+  pub rounds: store.Table<Text, Round, store.InMemory, RoundIndexes> = store.Table(),
   pub parties: store.Table<PartyKey, Party, store.InMemory, PartyIndexes> = store.Table(),
   pub submissions: store.Table<PartyKey, Private<Submission>> = store.Table(),
+
+  // A proposal's key is its nanny's.
+  pub proposals: store.Table<PartyKey, Proposal, store.InMemory, ProposalIndexes> = store.Table(),
 }
 
 pub State is store.Tables
@@ -40,10 +64,11 @@ pub const database = saved_state.Database<State>.new()
 
 pub State is saved_state.Stored {
   keeps_members = true
+  keeps_jobs = true
 
   fn rules(before: State, after: State, edit tx: Tx) {
     // A new table won't compile until it's listed here.
-    State { rounds, parties, submissions } = after
+    State { rounds, parties, submissions, proposals } = after
     is_agency = tx.role >= agency_role
 
     opened_by_agency =
@@ -74,5 +99,22 @@ pub State is saved_state.Stored {
 
     kept_in_time = tx.keeps_rule("submissions don't change after closing", in_time)
     proved require kept_in_time
+
+    in_order = rounds.all_changes(before.rounds, (_, old_round, new_round) => {
+      match (old_round?.stage, new_round?.stage) {
+        (none, some(:open))
+          | (some(:open), some(:matching))
+          | (some(:matching), some(:matched(_))) => true
+        (old_stage, new_stage) => old_stage == new_stage
+      }
+    })
+
+    tx.guard_rule("a round closes and is matched just once", in_order)
+
+    made_at_matching = proposals.all_changes(before.proposals, ((round, _), _, _) => {
+      before.rounds.get(round)?.stage == :matching and rounds.get(round)?.stage is some(:matched(_))
+    })
+
+    tx.guard_rule("proposals only change as their round is matched", made_at_matching)
   }
 }

@@ -1,5 +1,7 @@
 // These tests break each rule in `State.rules` on purpose. The routes never do, so nothing else
 // would notice if a rule were weakened or removed.
+import ./matching
+import ./pool { Pool }
 import ./samples
 
 const closing = Moment.epoch() + 24h
@@ -16,6 +18,18 @@ fn enroll(edit state: State, id: Str) {
 
 fn submit(edit state: State, id: Str, owner: Str) {
   state.submissions.put(("spring", id), Private(owner, Submission.family(samples.family())))
+}
+
+fn set_stage(edit state: State, stage: Stage) {
+  _ = state.rounds.update("spring", round => { round.stage = stage })
+}
+
+fn propose(edit state: State) {
+  var pool = Pool {}
+  pool.add("ann", :family(samples.family(["nina"], ["bo"])))
+  pool.add("bo", :family(samples.family(["nina"], ["ann"])))
+  pool.add("nina", :nanny(samples.nanny(["ann", "bo"])))
+  state.proposals.put(("spring", "nina"), matching.match_pool(pool).proposals[0])
 }
 
 // Returns the rule that this edit by a member breaks, or "" if it's allowed.
@@ -64,4 +78,18 @@ test "submissions don't change from the moment of closing" {
   expect broken_rule(before, "ann", closing - 1ms, state => submit(edit state, "ann", "ann")) == ""
   expect broken_rule(before, "ann", closing, state => submit(edit state, "ann", "ann"))
     == "submissions don't change after closing"
+}
+
+test "a round that has closed can't be reopened" {
+  var before = open_round()
+  set_stage(edit before, each(Stage.matching, Stage.matched(true)))
+  expect broken_rule(before, "agency", closing, state => set_stage(edit state, :open))
+    == "a round closes and is matched just once"
+}
+
+test "proposals only change as their round is matched" {
+  var before = open_round()
+  set_stage(edit before, each(Stage.open, Stage.matching, Stage.matched(true)))
+  expect broken_rule(before, "agency", closing, state => propose(edit state))
+    == "proposals only change as their round is matched"
 }

@@ -1,0 +1,57 @@
+// Closing a round, and matching it. Matching can take seconds, so it's a job and not part of a
+// change. That also means that it's done again if the server stops partway.
+import cores
+import error
+import tasks
+import server/http
+import server/jobs
+import server/saved_state { Tx }
+import ./access
+import ./matching { Matching }
+import ./pool { Pool }
+import ./state { database, State }
+
+// Each job is the id of a round.
+data Matchings {}
+Matchings is jobs.Queue { name = "matchings" }
+
+const options = jobs.Options {
+  max_concurrent: 2,
+  try_timeout: 10m,
+  limits: tasks.Limits { cpu: :total(2m) },
+}
+
+pub fn add_work(edit router: http.Router<Text>) {
+  router.background(
+    () => jobs.when_due(database, state => state.rounds.times(it => it.closing), close)
+  )
+  router.background(() => Matchings {}.run(database, :one_peer, match_round, save, options))
+}
+
+pub fn close(edit state: State, edit tx: Tx, id: Str) {
+  var round = state.rounds.get(id) else panic("only a round that exists is closed")
+  round.stage = :matching
+  round.closes_at = min(round.closes_at, tx.now)
+  state.rounds.put(id, round)
+  Matchings {}.add(edit tx, id, id)
+}
+
+fn match_round(job: jobs.Job<Text>) -> Matching {
+  submissions = access.unseal(database.state(), job.value)
+  found = cores.compute(() => {
+    var pool = Pool {}
+    for (id, submission) in submissions { pool.add(id, submission) }
+    matching.match_pool(pool)
+  })
+
+  found else fail error.other("matching was interrupted")
+}
+
+fn save(edit state: State, edit _tx: Tx, id: Text, found: Matching) {
+  var round = state.rounds.get(id) else panic("a round is never removed")
+  round.stage = :matched(found.is_fairest)
+  state.rounds.put(id, round)
+  for proposal in found.proposals {
+    state.proposals.insert((id, proposal.offer.trio.nanny), proposal)
+  }
+}
