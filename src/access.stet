@@ -3,7 +3,8 @@ import error
 import server/http
 import server/private_rows { Private, Reader }
 import server/store
-import ./state { agency_role, Round, State }
+import ./matching { Proposal }
+import ./state { agency_role, Party, Round, State }
 import ./submission { Submission }
 
 // Who is asking.
@@ -26,6 +27,17 @@ pub fn round_ids(state: State, viewer: Viewer, cursor: Str, limit: Int) -> store
   state.parties
     .all_with_key(it => it.member, viewer.reader.owner)
     .page(cursor, limit, ((id, _), _) => id)
+}
+
+pub fn own_party(state: State, viewer: Viewer, round_id: Str) -> Party {
+  error.found(state.parties.get((round_id, viewer.reader.owner)))
+}
+
+pub fn own_proposal(state: State, viewer: Viewer, round_id: Str) -> Proposal? {
+  claim if result is some(proposal) { proposal.offer.trio.has(viewer.reader.owner) }
+
+  (_, proposal) = try state.proposals.find(it => it.party, (round_id, viewer.reader.owner))
+  proposal
 }
 
 // The viewer's own submission. Being the agency makes no difference here.

@@ -13,6 +13,7 @@ import ./access
 import ./accounts
 import ./closing
 import ./parties
+import ./proposals
 import ./rounds
 import ./submissions
 import ./state { agency_role, database }
@@ -25,6 +26,7 @@ fn add_routes(edit router: http.Router<Text>) {
   rounds.add_routes(edit router)
   parties.add_routes(edit router)
   submissions.add_routes(edit router)
+  proposals.add_routes(edit router)
   closing.add_work(edit router)
   router.health("/healthz", () => true)
 }

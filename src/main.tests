@@ -4,7 +4,7 @@ import tasks
 import server/scenarios {
   Reply, TestClient, anonymous, as_user, becomes_true, day, kill, start, wait,
 }
-import ./samples { family, nanny }
+import ./samples { child, family, nanny }
 import ./submission { Family, Submission }
 
 fn with_server(scene: fn()) {
@@ -49,6 +49,28 @@ fn TestRound.submit(self, person: Person, submission: Submission) -> Reply {
 
 fn TestRound.wait_for_matching(self) {
   expect becomes_true(1m, () => @agency.get(@path).text_at("status") == "matched")
+}
+
+fn TestRound.close(self) {
+  expect @agency.post("{@path}/close", "").status() == 202
+  @wait_for_matching()
+}
+
+fn TestRound.outcome(self, person: Person) -> Reply { person.client.get("{@path}/proposal") }
+
+// Adds a host, a guest and a nanny who suit each other, and has them submit.
+fn TestRound.add_trio(self, host: Str, guest: Str, carer: Str) -> (Person, Person, Person) {
+  (ann, bo, nina) = (@add(host, "family"), @add(guest, "family"), @add(carer, "nanny"))
+  early = Family {
+    ..family([nina.id], [bo.id]),
+    children: [child(10, "08:00", "15:30")],
+    hosting: :host_only,
+  }
+
+  expect @submit(ann, :family(early)).status() == 204
+  expect @submit(bo, :family(family([nina.id], [ann.id]))).status() == 204
+  expect @submit(nina, :nanny(nanny([ann.id, bo.id]))).status() == 204
+  (ann, bo, nina)
 }
 
 test "only the agency opens a round, and it has to close in the future" with scenarios {
@@ -168,6 +190,75 @@ test "the agency can close a round early, and just once" with scenarios {
     expect statuses.sorted() == [202, 409]
     expect round.submit(ann, :family(family())).text_at("error") == "closed"
     round.wait_for_matching()
+  })
+}
+
+test "a trio is sent its schedule and costs, and nobody else is" with scenarios {
+  with_server(() => {
+    round = open_round()
+    (ann, bo, nina) = round.add_trio("ann", "bo", "nina")
+    cy = round.add("cy", "family")
+    expect round.submit(cy, :family(family([nina.id], [ann.id]))).status() == 204
+    expect round.outcome(ann).body == `{"status":"pending"}`
+    expect round.agency.get("{round.path}/proposals").status() == 409
+    round.close()
+
+    sent = round.outcome(ann)
+    expect sent.text_at("status") == "proposed"
+    expect sent.json_at("proposal.nanny").replace(nina.id, "ID")
+      == `{"id":"ID","name":"nina","weekly_hours":45.00,"weekly_pay":1225.00}`
+    expect sent.json_at("proposal.host").replace(ann.id, "ID")
+      == `{"id":"ID","name":"ann",`
+        + `"solo_hours":5.00,"solo_cost":100.00,"shared_cost":487.50,"weekly_cost":587.50}`
+    expect sent.json_at("proposal.guest").replace(bo.id, "ID")
+      == `{"id":"ID","name":"bo",`
+        + `"solo_hours":7.50,"solo_cost":150.00,"shared_cost":487.50,"weekly_cost":637.50}`
+    expect sent.json_at("proposal.shared_hours") == "32.50"
+    expect sent.int_at("proposal.schedule.size") == 15
+    expect sent.json_at("proposal.schedule.14")
+      == `{"day":"friday","from":"15:30","to":"17:00","host_children":0,"guest_children":1}`
+    expect round.outcome(bo).body == sent.body and round.outcome(nina).body == sent.body
+    expect round.outcome(cy).body == `{"status":"unplaced"}`
+
+    report = round.agency.get("{round.path}/proposals")
+    expect report.json_at("proposals") == "[{sent.json_at("proposal")}]"
+    expect report.json_at("is_fairest") == "true"
+    expect report.int_at("unplaced.size") == 1 and report.text_at("unplaced.0.name") == "cy"
+    expect cy.client.get("{round.path}/proposals").status() == 403
+  })
+}
+
+test "a submission that races with closing counts only if it was accepted" with scenarios {
+  with_server(() => {
+    round = open_round()
+    (ann, bo, _) = round.add_trio("ann", "bo", "nina")
+    statuses = simulate(only: [], () => tasks.map_index(2, i => {
+      if i == 0 { return round.submit(ann, :family(family())).status() }
+      round.agency.post("{round.path}/close", "").status()
+    }))
+
+    round.wait_for_matching()
+    outcome = (statuses[0], statuses[1], round.outcome(bo).text_at("status"))
+    expect outcome is (204, 202, "unplaced") | (409, 202, "proposed")
+  })
+}
+
+// This runs many times, with a crash, a power loss, a full disk or a failed sync at each write.
+test "whatever fails during closing, the round is matched in full" with scenarios {
+  with_server(() => {
+    round = open_round()
+    (ann, bo, nina) = round.add_trio("ann", "bo", "nina")
+    reply = simulate(() => {
+      sent = round.agency.post("{round.path}/close", "")
+      wait(5s)
+      sent
+    })
+
+    if reply.end is not :status(202) { wait(day) }
+    round.wait_for_matching()
+    for person in [ann, bo, nina] {
+      expect round.outcome(person).json_at("proposal.nanny.weekly_pay") == "1225.00"
+    }
   })
 }
 

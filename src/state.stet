@@ -45,7 +45,10 @@ pub data ProposalIndexes { party: store.Index<PartyKey> }
 
 pub ProposalIndexes is store.Indexes<PartyKey, Proposal> {
   fn add_keys(edit self, key: PartyKey, proposal: Proposal) {
-    for id in proposal.offer.trio.members() { @party.add_unique((key.0, id)) }
+    trio = proposal.offer.trio
+    @party.add_unique((key.0, trio.nanny))
+    @party.add_unique((key.0, trio.host))
+    @party.add_unique((key.0, trio.guest))
   }
 }
 
