@@ -36,7 +36,9 @@ pub fn close(edit state: State, edit tx: Tx, id: Str) {
   Matchings {}.add(edit tx, id, id)
 }
 
-fn match_round(job: jobs.Job<Text>) -> Matching {
+data Attempt { submission_count: Int, found: Matching }
+
+fn match_round(job: jobs.Job<Text>) -> Attempt {
   submissions = access.unseal(database.state(), job.value)
   found = cores.compute(() => {
     var pool = Pool {}
@@ -44,10 +46,20 @@ fn match_round(job: jobs.Job<Text>) -> Matching {
     matching.match_pool(pool)
   })
 
-  found else fail error.other("matching was interrupted")
+  Attempt {
+    submission_count: submissions.size,
+    found: found else fail error.other("matching was interrupted"),
+  }
 }
 
-fn save(edit state: State, edit _tx: Tx, id: Text, found: Matching) {
+fn save(edit state: State, edit _tx: Tx, id: Text, attempt: Attempt) {
+  // After closing, submissions can only be lost, with a deleted account. Failing starts the job
+  // again.
+  Attempt { submission_count, found } = attempt
+  if state.submissions.count_under(id) != submission_count {
+    fail error.other("someone left while the round was being matched")
+  }
+
   var round = state.rounds.get(id) else panic("a round is never removed")
   round.stage = :matched(found.is_fairest)
   state.rounds.put(id, round)

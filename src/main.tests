@@ -262,6 +262,40 @@ test "whatever fails during closing, the round is matched in full" with scenario
   })
 }
 
+test "a deleted account leaves its rounds, and the rest of its trio is told" with scenarios {
+  with_server(() => {
+    round = open_round()
+    (ann, bo, nina) = round.add_trio("ann", "bo", "nina")
+    (cy, _, _) = round.add_trio("cy", "di", "olga")
+    round.close()
+    expect ann.client.delete("/me").status() == 204
+    expect becomes_true(1m, () => round.outcome(bo).body == `{"status":"dissolved"}`)
+    expect round.outcome(nina).text_at("status") == "dissolved"
+    expect round.outcome(cy).text_at("status") == "proposed"
+    expect not round.agency.get("{round.path}/parties").contains(ann.id)
+    expect round.agency.get("{round.path}/proposals").int_at("unplaced.size") == 2
+  })
+}
+
+test "someone who leaves as their round is matched ends up in no proposal" with scenarios {
+  with_server(() => {
+    round = open_round()
+    (ann, bo, _) = round.add_trio("ann", "bo", "nina")
+    simulate(only: [], () => {
+      statuses = tasks.map_index(2, i => {
+        if i == 0 { return ann.client.delete("/me").status() }
+        round.agency.post("{round.path}/close", "").status()
+      })
+
+      expect statuses == [204, 202]
+      wait(1m)
+    })
+
+    expect round.outcome(bo).text_at("status") is "unplaced" | "dissolved"
+    expect round.agency.get("{round.path}/proposals").int_at("proposals.size") == 0
+  })
+}
+
 test "an old session needs the password to delete the account" with scenarios {
   with_server(() => {
     ann = sign_up("ann")

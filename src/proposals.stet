@@ -40,13 +40,16 @@ data ProposalView {
   schedule: List<BlockView>,
 }
 
-type Status = pending | proposed | unplaced
+type Status = pending | proposed | unplaced | dissolved
 data Outcome is Json { status: Status, proposal: ProposalView? = none }
 
 fn show_own(caller: SignedIn<Text>, request: Request, round: Str) -> Outcome {
   database.read(request, state => {
     viewer = access.viewer_for(caller)
-    _ = access.own_party(state, viewer, round)
+    if access.own_party(state, viewer, round).has_lost_trio {
+      return Outcome { status: :dissolved }
+    }
+
     if access.round(state, viewer, round).stage is not :matched(_) {
       return Outcome { status: :pending }
     }

@@ -30,7 +30,11 @@ pub RoundIndexes is store.Indexes<Text, Round> {
 pub type Role = family | nanny
 
 // A member whom the agency has enrolled in a round.
-pub data Party { name: Text, role: Role }
+pub data Party {
+  name: Text,
+  role: Role,
+  has_lost_trio: Bool = false,  // because one of the other two deleted their account
+}
 
 // The id of a round, and the id of a member.
 pub type PartyKey = (Text, Text)
@@ -65,6 +69,25 @@ pub State is store.Tables
 
 pub const database = saved_state.Database<State>.new()
 
+// Deletes a removed member's rows, and any proposal that has them, since it shows their hours and
+// pay. The library calls it as that member.
+pub fn State.remove_member(edit self, edit tx: Tx, _member_id: Str) {
+  // A new table won't compile until it's listed here.
+  State { rounds: _, parties: _, submissions: _, proposals: _ } = self
+
+  for key in @parties.all_with_key(it => it.member, tx.user_id).keys() {
+    if @proposals.find(it => it.party, key) is some((proposal_key, proposal)) {
+      @proposals.remove(proposal_key)
+      for id in proposal.offer.trio.members() {
+        _ = @parties.update((key.0, id), party => { party.has_lost_trio = true })
+      }
+    }
+
+    @parties.remove(key)
+    @submissions.remove(key)
+  }
+}
+
 pub State is saved_state.Stored {
   keeps_members = true
   keeps_jobs = true
@@ -96,7 +119,9 @@ pub State is saved_state.Stored {
     kept_only_own = tx.keeps_rule("a submission is only changed by its owner", only_own)
     proved require kept_only_own
 
-    in_time = submissions.all_changes(before.submissions, (key, _, _) => {
+    // Someone who deletes their account takes their submission with them, however late it is.
+    in_time = submissions.all_changes(before.submissions, (key, _, new) => {
+      if new is none and key.1 == tx.user_id and not parties.has(key) { return true }
       before.rounds.get(key.0) is some(round) and round.is_open(tx.now)
     })
 
@@ -114,10 +139,21 @@ pub State is saved_state.Stored {
 
     tx.guard_rule("a round closes and is matched just once", in_order)
 
-    made_at_matching = proposals.all_changes(before.proposals, ((round, _), _, _) => {
-      before.rounds.get(round)?.stage == :matching and rounds.get(round)?.stage is some(:matched(_))
-    })
+    made_at_matching = proposals.all_changes(
+      before.proposals,
+      ((round, _), old_proposal, new_proposal) => {
+        if old_proposal is some(proposal) and new_proposal is none {
+          return proposal.offer.trio.has(tx.user_id) and not parties.has((round, tx.user_id))
+        }
 
-    tx.guard_rule("proposals only change as their round is matched", made_at_matching)
+        before.rounds.get(round)?.stage == :matching
+          and rounds.get(round)?.stage is some(:matched(_))
+      },
+    )
+
+    tx.guard_rule(
+      "a proposal is made at matching, and stays until a member leaves",
+      made_at_matching,
+    )
   }
 }

@@ -4,6 +4,7 @@ import ./matching
 import ./pool { Pool }
 import ./samples
 
+const proposal_rule = "a proposal is made at matching, and stays until a member leaves"
 const closing = Moment.epoch() + 24h
 
 fn open_round() -> State {
@@ -87,9 +88,30 @@ test "a round that has closed can't be reopened" {
     == "a round closes and is matched just once"
 }
 
-test "proposals only change as their round is matched" {
+test "proposals are only made as their round is matched" {
   var before = open_round()
   set_stage(edit before, each(Stage.open, Stage.matching, Stage.matched(true)))
-  expect broken_rule(before, "agency", closing, state => propose(edit state))
-    == "proposals only change as their round is matched"
+  expect broken_rule(before, "agency", closing, state => propose(edit state)) == proposal_rule
+}
+
+test "after closing, only a member's leaving removes their submission or their proposal" {
+  var before = open_round()
+  for id in ["ann", "bo", "nina", "cy"] {
+    enroll(edit before, id)
+    submit(edit before, id, id)
+  }
+
+  set_stage(edit before, :matched(true))
+  propose(edit before)
+  expect broken_rule(before, "ann", closing, state => state.submissions.remove(("spring", "ann")))
+    == "submissions don't change after closing"
+  expect broken_rule(before, each("ann", "agency"), closing, state => {
+    state.proposals.remove(("spring", "nina"))
+  }) == proposal_rule
+
+  var after = copy before, tx = saved_state.fake_tx("ann", closing)
+  after.remove_member(edit tx, "ann")
+  saved_state.run_rules(before, after, edit tx)
+  expect tx.broken_rule is none and after.proposals.size() == 0
+  expect after.submissions.all().keys().map(key => key.1) == ["bo", "cy", "nina"]
 }
