@@ -1,6 +1,9 @@
 // These tests run the real server on a simulated network, disk and clock.
 import json
 import tasks
+import server/access_test { Customer }
+import server/request_search
+import server/two_worlds
 import server/scenarios {
   Reply, TestClient, anonymous, as_user, becomes_true, day, kill, start, wait,
 }
@@ -302,5 +305,80 @@ test "an old session needs the password to delete the account" with scenarios {
     wait(day)
     expect ann.delete("/me").status() == 403
     expect ann.call("DELETE", "/me", `{"password":"ann password"}`).status() == 204
+  })
+}
+
+// A customer here is a trio with rounds of its own, of which one has been matched and one is open.
+fn set_up_customer(name: Str) -> Customer {
+  past = open_round("{name} past")
+  (host, guest, carer) = past.add_trio("{name}host", "{name}guest", "{name}nanny")
+  past.close()
+
+  next = open_round("{name} next")
+  expect next.enroll("{name}host", "family").status() == 201
+  expect next.enroll("{name}guest", "family").status() == 201
+  expect next.enroll("{name}nanny", "nanny").status() == 201
+  expect next.submit(host, :family(family([carer.id], [guest.id]))).status() == 204
+  expect next.submit(guest, :family(family([carer.id], [host.id]))).status() == 204
+  expect next.submit(carer, :nanny(nanny([host.id, guest.id]))).status() == 204
+  spare = next.add("{name}spare", "family")
+  Customer {
+    people: [host.client, guest.client, carer.client],
+    staff: [next.agency],
+    staff_only: [
+      "POST /rounds",
+      "POST /rounds/:round/close",
+      "POST /rounds/:round/parties",
+      "DELETE /rounds/:round/parties/:party",
+      "GET /rounds/:round/proposals",
+    ],
+    leavers: [
+      (spare.client, next.agency.new_request("DELETE", "{next.path}/parties/{spare.id}", "")),
+    ],
+  }
+}
+
+test "each route keeps rounds apart, and the agency's routes refuse everyone else" with scenarios {
+  set_time_limit(5m)
+  access_test.run(with_server, set_up_customer)
+}
+
+test "no sequence of requests breaks a rule" (seed: request_search.Seed) with scenarios {
+  set_time_limit(5m)
+  request_search.run(with_server, seed, set_up_customer)
+}
+
+test "before closing, not even the agency can tell that Ann has submitted" with scenarios {
+  two_worlds.run(with_server, worlds => {
+    round = open_round()
+    (ann, bo, nina) =
+      (round.add("ann", "family"), round.add("bo", "family"), round.add("nina", "nanny"))
+    _ = worlds.secretly(
+      owner: ann.client,
+      outsiders: [bo.client, nina.client, round.agency, anonymous()],
+      () => round.submit(ann, :family(family([nina.id], [bo.id]))),
+    )
+  })
+}
+
+test "after matching, Bo's trio and the agency can't tell his budget or his other choices"
+    with scenarios {
+  two_worlds.run(with_server, worlds => {
+    round = open_round()
+    (ann, bo, nina) = round.add_trio("ann", "bo", "nina")
+    cy = round.add("cy", "family")
+    _ = worlds.secretly_either(
+      owner: bo.client,
+      outsiders: [ann.client, nina.client, cy.client, round.agency],
+      () => round.submit(bo, :family(Family {
+        ..family([nina.id], [ann.id]),
+        weekly_budget: 637.50,
+      })),
+      () => round.submit(bo, :family(family([nina.id], [cy.id, ann.id]))),
+    )
+    round.close()
+    expect round.outcome(ann).text_at("status") == "proposed"
+    expect ann.client.delete("{round.path}/submission").status() == 409
+    expect round.agency.delete("{round.path}/parties/{bo.id}").status() == 409
   })
 }
