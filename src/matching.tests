@@ -1,3 +1,4 @@
+import ./model
 import ./samples { family, nanny }
 import ./submission { Family }
 
@@ -50,4 +51,41 @@ test "a trio's proposal doesn't give away a budget, or the nanny's order" {
   pool.add("c", :family(Family { ..family(["n"], ["x", "a"]), weekly_budget: each(600, 90_000) }))
   pool.add("n", :nanny(nanny(each(["a", "c"], ["c", "a"]))))
   expect match_pool(pool) == match_pool(contested())
+}
+
+test "random rounds are matched and priced as the plain model says" {
+  set_time_limit(120s)
+  var contested_rounds = 0
+  for seed in 0..300 {
+    world = model.random_world(seed)
+    var pool = Pool {}
+    var levels = List.filled(world.families.size + world.nannies.size, model.unplaced)
+    for at, entry in world.families { pool.add("{at}", :family(entry)) }
+    for at, entry in world.nannies { pool.add("{world.families.size + at}", :nanny(entry)) }
+
+    found = match_pool(pool)
+    for proposal in found.proposals {
+      Offer { trio, quote } = proposal.offer
+      [carer, host, guest] =
+        trio.members().filter_map(id => id.to_int()) else panic("ids are numbers")
+      expect model.deal(
+        world.families[host],
+        world.families[guest],
+        world.nannies[carer - world.families.size],
+      )
+        == model.Deal {
+          host_cents: quote.price.host.total.units,
+          guest_cents: quote.price.guest.total.units,
+          shared_minutes: 15 * quote.usage.shared,
+        }
+
+      regrets = world.regrets(carer, host, guest) else panic("they didn't list each other")
+      for (party, regret) in regrets { levels[party] = regret }
+    }
+
+    expect found.is_fairest and levels.sorted().reversed() == world.fairest()
+    if found.proposals.size >= 2 { contested_rounds += 1 }
+  }
+
+  expect contested_rounds >= 30  // Otherwise the worlds are too sparse to show much.
 }
