@@ -1,0 +1,113 @@
+#!/usr/bin/env python3
+"""Runs the largest round that the limits allow through the built server, and kills the server as
+it matches. Behavior, races and other failures are tested in src/main.tests."""
+import json
+import os
+import random
+import subprocess
+import time
+import urllib.error
+import urllib.request
+from concurrent.futures import ThreadPoolExecutor
+from decimal import Decimal
+
+PASSWORD = "a long password"
+DAYS = ["monday", "tuesday", "wednesday", "thursday", "friday", "saturday", "sunday"]
+EACH_ROLE = 250
+rng = random.Random(1)
+opener = urllib.request.build_opener(urllib.request.ProxyHandler({}))
+
+
+def start():
+    settings = dict(os.environ, AGENCY_NAME="agency", AGENCY_PASSWORD=PASSWORD)
+    child = subprocess.Popen([os.environ["PROGRAM"]], env=settings, stdout=subprocess.PIPE)
+    assert child.stdout.readline(), "the server didn't start"
+    return child
+
+
+def call(token, method, path, body=None, status=200):
+    headers = {"content-type": "application/json"}
+    if token:
+        headers["authorization"] = "Bearer " + token
+    data = None if body is None else json.dumps(body).encode()
+    try:
+        reply = opener.open(urllib.request.Request(os.environ["URL"] + path, data, headers, method=method))
+    except urllib.error.HTTPError as refusal:
+        reply = refusal
+    text = reply.read()
+    assert reply.status == status, (method, path, reply.status, text)
+    return json.loads(text, parse_float=Decimal) if text else None
+
+
+def join(name):
+    return call(None, "POST", "/join", {"name": name, "password": PASSWORD})["token"]
+
+
+def hours():
+    """Four spans a day, which all include 08:00 to 08:15 and so overlap with everyone's."""
+    return [{"day": day, "from": f"{hour:02}:00", "to": f"{hour:02}:{rng.choice([15, 30, 45])}"}
+            for day in DAYS for hour in [8, rng.randrange(9, 13), rng.randrange(13, 18), rng.randrange(18, 24)]]
+
+
+def neighbors(ids, at, offsets):
+    """Everyone ranks their 20 nearest on a ring, which makes one pool with over 30,000 trios."""
+    return rng.sample([ids[(at + offset) % EACH_ROLE] for offset in offsets], 20)
+
+
+def submit_all(round_path, tokens, families, nannies):
+    for at in range(EACH_ROLE):
+        call(tokens[at], "PUT", round_path + "/submission", {
+            "role": "family",
+            "ranked_nannies": neighbors(nannies, at, range(-9, 11)),
+            "ranked_families": neighbors(families, at, [n for n in range(-10, 11) if n != 0]),
+            "children": [{"age_months": rng.randrange(217), "hours": hours()} for _ in range(6)],
+            "weekly_budget": 100_000_000, "hosting": "either", "pets": ["dog"] * 20,
+            "avoids_pets": ["cat"] * 20,
+        }, 204)
+        call(tokens[EACH_ROLE + at], "PUT", round_path + "/submission", {
+            "role": "nanny",
+            "ranked_families": neighbors(families, at, range(-10, 10)),
+            "available": [{"day": day, "from": f"{hour:02}:00", "to": f"{hour + 6:02}:00"}
+                          for day in DAYS for hour in [0, 6, 12, 18]],
+            "max_daily_hours": 24, "max_weekly_hours": 168, "max_children": 12, "max_infants": 12,
+            "solo_rate": 99_999.99, "shared_rate": 100_000,
+        }, 204)
+
+
+server = start()
+try:
+    agency = call(None, "POST", "/login", {"name": "agency", "password": PASSWORD})["token"]
+    new_round = {"name": "Largest", "closes_at": "2999-01-01T00:00:00Z"}
+    path = "/rounds/" + call(agency, "POST", "/rounds", new_round, 201)["id"]
+    names = [f"party{n}" for n in range(2 * EACH_ROLE)]
+    with ThreadPoolExecutor(3) as workers:
+        tokens = list(workers.map(join, names))
+    ids = [call(agency, "POST", path + "/parties", {"name": name, "role": role}, 201)["id"]
+           for name, role in zip(names, ["family"] * EACH_ROLE + ["nanny"] * EACH_ROLE)]
+    call(agency, "POST", path + "/parties", {"name": "agency", "role": "nanny"}, 409)
+    assert len(call(tokens[0], "GET", path + "/parties")["parties"]) == len(names)
+    submit_all(path, tokens, ids[:EACH_ROLE], ids[EACH_ROLE:])
+
+    call(agency, "POST", path + "/close", status=202)
+    server.kill()
+    server.wait()
+    server = start()
+    began = time.monotonic()
+    while call(agency, "GET", path)["status"] != "matched":
+        assert time.monotonic() - began < 120, "the round wasn't matched"
+        time.sleep(0.1)
+    print(f"matched in {time.monotonic() - began:.1f} s")
+
+    report = call(agency, "GET", path + "/proposals")
+    placed = {trio[seat]["id"]: trio for trio in report["proposals"] for seat in ["nanny", "host", "guest"]}
+    assert len(placed) == 3 * len(report["proposals"]) == len(ids) - len(report["unplaced"])
+    assert len(report["proposals"]) == EACH_ROLE // 2, "a family was left out"
+    for trio in report["proposals"]:
+        assert trio["host"]["weekly_cost"] + trio["guest"]["weekly_cost"] == trio["nanny"]["weekly_pay"]
+    for token, party in zip(tokens, ids):
+        assert call(token, "GET", path + "/proposal").get("proposal") == placed.get(party)
+
+    server.terminate()
+    assert server.wait(30) == 0, "the server didn't stop cleanly"
+finally:
+    server.kill()
