@@ -14,11 +14,15 @@ fn includes(spans: [Span], day: Day, minute: Int) -> Bool {
 }
 
 fn ages_present(family: Family, day: Day, minute: Int) -> List<Int> {
-  family.children.filter(child => includes(child.hours, day, minute)).map(child => Int(child.age_months))
+  family.children
+    .filter(child => includes(child.hours, day, minute))
+    .map(child => Int(child.age_months))
 }
 
 fn fit(family: Family, range: AgeRange) -> Bool {
-  not family.children.any(it => it.age_months < range.min_months or it.age_months > range.max_months)
+  not family.children.any(
+    it => it.age_months < range.min_months or it.age_months > range.max_months
+  )
 }
 
 // Returns what each family would pay, or none if the three can't share with this host.
@@ -35,10 +39,20 @@ pub fn deal(host: Family, guest: Family, nanny: Nanny) -> Deal? {
       (hosts, guests) = (ages_present(host, day, minute), ages_present(guest, day, minute))
       ages = hosts + guests
       if ages.is_empty() { continue }
-      if not includes(nanny.available, day, minute) or ages.size > nanny.max_children { return none }
+      if not includes(nanny.available, day, minute) or ages.size > nanny.max_children {
+        return none
+      }
+
       if ages.count(age => age < 24) > nanny.max_infants { return none }
       today += 15
-      edit minutes = if guests.is_empty() { host_minutes } else if hosts.is_empty() { guest_minutes } else { shared_minutes }
+      edit minutes = if guests.is_empty() {
+        host_minutes
+      } else if hosts.is_empty() {
+        guest_minutes
+      } else {
+        shared_minutes
+      }
+
       minutes += 15
     }
 
@@ -49,7 +63,10 @@ pub fn deal(host: Family, guest: Family, nanny: Nanny) -> Deal? {
   shared_cents = (shared_minutes * nanny.shared_rate.units + 59) / 60
   host_cents = (host_minutes * nanny.solo_rate.units + 59) / 60 + shared_cents / 2
   guest_cents = (guest_minutes * nanny.solo_rate.units + 59) / 60 + (shared_cents + 1) / 2
-  if host_cents > host.weekly_budget.units or guest_cents > guest.weekly_budget.units { return none }
+  if host_cents > host.weekly_budget.units or guest_cents > guest.weekly_budget.units {
+    return none
+  }
+
   if shared_minutes == 0 or host_cents + guest_cents < nanny.min_weekly_pay.units { return none }
   Deal { host_cents, guest_cents, shared_minutes }
 }
@@ -58,7 +75,8 @@ fn place(ranking: [Text], party: Int) -> Int? { try ranking.find_where(id => id 
 
 // Returns each member and their regret, or none unless all three listed both of the others.
 pub fn World.regrets(self, nanny: Int, a: Int, b: Int) -> List<(Int, Int)>? {
-  (first, second, hers) = (@families[a], @families[b], @nannies[nanny - @families.size].ranked_families)
+  (first, second, hers) =
+    (@families[a], @families[b], @nannies[nanny - @families.size].ranked_families)
   [
     (nanny, (try place(hers, a)) + (try place(hers, b)) - 1),
     (a, (try place(first.ranked_nannies, nanny)) + (try place(first.ranked_families, b))),
@@ -75,7 +93,9 @@ pub fn World.fairest(self) -> List<Int> {
     for a, first in @families {
       for b, second in @families[..a] {
         regrets = @regrets(@families.size + at, a, b) else continue
-        if (deal(first, second, nanny) else deal(second, first, nanny)) is not none { trios.push(regrets) }
+        if (deal(first, second, nanny) else deal(second, first, nanny)) is not none {
+          trios.push(regrets)
+        }
       }
     }
   }
@@ -131,7 +151,10 @@ pub fn random_world(seed: Int) -> World {
 
 fn some_of(first: Int, end: Int, edit rng: random.Rng) -> List<Text> {
   var ids = List<Text>()
-  for party in first..end { if rng.below(12) > 0 { ids.push("{party}") } }
+  for party in first..end {
+    if rng.below(12) > 0 { ids.push("{party}") }
+  }
+
   rng.shuffle(edit ids)
   ids
 }
