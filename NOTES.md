@@ -23,3 +23,23 @@
    with are left out too.
 6. Nobody else can read or change what I submitted, not even the agency, and nothing can be
    submitted or changed after closing.
+
+## Other rules
+- Rule 5 is about closing. A round isn't matched again if a trio dissolves later.
+- Rule 6 has two limits. A proposal shows its trio and the agency the families' hours, how many
+  children are there and what the nanny charges. And the agency can take someone out of an open
+  round, which deletes their submission unread.
+- Deleting an account, even after closing, deletes its submissions and dissolves its trios.
+- One family hosts for the whole week, and only its pets matter. If either could, the ids decide.
+- Each family's solo cost and the shared cost are rounded up to a cent. The guest pays an odd cent
+  of the shared cost.
+- The nanny is paid, and her hours are counted, only while she has a child. A day ends at midnight.
+- Ages are as they were submitted, and all times and amounts are in the agency's zone and currency.
+- A ranking may name only other parties of that round, in the right role. An empty one accepts
+  nobody. A party who submits nothing is unplaced.
+- Nobody is told why a trio wasn't workable.
+- The roster and the submissions can't be changed from the moment of closing (409 `closed`). A
+  round that you aren't in gets 404.
+- The quotas are 500 parties in a round, 20 ids in a ranking, 6 children in a family, and 28 spans
+  in a child's or a nanny's hours. A child is at most 216 months old, an hourly rate at most 100,000
+  and a weekly amount at most 100,000,000.
