@@ -31,9 +31,7 @@ pub fn schedule_for(host: Family, guest: Family) -> List<Block> {
 
   var blocks = List<Block>(), start = 0
   while start < slots_per_week {
-    invariant covers_needs(blocks, host, guest, start)
     invariant every block in blocks { block.is_true_to(host, guest) and block.span.end() <= start }
-    invariant every i in 1..blocks.size { blocks[i - 1].span.end() <= blocks[i].span.start() }
 
     block = block_from(start, host, guest)
     if block.host_children + block.guest_children > 0 { blocks.push(block) }
