@@ -4,11 +4,15 @@ import ./submission { Family, Nanny }
 // A member's regret is how many places their two partners are below the best two that they could
 // have had. So it's 0 for anyone who gets their first choices, whether a family or a nanny.
 pub fn family_regret(family: Family, nanny_id: Str, other_id: Str) -> Int {
+  require family.has_listed(nanny_id, other_id)
+
   place(family.ranked_nannies, nanny_id) + place(family.ranked_families, other_id)
 }
 
 // Her two families come from one ranking, so the best that she can have is places 0 and 1.
 pub fn nanny_regret(nanny: Nanny, host_id: Str, guest_id: Str) -> Int {
+  require host_id != guest_id and nanny.has_listed(host_id, guest_id)
+
   place(nanny.ranked_families, host_id) + place(nanny.ranked_families, guest_id) - 1
 }
 
