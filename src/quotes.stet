@@ -8,7 +8,8 @@ import ./workable
 pub type Household { pub readonly family: Family, children: List<Int>, infants: List<Int> }
   claim @children.size == slots_per_week and @infants.size == slots_per_week
   claim every slot in 0..slots_per_week {
-    @children[slot] == @family.children_at(slot) and @infants[slot] == @family.infants_at(slot)
+    @children[slot] == workable.children_at(@family, slot)
+      and @infants[slot] == workable.infants_at(@family, slot)
   }
 
 pub fn Household.new(family: Family) -> Household {
@@ -24,7 +25,9 @@ pub fn Household.new(family: Family) -> Household {
 // The same for a nanny.
 pub type Carer { pub readonly nanny: Nanny, is_free: List<Bool> }
   claim @is_free.size == slots_per_week
-  claim every slot in 0..slots_per_week { @is_free[slot] == week.covers(@nanny.available, slot) }
+  claim every slot in 0..slots_per_week {
+    @is_free[slot] == workable.is_within(@nanny.available, slot)
+  }
 
 pub fn Carer.new(nanny: Nanny) -> Carer {
   claim result.nanny == nanny

@@ -1,6 +1,7 @@
 // What families and nannies submit. The sizes are quotas, far above what anyone should need.
 import json { Json }
 import ./week { Hours }
+import ./workable
 
 pub type Money = Decimal(2)
 pub type HourlyRate = Money where 0 < it <= 100_000
@@ -70,10 +71,14 @@ pub fn AgeRange.includes(self, child: Child) -> Bool {
 }
 
 pub fn Family.children_at(self, slot: Int) -> Int {
+  claim result == workable.children_at(self, slot)
+
   @children.count(child => week.covers(child.hours, slot))
 }
 
 pub fn Family.infants_at(self, slot: Int) -> Int {
+  claim result == workable.infants_at(self, slot)
+
   @children.count(child => child.age_months < infant_months and week.covers(child.hours, slot))
 }
 

@@ -1,5 +1,6 @@
 // A repeating week of local time, divided into quarter hours.
 import json { Json }
+import ./workable
 
 pub const quarters_per_hour = 4
 pub const quarters_per_day = 96
@@ -12,8 +13,21 @@ type Quarter = Int where 0 <= it <= quarters_per_day
 // A time from "00:00" to "24:00", counted in quarter hours.
 pub data TimeOfDay { quarter: Quarter }
 
+// Whether the text is this time, written as HH:MM.
+spec fn spells(text: [u8], time: TimeOfDay) -> Bool {
+  (hour, minute) = (time.quarter / 4, time.quarter % 4 * 15)
+  text.size == 5
+    and text[0] == '0' + hour / 10
+    and text[1] == '0' + hour % 10
+    and text[2] == ':'
+    and text[3] == '0' + minute / 10
+    and text[4] == '0' + minute % 10
+}
+
 pub TimeOfDay is Shown {
   fn text(self) -> Text {
+    claim spells(result, self)
+
     "{(@quarter / quarters_per_hour).zero_pad(2)}:{(@quarter % quarters_per_hour * 15).zero_pad(2)}"
   }
 }
@@ -22,6 +36,8 @@ pub TimeOfDay is FromText {
   misfit = "must be a time on the quarter hour, from 00:00 to 24:00"
 
   fn read(text: Str) -> TimeOfDay? {
+    claim every time: TimeOfDay { (result == time) == spells(text, time) }
+
     (hour_text, rest) = text.cut(':')
     minute_text = try rest
     if hour_text.size != 2 or minute_text.size != 2 { return none }
@@ -42,12 +58,21 @@ pub fn Day.first_slot(self) -> Int { Int(self) * quarters_per_day }
 
 pub fn Span.start(self) -> Int { @day.first_slot() + @from.quarter }
 pub fn Span.end(self) -> Int { @day.first_slot() + @to.quarter }
-pub fn Span.covers(self, slot: Int) -> Bool { @start() <= slot < @end() }
+
+pub fn Span.covers(self, slot: Int) -> Bool {
+  claim result == workable.is_during(self, slot)
+
+  @start() <= slot < @end()
+}
 
 // The spans may overlap, and be in any order.
 pub type Hours = List<Span> where 1 <= it.size <= 28, "must have 1 to 28 spans"
 
-pub fn covers(hours: [Span], slot: Int) -> Bool { hours.any(span => span.covers(slot)) }
+pub fn covers(hours: [Span], slot: Int) -> Bool {
+  claim result == workable.is_within(hours, slot)
+
+  hours.any(span => span.covers(slot))
+}
 
 // The first slot after the day that this one is in.
 pub fn end_of_day(slot: Int) -> Int { (slot / quarters_per_day + 1) * quarters_per_day }

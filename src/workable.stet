@@ -1,8 +1,26 @@
 // What a workable trio is, in terms of just what its members submitted. quotes.stet and pool.stet
-// are proved against this, so it's written to be read, and none of it runs.
+// are proved against this, so it's written to be read, and none of it runs. It takes only types
+// from the code: a function or a constant that both used could be wrong in both.
 import ./pricing { Price }
 import ./submission { Family, Nanny }
-import ./week { Day, quarters_per_day, slots_per_week }
+import ./week { Span }
+
+// Slots number the week's quarter hours from 00:00 on Monday, 96 to a day and 672 in all.
+pub spec fn is_during(span: Span, slot: Int) -> Bool {
+  slot >= 0 and slot / 96 == Int(span.day) and span.from.quarter <= slot % 96 < span.to.quarter
+}
+
+pub spec fn is_within(hours: [Span], slot: Int) -> Bool {
+  any span in hours { is_during(span, slot) }
+}
+
+pub spec fn children_at(family: Family, slot: Int) -> Int {
+  family.children.count(child => is_within(child.hours, slot))
+}
+
+pub spec fn infants_at(family: Family, slot: Int) -> Int {
+  family.children.count(child => child.age_months < 24 and is_within(child.hours, slot))
+}
 
 pub spec fn have_listed_each_other(
   host_id: Str,
@@ -35,33 +53,30 @@ pub spec fn ages_suit(family: Family, other: Family, nanny: Nanny) -> Bool {
 }
 
 pub spec fn is_safe_at(host: Family, guest: Family, nanny: Nanny, slot: Int) -> Bool {
-  children = host.children_at(slot) + guest.children_at(slot)
+  children = children_at(host, slot) + children_at(guest, slot)
   children <= nanny.max_children
-    and host.infants_at(slot) + guest.infants_at(slot) <= nanny.max_infants
-    and (children == 0 or week.covers(nanny.available, slot))
+    and infants_at(host, slot) + infants_at(guest, slot) <= nanny.max_infants
+    and (children == 0 or is_within(nanny.available, slot))
 }
 
 pub spec fn quarters_worked(host: Family, guest: Family, from: Int, to: Int) -> Int {
-  range_list(from, to).count(slot => host.children_at(slot) > 0 or guest.children_at(slot) > 0)
+  range_list(from, to).count(slot => children_at(host, slot) > 0 or children_at(guest, slot) > 0)
 }
 
 pub spec fn solo_quarters(family: Family, other: Family) -> Int {
-  range_list(0, slots_per_week)
-    .count(slot => family.children_at(slot) > 0 and other.children_at(slot) == 0)
+  range_list(0, 672).count(slot => children_at(family, slot) > 0 and children_at(other, slot) == 0)
 }
 
 pub spec fn shared_quarters(host: Family, guest: Family) -> Int {
-  range_list(0, slots_per_week)
-    .count(slot => host.children_at(slot) > 0 and guest.children_at(slot) > 0)
+  range_list(0, 672).count(slot => children_at(host, slot) > 0 and children_at(guest, slot) > 0)
 }
 
 pub spec fn limits_hold_all_week(host: Family, guest: Family, nanny: Nanny) -> Bool {
-  every slot in 0..slots_per_week { is_safe_at(host, guest, nanny, slot) }
+  every slot in 0..672 { is_safe_at(host, guest, nanny, slot) }
     and every day in 0..7 {
-      quarters_worked(host, guest, day * quarters_per_day, (day + 1) * quarters_per_day)
-        <= 4 * nanny.max_daily_hours
+      quarters_worked(host, guest, 96 * day, 96 * (day + 1)) <= 4 * nanny.max_daily_hours
     }
-    and quarters_worked(host, guest, 0, slots_per_week) <= 4 * nanny.max_weekly_hours
+    and quarters_worked(host, guest, 0, 672) <= 4 * nanny.max_weekly_hours
 }
 
 // Every condition but the rankings and the money.
