@@ -10,6 +10,10 @@
 - **Is the shared rate split evenly, or by the number of children?** Evenly.
 - **Is it a share if the two families' hours never overlap?** No. The spec has the children cared
   for together, so a trio needs some shared time.
+- **What if someone leaves a round after others have ranked them?** Those rankings are sealed, so
+  they stay as they were sent. The id counts toward nobody's regret, unless its owner is enrolled
+  again in the same role. A party who is still in the round counts even if they submit nothing, or
+  the selection would show who had.
 - **Is there overtime, tax or an agency fee?** The spec names none, so none is added.
 
 ## Rules that must always hold

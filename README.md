@@ -74,9 +74,9 @@ family's children. Those ranges look like `{"min_months": 6, "max_months": 48}`.
 
 ## How trios are selected
 
-A member's *regret* is how many places their two partners are below the best two on their lists.
-The fairest selection places the most people. Among those it has the lowest worst regret, then the
-lowest next worst, and so on.
+A member's *regret* is how many places their two partners are below the best two on their lists,
+not counting anyone who has left the round. The fairest selection places the most people. Among
+those it has the lowest worst regret, then the lowest next worst, and so on.
 
 Finding it is NP-hard, so the search stops after a fixed amount of work, which takes some seconds.
 If it doesn't finish, the best selection that it found is proposed, and the agency's report has

@@ -7,6 +7,7 @@ import server/http
 import server/jobs
 import server/saved_state { Tx }
 import ./access
+import ./fairness { Roster }
 import ./matching { Matching }
 import ./pool { Pool }
 import ./state { database, State }
@@ -39,9 +40,10 @@ pub fn close(edit state: State, edit tx: Tx, id: Str) {
 data Attempt { submission_count: Int, found: Matching }
 
 fn match_round(job: jobs.Job<Text>) -> Attempt {
-  submissions = access.unseal(database.state(), job.value)
+  state = database.state()
+  (submissions, roster) = (access.unseal(state, job.value), roster_of(state, job.value))
   found = cores.compute(() => {
-    var pool = Pool {}
+    var pool = Pool { roster }
     for (id, submission) in submissions { pool.add(id, submission) }
     matching.match_pool(pool)
   })
@@ -50,6 +52,18 @@ fn match_round(job: jobs.Job<Text>) -> Attempt {
     submission_count: submissions.size,
     found: found else fail error.other("matching was interrupted"),
   }
+}
+
+fn roster_of(state: State, round_id: Str) -> Roster {
+  var roster = Roster {}
+  for ((_, id), party) in state.parties.all().under(round_id).to_list() {
+    match party.role {
+      :family => roster.families.add(id)
+      :nanny => roster.nannies.add(id)
+    }
+  }
+
+  roster
 }
 
 fn save(edit state: State, edit _tx: Tx, id: Text, attempt: Attempt) {

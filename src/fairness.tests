@@ -2,8 +2,15 @@ import ./samples { family, nanny }
 
 test "regret counts the places below a member's best possible trio" {
   (ann, nina) = (family(["n", "o", "p"], ["b", "c"]), nanny(["a", "b", "c", "d"]))
-  expect family_regret(ann, "n", "b") == 0 and family_regret(ann, "p", "c") == 3
-  expect nanny_regret(nina, "b", "a") == 0 and nanny_regret(nina, "b", "d") == 3
+  roster = Roster { families: Set.of(nina.ranked_families), nannies: Set.of(ann.ranked_nannies) }
+  expect family_regret(ann, "n", "b", roster) == 0 and family_regret(ann, "p", "c", roster) == 3
+  expect nanny_regret(nina, "b", "a", roster) == 0 and nanny_regret(nina, "b", "d", roster) == 3
+}
+
+test "an id takes no place unless it's still in the round, in the role that it was ranked for" {
+  (ann, nina) = (family(["gone", "b", "n"], ["gone", "n", "b"]), nanny(["gone", "a", "n", "b"]))
+  roster = Roster { families: Set.of(["a", "b"]), nannies: Set.of(["n"]) }
+  expect family_regret(ann, "n", "b", roster) == 0 and nanny_regret(nina, "a", "b", roster) == 0
 }
 
 test "the least satisfied member counts for more than all the others" {

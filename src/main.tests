@@ -50,6 +50,10 @@ fn TestRound.submit(self, person: Person, submission: Submission) -> Reply {
   person.client.put("{@path}/submission", json.encode(submission))
 }
 
+fn TestRound.take_out(self, person: Person) {
+  expect @agency.delete("{@path}/parties/{person.id}").status() == 204
+}
+
 fn TestRound.wait_for_matching(self) {
   expect becomes_true(1m, () => @agency.get(@path).text_at("status") == "matched")
 }
@@ -161,6 +165,52 @@ test "a party who is taken out of a round starts afresh if they come back" with 
     expect round.agency.delete("{round.path}/parties/{ann.id}").status() == 204
     expect round.enroll("ann", "nanny").status() == 201
     expect ann.client.get("{round.path}/submission").status() == 404
+  })
+}
+
+// Nina can take Ann with either Bo or Cy. If Bo's ranking counts both Xia and Yan, the trio with
+// him has regrets of 0, 0 and 2, and loses to the one with Cy, which has 1, 1 and 0.
+test "someone who has left a round no longer counts toward anyone's regret" with scenarios {
+  (departure, expected) = each(
+    ("stays", "cy"),
+    ("taken out", "bo"),
+    ("deletes the account", "bo"),
+    ("comes back as a family", "cy"),
+    ("comes back as a nanny", "bo"),
+  )
+  with_server(() => {
+    round = open_round()
+    [ann, bo, cy, xia, yan] = ["ann", "bo", "cy", "xia", "yan"].map(it => round.add(it, "family"))
+      else panic("there are five")
+    nina = round.add("nina", "nanny")
+    expect round.submit(ann, :family(family([nina.id], [bo.id, cy.id]))).status() == 204
+    expect round.submit(bo, :family(family([nina.id], [xia.id, yan.id, ann.id]))).status() == 204
+    expect round.submit(cy, :family(family([nina.id], [ann.id]))).status() == 204
+    expect round.submit(nina, :nanny(nanny([ann.id, bo.id, cy.id]))).status() == 204
+
+    if departure == "deletes the account" {
+      expect xia.client.delete("/me").status() == 204
+      wait(1m)
+    } else if departure != "stays" {
+      round.take_out(xia)
+    }
+
+    if departure.strip_prefix("comes back as a ") is some(role) {
+      expect round.enroll("xia", role).status() == 201
+    }
+
+    round.close()
+    expect round.outcome(ann).contains(`"name":"` + expected + `"`)
+  })
+}
+
+test "a party who is taken out is in no trio, though the others still list them" with scenarios {
+  with_server(() => {
+    round = open_round()
+    (ann, bo, nina) = round.add_trio("ann", "bo", "nina")
+    round.take_out(bo)
+    round.close()
+    for person in [ann, nina] { expect round.outcome(person).body == `{"status":"unplaced"}` }
   })
 }
 

@@ -94,8 +94,8 @@ fn suggest(pool: Pool, offers: [Offer], max_steps: Int) -> (List<Size>, Bool) {
 fn regrets(pool: Pool, trio: Trio) -> [u8; 3] {
   Trio { nanny, host, guest } = trio
   [
-    u8(fairness.nanny_regret(pool.nannies[nanny].nanny, host, guest)),
-    u8(fairness.family_regret(pool.families[host].family, nanny, guest)),
-    u8(fairness.family_regret(pool.families[guest].family, nanny, host)),
+    u8(fairness.nanny_regret(pool.nannies[nanny].nanny, host, guest, pool.roster)),
+    u8(fairness.family_regret(pool.families[host].family, nanny, guest, pool.roster)),
+    u8(fairness.family_regret(pool.families[guest].family, nanny, host, pool.roster)),
   ]
 }

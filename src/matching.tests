@@ -1,3 +1,4 @@
+import ./fairness { Roster }
 import ./model
 import ./samples { family, nanny }
 import ./submission { Family }
@@ -11,9 +12,10 @@ fn trios_in(pool: Pool, max_steps: Int = max_search_steps) -> List<Text> {
 
 expect match_pool(Pool {}) == Matching { proposals: [], is_fairest: true }
 
-// With a and b, the regrets are 0, 0 and 2. With a and c, they're all 1.
+// With a and b, the regrets are 0, 0 and 2. With a and c, they're all 1. x and y are in the
+// round, and have submitted nothing.
 fn contested() -> Pool {
-  var pool = Pool {}
+  var pool = Pool { roster: Roster { families: Set.of(["x", "y"]) } }
   pool.add("n", :nanny(nanny(["a", "b", "c"])))
   pool.add("a", :family(family(["n"], ["b", "c"])))
   pool.add("b", :family(family(["n"], ["x", "y", "a"])))

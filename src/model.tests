@@ -71,7 +71,11 @@ pub fn deal(host: Family, guest: Family, nanny: Nanny) -> Deal? {
   Deal { host_cents, guest_cents, shared_minutes }
 }
 
-fn place(ranking: [Text], party: Int) -> Int? { try ranking.find_where(id => id == "{party}") }
+const departed = "departed"  // the id of someone who has left the round
+
+fn place(ranking: [Text], party: Int) -> Int? {
+  try ranking.filter(id => id != departed).find_where(id => id == "{party}")
+}
 
 // Returns each member and their regret, or none unless all three listed both of the others.
 pub fn World.regrets(self, nanny: Int, a: Int, b: Int) -> List<(Int, Int)>? {
@@ -155,6 +159,7 @@ fn some_of(first: Int, end: Int, edit rng: random.Rng) -> List<Text> {
     if rng.below(12) > 0 { ids.push("{party}") }
   }
 
+  if rng.below(2) == 0 { ids.push(departed) }
   rng.shuffle(edit ids)
   ids
 }

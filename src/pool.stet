@@ -1,15 +1,26 @@
 // Everyone who submitted in a round, and the trios that they could form.
+import ./fairness { Roster }
 import ./submission { Submission }
 import ./quotes { Carer, Household, Quote }
 import ./workable
 
-// Both are by member id.
-pub data Pool { families: Map<Text, Household> = Map(), nannies: Map<Text, Carer> = Map() }
+// The families and nannies are by member id.
+pub data Pool {
+  families: Map<Text, Household> = Map(),
+  nannies: Map<Text, Carer> = Map(),
+  roster: Roster = Roster {},  // those above, and the parties who submitted nothing
+}
 
 pub fn Pool.add(edit self, id: Str, submission: Submission) {
   match submission {
-    :family(family) => @families[id] = Household(family)
-    :nanny(nanny) => @nannies[id] = Carer(nanny)
+    :family(family) => {
+      @families[id] = Household(family)
+      @roster.families.add(id)
+    }
+    :nanny(nanny) => {
+      @nannies[id] = Carer(nanny)
+      @roster.nannies.add(id)
+    }
   }
 }
 
