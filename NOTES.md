@@ -39,8 +39,9 @@
   of the shared cost.
 - The nanny is paid, and her hours are counted, only while she has a child. A day ends at midnight.
 - Ages are as they were submitted, and all times and amounts are in the agency's zone and currency.
-- A ranking may name only other parties of that round, in the right role. An empty one accepts
-  nobody. A party who submits nothing is unplaced.
+- Only other parties of that round, in the right role, can be added to a ranking. An id that's in
+  your saved ranking may stay there after its owner has left, so you can send back what you saved.
+- An empty ranking accepts nobody. A party who submits nothing is unplaced.
 - Nobody is told why a trio wasn't workable.
 - The roster and the submissions can't be changed from the moment of closing (409 `closed`). A
   round that you aren't in gets 404.

@@ -16,6 +16,8 @@ pub fn viewer_for(caller: http.SignedIn<Text>) -> Viewer {
   Viewer { reader: private_rows.read_as(caller.id), is_agency: caller.role >= agency_role }
 }
 
+pub fn Viewer.id(self) -> Str { @reader.owner }
+
 // A round is for the agency and its own parties. Anyone else gets 404, as if it didn't exist.
 pub fn round(state: State, viewer: Viewer, id: Str) -> Round {
   may_see = viewer.is_agency or state.parties.has((id, viewer.reader.owner))
@@ -41,9 +43,9 @@ pub fn own_proposal(state: State, viewer: Viewer, round_id: Str) -> Proposal? {
 }
 
 // The viewer's own submission. Being the agency makes no difference here.
-pub fn own_submission(state: State, viewer: Viewer, round_id: Str) -> Submission {
-  stored = error.found(state.submissions.get((round_id, viewer.reader.owner)))
-  error.found(stored.read(viewer.reader))
+pub fn own_submission(state: State, viewer: Viewer, round_id: Str) -> Submission? {
+  stored = try state.submissions.get((round_id, viewer.reader.owner))
+  try stored.read(viewer.reader)
 }
 
 // Opens all of a round's submissions so that they can be matched. package.stet lets only

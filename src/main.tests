@@ -168,6 +168,35 @@ test "a party who is taken out of a round starts afresh if they come back" with 
   })
 }
 
+test "a submission can be sent back as it was saved, though it names someone who has left"
+    with scenarios {
+  with_server(() => {
+    round = open_round()
+    (ann, bo, nina) = round.add_trio("ann", "bo", "nina")
+    (sender, leaver) = [(ann, bo), (ann, nina), (nina, bo)][each(0..3)]
+    path = "{round.path}/submission"
+    saved = sender.client.get(path).body
+    round.take_out(leaver)
+    expect sender.client.get(path).body == saved
+    expect sender.client.put(path, saved).status() == 204
+    expect sender.client.get(path).body == saved
+  })
+}
+
+test "someone who has left can stay in a ranking, but can't be added to one" with scenarios {
+  with_server(() => {
+    round = open_round()
+    (ann, bo, _) = round.add_trio("ann", "bo", "nina")
+    cy = round.add("cy", "family")
+    round.take_out(bo)
+    expect round.submit(cy, :family(family([], [bo.id]))).text_at("field") == "ranked_families"
+    expect round.submit(ann, :family(family([bo.id], []))).text_at("field") == "ranked_nannies"
+    expect round.submit(ann, :family(family([], [cy.id, bo.id]))).status() == 204
+    expect round.submit(ann, :family(family([], [cy.id]))).status() == 204
+    expect round.submit(ann, :family(family([], [bo.id]))).text_at("field") == "ranked_families"
+  })
+}
+
 // Nina can take Ann with either Bo or Cy. If Bo's ranking counts both Xia and Yan, the trio with
 // him has regrets of 0, 0 and 2, and loses to the one with Cy, which has 1, 1 and 0.
 test "someone who has left a round no longer counts toward anyone's regret" with scenarios {

@@ -5,7 +5,8 @@ import server/http { Created, Reply, Request, Response, SignedIn, Staff }
 import server/verbs { Verbs }
 import ./access
 import ./rounds
-import ./state { database, Party, Role }
+import ./state { database, Party }
+import ./submission { Role }
 
 pub fn add_routes(edit router: http.Router<Text>) {
   router.write("POST /rounds/:round/parties", enroll)

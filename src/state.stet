@@ -3,7 +3,7 @@ import server/private_rows { Private }
 import server/saved_state { Tx }
 import server/store
 import ./matching { Proposal }
-import ./submission { Submission }
+import ./submission { Role, Submission }
 
 // The role of the agency's accounts. Families and nannies have role 0.
 pub const agency_role = 1
@@ -26,8 +26,6 @@ pub RoundIndexes is store.Indexes<Text, Round> {
     if round.stage is :open { @closing.add(round.closes_at) }
   }
 }
-
-pub type Role = family | nanny
 
 // A member whom the agency has enrolled in a round.
 pub data Party {

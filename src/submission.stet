@@ -61,10 +61,19 @@ pub data Nanny {
   avoids_pets: Pets = [],
 }
 
+pub type Role = family | nanny
+
 pub type Submission = family(Family) | nanny(Nanny)
 pub Submission is Json { tag = :member("role") }
 pub Family is Json
 pub Nanny is Json
+
+pub fn Submission.role(self) -> Role {
+  match self {
+    :family(_) => :family
+    :nanny(_) => :nanny
+  }
+}
 
 pub fn AgeRange.includes(self, child: Child) -> Bool {
   @min_months <= child.age_months <= @max_months
@@ -80,6 +89,15 @@ pub fn Family.infants_at(self, slot: Int) -> Int {
   claim result == workable.infants_at(self, slot)
 
   @children.count(child => child.age_months < infant_months and week.covers(child.hours, slot))
+}
+
+pub fn Submission.ranking_of(self, role: Role) -> [Text] {
+  match (self, role) {
+    (:family(family), :family) => family.ranked_families
+    (:family(family), :nanny) => family.ranked_nannies
+    (:nanny(nanny), :family) => nanny.ranked_families
+    (:nanny(_), :nanny) => []
+  }
 }
 
 pub fn Family.has_listed(self, nanny_id: Str, family_id: Str) -> Bool {

@@ -3,10 +3,10 @@ import error
 import server/http { Request, Response, SignedIn }
 import server/private_rows { Private }
 import server/verbs { Verbs }
-import ./access
+import ./access { Viewer }
 import ./rounds
-import ./state { database, Role, State }
-import ./submission { Submission }
+import ./state { database, State }
+import ./submission { Role, Submission }
 
 pub fn add_routes(edit router: http.Router<Text>) {
   // allow(mass-assignment): a submission has only what its owner writes.
@@ -24,14 +24,21 @@ fn submit(
   database.write(request, caller, (state, tx) => {
     party = error.found(state.parties.get((round, tx.user_id)))
     rounds.check_open(error.found(state.rounds.get(round)), tx.now)
-    check_against_roster(state, round, tx.user_id, party.role, submission)
+    if submission.role() != party.role {
+      fail bad_field("role", "must be the role that you're enrolled in")
+    }
+
+    check_rankings(state, access.viewer_for(caller), round, submission)
     state.submissions.put((round, tx.user_id), Private(tx.user_id, submission))
     http.empty(204)
   })
 }
 
 fn show(caller: SignedIn<Text>, request: Request, round: Str) -> Submission {
-  database.read(request, state => access.own_submission(state, access.viewer_for(caller), round))
+  database.read(
+    request,
+    state => error.found(access.own_submission(state, access.viewer_for(caller), round)),
+  )
 }
 
 fn withdraw(caller: SignedIn<Text>, request: Request, round: Str) -> Response {
@@ -43,29 +50,22 @@ fn withdraw(caller: SignedIn<Text>, request: Request, round: Str) -> Response {
   })
 }
 
-// This looks only at the roster, so a refusal says nothing of what anyone else has submitted.
-fn check_against_roster(
-  state: State,
-  round: Str,
-  own_id: Str,
-  own_role: Role,
-  submission: Submission,
-) {
-  match (own_role, submission) {
-    (:family, :family(family)) => {
-      check_ranking(state, round, own_id, family.ranked_nannies, :nanny)
-      check_ranking(state, round, own_id, family.ranked_families, :family)
-    }
-    (:nanny, :nanny(nanny)) => check_ranking(state, round, own_id, nanny.ranked_families, :family)
-    else => fail bad_field("role", "must be the role that you're enrolled in")
-  }
-}
+// This looks only at the roster and the sender's own submission, so a refusal says nothing of what
+// anyone else has submitted.
+fn check_rankings(state: State, viewer: Viewer, round: Str, submission: Submission) {
+  saved = access.own_submission(state, viewer, round)
+  for role in [Role.nanny, :family] {
+    is_allowed = submission.ranking_of(role).all(id => {
+      // An id may stay after its owner has left, so that what was saved can be sent back.
+      if saved is some(earlier) and earlier.ranking_of(role).has(id) { return true }
+      id != viewer.id() and state.parties.get((round, id))?.role == role
+    })
 
-fn check_ranking(state: State, round: Str, own_id: Str, ranking: [Text], role: Role) {
-  if ranking.all(id => id != own_id and state.parties.get((round, id))?.role == role) { return }
-  match role {
-    :family => fail bad_field("ranked_families", "must list only other families in this round")
-    :nanny => fail bad_field("ranked_nannies", "must list only nannies in this round")
+    if is_allowed { continue }
+    match role {
+      :family => fail bad_field("ranked_families", "must list only other families in this round")
+      :nanny => fail bad_field("ranked_nannies", "must list only nannies in this round")
+    }
   }
 }
 
