@@ -50,10 +50,10 @@ pub fn own_submission(state: State, viewer: Viewer, round_id: Str) -> Submission
 
 // Opens all of a round's submissions so that they can be matched. package.stet lets only
 // closing.stet call this.
-pub fn unseal(state: State, round_id: Str) -> List<(Text, Submission)> {
+pub fn unseal(state: State, round_id: Str) -> Map<Text, Submission> {
   require state.rounds.get(round_id)?.stage == :matching
 
-  state.submissions.all().under(round_id).to_list().map((((_, id), stored)) => {
+  Map.of(state.submissions.all().under(round_id).to_list(), (((_, id), stored)) => {
     (id, stored.read(private_rows.read_as(id)) else panic("a submission is under its owner's id"))
   })
 }

@@ -9,7 +9,6 @@ import server/saved_state { Tx }
 import ./access
 import ./fairness { Roster }
 import ./matching { Matching }
-import ./pool { Pool }
 import ./state { database, State }
 
 // Each job is the id of a round.
@@ -42,12 +41,7 @@ data Attempt { submission_count: Int, found: Matching }
 fn match_round(job: jobs.Job<Text>) -> Attempt {
   state = database.state()
   (submissions, roster) = (access.unseal(state, job.value), roster_of(state, job.value))
-  found = cores.compute(() => {
-    var pool = Pool { roster }
-    for (id, submission) in submissions { pool.add(id, submission) }
-    matching.match_pool(pool)
-  })
-
+  found = cores.compute(() => matching.match_submissions(submissions, roster))
   Attempt {
     submission_count: submissions.size,
     found: found else fail error.other("matching was interrupted"),

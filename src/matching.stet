@@ -1,9 +1,11 @@
 // Turns a round's submissions into proposals. The search only suggests which offers to make, so
 // that none of the claims here depends on it.
-import ./fairness { Candidate }
+import ./fairness { Candidate, Roster }
 import ./pool { Offer, Pool, Trio }
 import ./schedule { Block }
 import ./search
+import ./submission { Family, Nanny, Submission }
+import ./workable { family_in, nanny_in }
 
 // A few seconds' work.
 pub const max_search_steps = 50_000_000
@@ -11,11 +13,49 @@ pub const max_search_steps = 50_000_000
 pub data Proposal { offer: Offer, schedule: List<Block> }
 pub data Matching { proposals: List<Proposal>, is_fairest: Bool }
 
+pub spec fn Proposal.is_sound_for(self, host: Family, guest: Family, nanny: Nanny) -> Bool {
+  @offer.is_workable_for(host, guest, nanny) and schedule.is_schedule_for(@schedule, host, guest)
+}
+
+// What its members submitted, if they all did so in the role that the trio gives them.
+spec fn terms_of(trio: Trio, submissions: Map<Text, Submission>) -> (Family, Family, Nanny)? {
+  (
+    try family_in(submissions.get(trio.host)),
+    try family_in(submissions.get(trio.guest)),
+    try nanny_in(submissions.get(trio.nanny)),
+  )
+}
+
+// Every proposal is sound, nobody is in two, and no three who could share are all left out.
+pub spec fn Matching.is_for(self, submissions: Map<Text, Submission>) -> Bool {
+  every proposal in @proposals {
+    terms_of(proposal.offer.trio, submissions) is some((host, guest, nanny))
+      and proposal.is_sound_for(host, guest, nanny)
+  }
+    and every i, proposal in @proposals {
+      every j in 0..i {
+        not @proposals[j].offer.trio.shares_a_member(proposal.offer.trio)
+      }
+    }
+    and every offer: Offer {
+      if terms_of(offer.trio, submissions) is some((host, guest, nanny))
+          and offer.is_workable_for(host, guest, nanny) {
+        any proposal in @proposals { proposal.offer.trio.shares_a_member(offer.trio) }
+      }
+    }
+}
+
+pub fn match_submissions(submissions: Map<Text, Submission>, roster: Roster) -> Matching {
+  claim result.is_for(submissions)
+
+  match_pool(Pool(submissions, roster))
+}
+
 spec fn is_sound(proposal: Proposal, pool: Pool) -> Bool {
   host = pool.families.get(proposal.offer.trio.host) else return false
   guest = pool.families.get(proposal.offer.trio.guest) else return false
-  pool.is_workable(proposal.offer)
-    and schedule.is_schedule_for(proposal.schedule, host.family, guest.family)
+  carer = pool.nannies.get(proposal.offer.trio.nanny) else return false
+  proposal.is_sound_for(host.family, guest.family, carer.nanny)
 }
 
 pub fn match_pool(pool: Pool, max_steps: Int = max_search_steps) -> Matching {
@@ -24,14 +64,14 @@ pub fn match_pool(pool: Pool, max_steps: Int = max_search_steps) -> Matching {
   // Nobody is in two trios.
   claim every i, proposal in result.proposals {
     every j in 0..i {
-      not result.proposals[j].offer.trio.overlaps(proposal.offer.trio)
+      not result.proposals[j].offer.trio.shares_a_member(proposal.offer.trio)
     }
   }
 
   // No three who could share are all left out.
   claim every offer: Offer {
     if pool.is_workable(offer) {
-      any proposal in result.proposals { proposal.offer.trio.overlaps(offer.trio) }
+      any proposal in result.proposals { proposal.offer.trio.shares_a_member(offer.trio) }
     }
   }
 
@@ -46,11 +86,11 @@ pub fn match_pool(pool: Pool, max_steps: Int = max_search_steps) -> Matching {
 fn without_overlaps(offers: [Offer]) -> List<Offer> {
   claim every kept in result { offers.has(kept) }
   claim every i, kept in result {
-    every j in 0..i { not result[j].trio.overlaps(kept.trio) }
+    every j in 0..i { not result[j].trio.shares_a_member(kept.trio) }
   }
 
   claim every offer in offers {
-    any kept in result { kept.trio.overlaps(offer.trio) }
+    any kept in result { kept.trio.shares_a_member(offer.trio) }
   }
 
   var chosen = List<Offer>()

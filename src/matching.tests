@@ -1,4 +1,3 @@
-import ./fairness { Roster }
 import ./model
 import ./samples { family, nanny }
 import ./submission { Family }
@@ -60,12 +59,12 @@ test "random rounds are matched and priced as the plain model says" {
   var contested_rounds = 0
   for seed in 0..300 {
     world = model.random_world(seed)
-    var pool = Pool {}
+    var submissions = Map<Text, Submission>()
     var levels = List.filled(world.families.size + world.nannies.size, model.unplaced)
-    for at, entry in world.families { pool.add("{at}", :family(entry)) }
-    for at, entry in world.nannies { pool.add("{world.families.size + at}", :nanny(entry)) }
+    for at, entry in world.families { submissions["{at}"] = :family(entry) }
+    for at, entry in world.nannies { submissions["{world.families.size + at}"] = :nanny(entry) }
 
-    found = match_pool(pool)
+    found = match_submissions(submissions, Roster {})
     for proposal in found.proposals {
       Offer { trio, quote } = proposal.offer
       [carer, host, guest] =

@@ -1,14 +1,39 @@
 // Everyone who submitted in a round, and the trios that they could form.
 import ./fairness { Roster }
-import ./submission { Submission }
+import ./submission { Family, Nanny, Submission }
 import ./quotes { Carer, Household, Quote }
-import ./workable
+import ./workable { family_in, nanny_in }
 
 // The families and nannies are by member id.
 pub data Pool {
   families: Map<Text, Household> = Map(),
   nannies: Map<Text, Carer> = Map(),
   roster: Roster = Roster {},  // those above, and the parties who submitted nothing
+}
+
+// Whether the pool has all of these submissions as they are, and no others.
+pub spec fn Pool.holds(self, submissions: Map<Text, Submission>) -> Bool {
+  every id: Text {
+    @families.get(id)?.family == family_in(submissions.get(id))
+      and @nannies.get(id)?.nanny == nanny_in(submissions.get(id))
+  }
+}
+
+pub fn Pool.new(submissions: Map<Text, Submission>, roster: Roster) -> Pool {
+  claim result.holds(submissions)
+
+  var pool = Pool { roster }
+  for id, submission in submissions {
+    invariant every other: Text {
+      added = if _rest.has(other) { none } else { submissions.get(other) }
+      pool.families.get(other)?.family == family_in(added)
+        and pool.nannies.get(other)?.nanny == nanny_in(added)
+    }
+
+    pool.add(id, submission)
+  }
+
+  pool
 }
 
 pub fn Pool.add(edit self, id: Str, submission: Submission) {
@@ -31,21 +56,34 @@ pub fn Trio.members(self) -> List<Text> { [@nanny, @host, @guest] }
 
 pub fn Trio.has(self, id: Str) -> Bool { id == @nanny or id == @host or id == @guest }
 
+// Claims use these two, so that they don't rest on `has` and `overlaps`.
+pub spec fn Trio.includes(self, id: Str) -> Bool { @nanny == id or @host == id or @guest == id }
+
+pub spec fn Trio.shares_a_member(self, other: Trio) -> Bool {
+  @includes(other.nanny) or @includes(other.host) or @includes(other.guest)
+}
+
 pub fn Trio.overlaps(self, other: Trio) -> Bool {
+  claim result == @shares_a_member(other)
+
   other.has(@nanny) or other.has(@host) or other.has(@guest)
 }
 
 pub data Offer { trio: Trio, quote: Quote }
 
-pub spec fn Pool.is_workable(self, offer: Offer) -> Bool {
-  Offer { trio, quote } = offer
-  host = @families.get(trio.host)?.family else return false
-  guest = @families.get(trio.guest)?.family else return false
-  nanny = @nannies.get(trio.nanny)?.nanny else return false
+pub spec fn Offer.is_workable_for(self, host: Family, guest: Family, nanny: Nanny) -> Bool {
+  Offer { trio, quote } = self
   workable.have_listed_each_other(trio.host, host, trio.guest, guest, trio.nanny, nanny)
     and workable.can_share(host, guest, nanny)
     and quote.is_for(host, guest, nanny)
     and workable.is_affordable(quote.price, host, guest, nanny)
+}
+
+pub spec fn Pool.is_workable(self, offer: Offer) -> Bool {
+  host = @families.get(offer.trio.host)?.family else return false
+  guest = @families.get(offer.trio.guest)?.family else return false
+  nanny = @nannies.get(offer.trio.nanny)?.nanny else return false
+  offer.is_workable_for(host, guest, nanny)
 }
 
 // Returns every workable trio. Three members are in it twice if either family could host.

@@ -2,8 +2,16 @@
 // are proved against this, so it's written to be read, and none of it runs. It takes only types
 // from the code: a function or a constant that both used could be wrong in both.
 import ./pricing { Price }
-import ./submission { Family, Nanny }
+import ./submission { Family, Nanny, Submission }
 import ./week { Span }
+
+pub spec fn family_in(submission: Submission?) -> Family? {
+  if submission is some(:family(family)) { family } else { none }
+}
+
+pub spec fn nanny_in(submission: Submission?) -> Nanny? {
+  if submission is some(:nanny(nanny)) { nanny } else { none }
+}
 
 // Slots number the week's quarter hours from 00:00 on Monday, 96 to a day and 672 in all.
 pub spec fn is_during(span: Span, slot: Int) -> Bool {
