@@ -52,8 +52,24 @@ pub fn own_submission(state: State, viewer: Viewer, round_id: Str) -> Submission
 // closing.stet call this.
 pub fn unseal(state: State, round_id: Str) -> Map<Text, Submission> {
   require state.rounds.get(round_id)?.stage == :matching
+  claim every id: Text { result.get(id) == state.submitted(round_id, id) }
 
-  Map.of(state.submissions.all().under(round_id).to_list(), (((_, id), stored)) => {
-    (id, stored.read(private_rows.read_as(id)) else panic("a submission is under its owner's id"))
-  })
+  var opened = Map<Text, Submission>()
+  keys = state.submissions.all().under(round_id).keys()
+  prove every key in keys { key.0 == round_id }
+  prove every id: Text {
+    if state.submissions.row((round_id, id)) is not none { keys.has((round_id, id)) }
+  }
+
+  for done, key in keys {
+    invariant every id: Text {
+      opened.get(id)
+        == if keys[..done].has((round_id, id)) { state.submitted(round_id, id) } else { none }
+    }
+
+    opened[key.1] = state.submissions.get(key)?.read(private_rows.read_as(key.1))
+      else panic("a submission is under its owner's id")
+  }
+
+  opened
 }

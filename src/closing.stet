@@ -9,7 +9,9 @@ import server/saved_state { Tx }
 import ./access
 import ./fairness { Roster }
 import ./matching { Matching }
+import ./pool { Trio }
 import ./state { database, State }
+import ./submission { Submission }
 
 // Each job is the id of a round.
 data Matchings {}
@@ -29,6 +31,8 @@ pub fn add_work(edit router: http.Router<Text>) {
 }
 
 pub fn close(edit state: State, edit tx: Tx, id: Str) {
+  require state.rounds.get(id)?.stage == :open
+
   var round = state.rounds.get(id) else panic("only a round that exists is closed")
   round.stage = :matching
   round.closes_at = min(round.closes_at, tx.now)
@@ -36,19 +40,21 @@ pub fn close(edit state: State, edit tx: Tx, id: Str) {
   Matchings {}.add(edit tx, id, id)
 }
 
-data Attempt { submission_count: Int, found: Matching }
+// A matching, with the submissions that it was made from.
+type Attempt { submissions: Map<Text, Submission>, found: Matching }
+  claim @found.is_for(@submissions)
 
-fn match_round(job: jobs.Job<Text>) -> Attempt {
-  state = database.state()
-  (submissions, roster) = (access.unseal(state, job.value), roster_of(state, job.value))
-  found = cores.compute(() => matching.match_submissions(submissions, roster))
-  Attempt {
-    submission_count: submissions.size,
-    found: found else fail error.other("matching was interrupted"),
-  }
+fn Attempt.new(take submissions: Map<Text, Submission>, roster: Roster) -> Attempt {
+  Attempt { found: matching.match_submissions(submissions, roster), submissions }
 }
 
-fn roster_of(state: State, round_id: Str) -> Roster {
+fn match_round(job: jobs.Job<Text>) -> Attempt {
+  (submissions, roster) = entries_of(database.state(), job.value)
+  cores.compute(() => Attempt(submissions, roster))
+    else fail error.other("matching was interrupted")
+}
+
+fn entries_of(state: State, round_id: Str) -> (Map<Text, Submission>, Roster) {
   var roster = Roster {}
   for ((_, id), party) in state.parties.all().under(round_id).to_list() {
     match party.role {
@@ -57,21 +63,45 @@ fn roster_of(state: State, round_id: Str) -> Roster {
     }
   }
 
-  roster
+  (access.unseal(state, round_id), roster)
 }
 
 fn save(edit state: State, edit _tx: Tx, id: Text, attempt: Attempt) {
+  claim if succeeds and (old state).is_valid() { state.is_valid() }
+
   // After closing, submissions can only be lost, with a deleted account. Failing starts the job
   // again.
-  Attempt { submission_count, found } = attempt
-  if state.submissions.count_under(id) != submission_count {
+  Attempt { submissions, found } = attempt
+  if access.unseal(state, id) != submissions {
     fail error.other("someone left while the round was being matched")
+  }
+
+  prove every member: Text { submissions.get(member) == state.submitted(id, member) }
+  prove every proposal in found.proposals {
+    state.terms_of(id, proposal.offer.trio) is some((host, guest, nanny))
+      and proposal.is_sound_for(host, guest, nanny)
   }
 
   var round = state.rounds.get(id) else panic("a round is never removed")
   round.stage = :matched(found.is_fairest)
   state.rounds.put(id, round)
-  for proposal in found.proposals {
+  for done, proposal in found.proposals {
+    invariant every round_id: Text, nanny: Text {
+      if state.proposals.row((round_id, nanny)) is some(saved) {
+        identical(
+          state.proposals.row((round_id, nanny)),
+          (old state).proposals.row((round_id, nanny)),
+        )
+          or (round_id == id
+            and saved.offer.trio.nanny == nanny
+            and found.proposals[..done].has(saved))
+      }
+    }
+
     state.proposals.insert((id, proposal.offer.trio.nanny), proposal)
+  }
+
+  prove every round_id: Text, trio: Trio {
+    state.terms_of(round_id, trio) == (old state).terms_of(round_id, trio)
   }
 }

@@ -1,9 +1,13 @@
 // The stored data, and the rules that every change to it has to pass.
+part valid
+
 import server/private_rows { Private }
 import server/saved_state { Tx }
 import server/store
 import ./matching { Proposal }
-import ./submission { Role, Submission }
+import ./pool { Trio }
+import ./submission { Family, Nanny, Role, Submission }
+import ./workable { family_in, nanny_in }
 
 // The role of the agency's accounts. Families and nannies have role 0.
 pub const agency_role = 1
@@ -70,20 +74,34 @@ pub const database = saved_state.Database<State>.new()
 // Deletes a removed member's rows, and any proposal that has them, since it shows their hours and
 // pay. The library calls it as that member.
 pub fn State.remove_member(edit self, edit tx: Tx, _member_id: Str) {
+  claim if (old self).is_valid() { @is_valid() }
+
   // A new table won't compile until it's listed here.
   State { rounds: _, parties: _, submissions: _, proposals: _ } = self
 
-  for key in @parties.all_with_key(it => it.member, tx.user_id).keys() {
-    if @proposals.find(it => it.party, key) is some((proposal_key, proposal)) {
-      @proposals.remove(proposal_key)
-      for id in proposal.offer.trio.members() {
-        _ = @parties.update((key.0, id), party => { party.has_lost_trio = true })
-      }
-    }
+  for (round, _) in @parties.all_with_key(it => it.member, tx.user_id).keys() {
+    invariant if (old self).is_valid() { @is_valid() }
 
-    @parties.remove(key)
-    @submissions.remove(key)
+    @leave(round, tx.user_id)
   }
+}
+
+fn State.leave(edit self, round: Str, id: Str) {
+  claim if (old self).is_valid() { @is_valid() }
+
+  if @proposals.find(it => it.party, (round, id)) is some((key, proposal)) {
+    @proposals.remove(key)
+    for member in proposal.offer.trio.members() {
+      _ = @parties.update((round, member), party => { party.has_lost_trio = true })
+    }
+  }
+
+  prove every nanny: Text {
+    if @proposals.row((round, nanny)) is some(left) { not left.offer.trio.includes(id) }
+  }
+
+  @parties.remove((round, id))
+  @submissions.remove((round, id))
 }
 
 pub State is saved_state.Stored {
@@ -153,5 +171,9 @@ pub State is saved_state.Stored {
       "a proposal is made at matching, and stays until a member leaves",
       made_at_matching,
     )
+
+    if not tx.skips_proof {
+      proved require if before.is_valid() { after.is_valid() }
+    }
   }
 }
