@@ -9,7 +9,6 @@ import server/saved_state { Tx }
 import ./access
 import ./fairness { Roster }
 import ./matching { Matching }
-import ./pool { Trio }
 import ./state { database, State }
 import ./submission { Submission }
 
@@ -67,8 +66,6 @@ fn entries_of(state: State, round_id: Str) -> (Map<Text, Submission>, Roster) {
 }
 
 fn save(edit state: State, edit _tx: Tx, id: Text, attempt: Attempt) {
-  claim if succeeds and (old state).is_valid() { state.is_valid() }
-
   // After closing, submissions can only be lost, with a deleted account. Failing starts the job
   // again.
   Attempt { submissions, found } = attempt
@@ -76,32 +73,5 @@ fn save(edit state: State, edit _tx: Tx, id: Text, attempt: Attempt) {
     fail error.other("someone left while the round was being matched")
   }
 
-  prove every member: Text { submissions.get(member) == state.submitted(id, member) }
-  prove every proposal in found.proposals {
-    state.terms_of(id, proposal.offer.trio) is some((host, guest, nanny))
-      and proposal.is_sound_for(host, guest, nanny)
-  }
-
-  var round = state.rounds.get(id) else panic("a round is never removed")
-  round.stage = :matched(found.is_fairest)
-  state.rounds.put(id, round)
-  for done, proposal in found.proposals {
-    invariant every round_id: Text, nanny: Text {
-      if state.proposals.row((round_id, nanny)) is some(saved) {
-        identical(
-          state.proposals.row((round_id, nanny)),
-          (old state).proposals.row((round_id, nanny)),
-        )
-          or (round_id == id
-            and saved.offer.trio.nanny == nanny
-            and found.proposals[..done].has(saved))
-      }
-    }
-
-    state.proposals.insert((id, proposal.offer.trio.nanny), proposal)
-  }
-
-  prove every round_id: Text, trio: Trio {
-    state.terms_of(round_id, trio) == (old state).terms_of(round_id, trio)
-  }
+  state.save_matching(id, found, proof_only(submissions))
 }

@@ -18,7 +18,7 @@ pub spec fn Proposal.is_sound_for(self, host: Family, guest: Family, nanny: Nann
 }
 
 // What its members submitted, if they all did so in the role that the trio gives them.
-spec fn terms_of(trio: Trio, submissions: Map<Text, Submission>) -> (Family, Family, Nanny)? {
+pub spec fn terms_of(trio: Trio, submissions: Map<Text, Submission>) -> (Family, Family, Nanny)? {
   (
     try family_in(submissions.get(trio.host)),
     try family_in(submissions.get(trio.guest)),

@@ -45,8 +45,7 @@ fn remove(agency: Staff<Text>, request: Request, round: Str, party: Str) -> Resp
   database.write(request, agency, (state, tx) => {
     _ = error.found(state.parties.get((round, party)))
     rounds.check_open(error.found(state.rounds.get(round)), tx.now)
-    state.parties.remove((round, party))
-    state.submissions.remove((round, party))
+    state.remove_party(round, party)
     http.empty(204)
   })
 }

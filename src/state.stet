@@ -1,11 +1,11 @@
 // The stored data, and the rules that every change to it has to pass.
-part valid
+part valid, proofs/valid
 
 import server/private_rows { Private }
 import server/saved_state { Tx }
 import server/store
-import ./matching { Proposal }
-import ./pool { Trio }
+import ./matching { Matching, Proposal }
+import ./pool { Offer, Trio }
 import ./submission { Family, Nanny, Role, Submission }
 import ./workable { family_in, nanny_in }
 
@@ -82,26 +82,69 @@ pub fn State.remove_member(edit self, edit tx: Tx, _member_id: Str) {
   for (round, _) in @parties.all_with_key(it => it.member, tx.user_id).keys() {
     invariant if (old self).is_valid() { @is_valid() }
 
-    @leave(round, tx.user_id)
+    @dissolve_trio_of(round, tx.user_id)
+    @remove_party(round, tx.user_id)
   }
 }
 
-fn State.leave(edit self, round: Str, id: Str) {
-  claim if (old self).is_valid() { @is_valid() }
+fn State.dissolve_trio_of(edit self, round: Str, id: Str) {
+  claim if (old self).is_valid() { @is_valid() and not @has_trio(round, id) }
 
-  if @proposals.find(it => it.party, (round, id)) is some((key, proposal)) {
-    @proposals.remove(key)
-    for member in proposal.offer.trio.members() {
-      _ = @parties.update((round, member), party => { party.has_lost_trio = true })
-    }
+  (key, proposal) = @proposals.find(it => it.party, (round, id)) else return
+  members = proposal.offer.trio.members()
+  for done, member in members {
+    invariant has_marked(old self, self, round, members[..done])
+
+    _ = @parties.update((round, member), party => { party.has_lost_trio = true })
   }
 
-  prove every nanny: Text {
-    if @proposals.row((round, nanny)) is some(left) { not left.offer.trio.includes(id) }
+  @proposals.remove(key)
+  proof if (old self).is_valid() {
+    dissolving_keeps_valid(old self, self, round, proposal.offer.trio)
   }
+}
+
+// Their submission goes with them.
+pub fn State.remove_party(edit self, round: Str, id: Str) {
+  claim if (old self).is_valid() and not (old self).has_trio(round, id) { @is_valid() }
 
   @parties.remove((round, id))
   @submissions.remove((round, id))
+}
+
+// Whether the round is waiting for a matching, and this one is for the submissions that it has.
+pub spec fn State.is_ready_for(
+  self,
+  round: Str,
+  found: Matching,
+  submissions: Map<Text, Submission>,
+) -> Bool {
+  @rounds.row(round)?.stage == :matching
+    and found.is_for(submissions)
+    and every id: Text { submissions.get(id) == @submitted(round, id) }
+}
+
+pub fn State.save_matching(
+  edit self,
+  round_id: Str,
+  found: Matching,
+  submissions: ProofOnly<Map<Text, Submission>>,
+) {
+  proved require @is_ready_for(round_id, found, submissions)
+  claim if (old self).is_valid() { @is_valid() }
+
+  var round = @rounds.get(round_id) else panic("a round is never removed")
+  round.stage = :matched(found.is_fairest)
+  @rounds.put(round_id, round)
+  for done, proposal in found.proposals {
+    invariant has_added(old self, self, round_id, found.proposals[..done])
+
+    @proposals.insert((round_id, proposal.offer.trio.nanny), proposal)
+  }
+
+  proof if (old self).is_valid() {
+    matching_keeps_valid(old self, self, round_id, found, submissions)
+  }
 }
 
 pub State is saved_state.Stored {

@@ -33,9 +33,70 @@ pub spec fn State.proposals_are_sound(self) -> Bool {
   }
 }
 
+pub spec fn State.has_trio(self, round: Str, id: Str) -> Bool {
+  any nanny: Text {
+    @proposals.row((round, nanny)) is some(proposal) and proposal.offer.trio.includes(id)
+  }
+}
+
+pub spec fn State.has_lost_trio(self, round: Str, id: Str) -> Bool {
+  @parties.row((round, id))?.has_lost_trio == true
+}
+
+pub spec fn State.was_placed(self, round: Str, id: Str) -> Bool {
+  @has_trio(round, id) or @has_lost_trio(round, id)
+}
+
+// The first half of rule 5.
+pub spec fn State.nobody_has_two_trios(self) -> Bool {
+  every round: Text, first: Text, second: Text {
+    if @proposals.row((round, first)) is some(one)
+        and @proposals.row((round, second)) is some(other) {
+      first == second or not one.offer.trio.shares_a_member(other.offer.trio)
+    }
+  }
+}
+
+// The second half. A round isn't matched again, so a trio that has dissolved still counts.
+pub spec fn State.no_trio_is_left_out(self) -> Bool {
+  every round: Text, offer: Offer {
+    trio = offer.trio
+    if @is_matched(round)
+        and @terms_of(round, trio) is some((host, guest, nanny))
+        and offer.is_workable_for(host, guest, nanny) {
+      @was_placed(round, trio.host)
+        or @was_placed(round, trio.guest)
+        or @was_placed(round, trio.nanny)
+    }
+  }
+}
+
+// A member is only marked as having lost their trio after matching, and then has none.
+pub spec fn State.lost_trios_are_gone(self) -> Bool {
+  every round: Text, id: Text {
+    if @has_lost_trio(round, id) { @is_matched(round) and not @has_trio(round, id) }
+  }
+}
+
+// Whoever has a submission is in its round, in the role that it's for.
+pub spec fn State.submitters_are_enrolled(self) -> Bool {
+  every round: Text, id: Text {
+    if @submissions.row((round, id)) is not none {
+      match (@submitted(round, id), @parties.row((round, id))?.role) {
+        (some(:family(_)), some(:family)) | (some(:nanny(_)), some(:nanny)) => true
+        else => false
+      }
+    }
+  }
+}
+
 pub spec fn State.is_valid(self) -> Bool {
   opaque
   @proposals_are_sound()
+    and @nobody_has_two_trios()
+    and @no_trio_is_left_out()
+    and @lost_trios_are_gone()
+    and @submitters_are_enrolled()
 }
 
 pub proof fn new_state_is_valid() { claim State {}.is_valid() }
