@@ -181,7 +181,9 @@ pub State is saved_state.Stored {
     // Someone who deletes their account takes their submission with them, however late it is.
     in_time = submissions.all_changes(before.submissions, (key, _, new) => {
       if new is none and key.1 == tx.user_id and not parties.has(key) { return true }
-      before.rounds.get(key.0) is some(round) and round.is_open(tx.now)
+
+      // This doesn't call `is_open`, or a slip there would change the rule along with the routes.
+      before.rounds.get(key.0) is some(round) and round.stage is :open and tx.now < round.closes_at
     })
 
     kept_in_time = tx.keeps_rule("submissions don't change after closing", in_time)
@@ -196,7 +198,29 @@ pub State is saved_state.Stored {
       }
     })
 
-    tx.guard_rule("a round closes and is matched just once", in_order)
+    kept_in_order = tx.keeps_rule("a round closes and is matched just once", in_order)
+    proved require kept_in_order
+
+    // Its stage may still be `open` then, so a later deadline would open the round again.
+    stays_closed = rounds.all_changes(before.rounds, (_, old_round, new_round) => {
+      deadline = old_round?.closes_at else return true
+      tx.now < deadline or new_round?.closes_at == deadline
+    })
+
+    kept_closed = tx.keeps_rule("a deadline that has passed isn't moved", stays_closed)
+    proved require kept_closed
+
+    // After closing, a party can only leave, by deleting their account.
+    roster_is_fixed = parties.all_changes(before.parties, (key, old_party, new_party) => {
+      if old_party?.role == new_party?.role or (new_party is none and key.1 == tx.user_id) {
+        return true
+      }
+
+      before.rounds.get(key.0) is some(round) and round.stage is :open and tx.now < round.closes_at
+    })
+
+    kept_roster = tx.keeps_rule("the roster doesn't change after closing", roster_is_fixed)
+    proved require kept_roster
 
     made_at_matching = proposals.all_changes(
       before.proposals,
@@ -210,10 +234,11 @@ pub State is saved_state.Stored {
       },
     )
 
-    tx.guard_rule(
+    kept_proposals = tx.keeps_rule(
       "a proposal is made at matching, and stays until a member leaves",
       made_at_matching,
     )
+    proved require kept_proposals
 
     if not tx.skips_proof {
       proved require if before.is_valid() { after.is_valid() }

@@ -88,6 +88,36 @@ test "a round that has closed can't be reopened" {
     == "a round closes and is matched just once"
 }
 
+test "a deadline can't be put off once it has passed" {
+  later = Round { name: "Spring", closes_at: closing + 1h }
+  expect broken_rule(
+    open_round(),
+    "agency",
+    closing - 1ms,
+    state => state.rounds.put("spring", later),
+  ) == ""
+  expect broken_rule(open_round(), "agency", closing, state => state.rounds.put("spring", later))
+    == "a deadline that has passed isn't moved"
+}
+
+test "the roster doesn't change from the moment of closing" {
+  var before = open_round()
+  enroll(edit before, "ann")
+  (id, party) = each(
+    ("ann", none),
+    ("ann", some(Party { name: "ann", role: :nanny })),
+    ("bo", some(Party { name: "bo", role: :family })),
+  )
+  (now, rule) = each((closing - 1ms, ""), (closing, "the roster doesn't change after closing"))
+  expect broken_rule(before, "agency", now, state => {
+    if party is some(row) {
+      state.parties.put(("spring", id), row)
+    } else {
+      state.remove_party("spring", id)
+    }
+  }) == rule
+}
+
 test "proposals are only made as their round is matched" {
   var before = open_round()
   set_stage(edit before, each(Stage.open, Stage.matching, Stage.matched(true)))
