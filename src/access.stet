@@ -11,7 +11,7 @@ import ./submission { Submission }
 pub check Viewer { reader: Reader, is_agency: Bool }
 
 pub fn viewer_for(caller: http.SignedIn<Text>) -> Viewer {
-  claim result.reader.owner == caller.id
+  claim result.id() == caller.id
 
   Viewer { reader: private_rows.read_as(caller.id), is_agency: caller.role >= agency_role }
 }
@@ -36,10 +36,9 @@ pub fn own_party(state: State, viewer: Viewer, round_id: Str) -> Party {
 }
 
 pub fn own_proposal(state: State, viewer: Viewer, round_id: Str) -> Proposal? {
-  claim if result is some(proposal) { proposal.offer.trio.has(viewer.reader.owner) }
+  claim if result is some(proposal) { proposal.offer.trio.includes(viewer.id()) }
 
-  (_, proposal) = try state.proposals.find(it => it.party, (round_id, viewer.reader.owner))
-  proposal
+  state.proposal_of(round_id, viewer.id())
 }
 
 // The viewer's own submission. Being the agency makes no difference here.

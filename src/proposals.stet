@@ -1,15 +1,18 @@
 // The routes that show what came of a round. All three members of a trio see the same proposal,
 // which has nothing of anyone's rankings, budget or limits.
+part shown
+
 import error
 import json { Json }
 import server/http { Request, SignedIn, Staff }
 import server/verbs { Verbs }
-import ./access
+import ./access { Viewer }
 import ./matching { Proposal }
+import ./pool { Trio }
 import ./pricing { Share }
 import ./schedule { Block }
 import ./state { database, State }
-import ./submission { Money }
+import ./submission { Family, Money, Nanny }
 import ./week { Day, TimeOfDay }
 
 pub fn add_routes(edit router: http.Router<Text>) {
@@ -44,47 +47,87 @@ type Status = pending | proposed | unplaced | dissolved
 data Outcome is Json { status: Status, proposal: ProposalView? = none }
 
 fn show_own(caller: SignedIn<Text>, request: Request, round: Str) -> Outcome {
-  database.read(request, state => {
-    viewer = access.viewer_for(caller)
-    if access.own_party(state, viewer, round).has_lost_trio {
-      return Outcome { status: :dissolved }
-    }
+  database.read(request, state => outcome_for(state, access.viewer_for(caller), round))
+}
 
-    if access.round(state, viewer, round).stage is not :matched(_) {
-      return Outcome { status: :pending }
-    }
+fn outcome_for(state: State, viewer: Viewer, round: Str) -> Outcome {
+  spec id = viewer.id()
+  claim fails == (state.parties.row((round, id)) is none or state.rounds.row(round) is none)
+  claim if succeeds and state.is_valid() { result.status == status_of(state, round, id) }
+  claim if succeeds {
+    (result.proposal is not none) == (result.status is :proposed)
+  }
 
-    proposal = access.own_proposal(state, viewer, round) else return Outcome { status: :unplaced }
-    Outcome { status: :proposed, proposal: view_of(state, round, proposal) }
-  })
+  claim if succeeds and state.is_valid() and result.proposal is some(view) {
+    view.trio().includes(id) and view.is_saved_in(state, round)
+  }
+
+  stage = access.round(state, viewer, round).stage
+  if access.own_party(state, viewer, round).has_lost_trio { return Outcome { status: :dissolved } }
+  if stage is not :matched(_) { return Outcome { status: :pending } }
+  proposal = access.own_proposal(state, viewer, round) else return Outcome { status: :unplaced }
+  Outcome { status: :proposed, proposal: view_of(state, round, proposal) }
 }
 
 data PartyName { id: Text, name: Text }
 data Report is Json { is_fairest: Bool, proposals: List<ProposalView>, unplaced: List<PartyName> }
 
 fn list(_: Staff<Text>, request: Request, round: Str) -> Report {
-  database.read(request, state => {
-    :matched(is_fairest) = error.found(state.rounds.get(round)).stage
-      else fail error.conflict("The round hasn't been matched yet.", code: "pending")
-    unplaced = state.parties.all().under(round).to_list().filter_map(((key, party)) => {
-      if state.proposals.count_by(it => it.party, key) > 0 { return none }
-      PartyName { id: key.1, name: party.name }
-    })
+  database.read(request, state => report_on(state, round))
+}
 
-    proposals = state.proposals.all().under(round).values()
-    Report {
-      is_fairest,
-      proposals: proposals.map(proposal => view_of(state, round, proposal)),
-      unplaced,
+fn report_on(state: State, round: Str) -> Report {
+  claim succeeds == state.is_matched(round)
+  claim if succeeds {
+    state.rounds.row(round)?.stage == :matched(result.is_fairest)
+  }
+
+  claim if succeeds and state.is_valid() {
+    are_all_proposals(result.proposals, state, round)
+      and are_all_unplaced(result.unplaced, state, round)
+  }
+
+  :matched(is_fairest) = error.found(state.rounds.get(round)).stage
+    else fail error.conflict("The round hasn't been matched yet.", code: "pending")
+  Report { is_fairest, proposals: views_in(state, round), unplaced: unplaced_in(state, round) }
+}
+
+fn views_in(state: State, round: Str) -> List<ProposalView> {
+  claim if state.is_valid() { are_all_proposals(result, state, round) }
+
+  rows = state.proposals.all().under(round).to_list()
+  prove every (key, proposal) in rows {
+    key.0 == round and state.proposals.row((round, key.1)) == proposal
+  }
+
+  prove if state.is_valid() {
+    every (key, proposal) in rows { proposal.offer.trio.nanny == key.1 }
+  }
+
+  rows.map(((_, proposal)) => view_of(state, round, proposal))
+}
+
+fn unplaced_in(state: State, round: Str) -> List<PartyName> {
+  claim are_all_unplaced(result, state, round)
+
+  rows = state.parties.all().under(round).to_list()
+  prove every (key, party) in rows {
+    key.0 == round and state.parties.row((round, key.1)) == party
+  }
+
+  prove every id: Text {
+    if state.parties.row((round, id)) is not none {
+      any (key, _) in rows { key.1 == id }
     }
-  })
+  }
+
+  rows
+    .filter(((key, _)) => state.proposal_of(round, key.1) is none)
+    .map(((key, party)) => PartyName { id: key.1, name: party.name })
 }
 
 fn view_of(state: State, round: Str, proposal: Proposal) -> ProposalView {
-  claim result.host.id == proposal.offer.trio.host and result.guest.id == proposal.offer.trio.guest
-  claim result.host.weekly_cost == proposal.offer.quote.price.host.total
-  claim result.guest.weekly_cost == proposal.offer.quote.price.guest.total
-  claim result.nanny.weekly_pay == proposal.offer.quote.price.nanny_pay
+  claim result.shows(proposal) and result.has_names_from(state, round)
 
   (trio, usage, price) =
     (proposal.offer.trio, proposal.offer.quote.usage, proposal.offer.quote.price)

@@ -71,6 +71,17 @@ pub State is store.Tables
 
 pub const database = saved_state.Database<State>.new()
 
+pub fn State.proposal_of(self, round: Str, id: Str) -> Proposal? {
+  claim (result is not none) == @has_trio(round, id)
+  claim if result is some(proposal) { proposal.offer.trio.includes(id) }
+  claim if result is some(proposal) and @is_valid() {
+    @proposals.row((round, proposal.offer.trio.nanny)) == proposal
+  }
+
+  (_, proposal) = try @proposals.find(it => it.party, (round, id))
+  proposal
+}
+
 // Deletes a removed member's rows, and any proposal that has them, since it shows their hours and
 // pay. The library calls it as that member.
 pub fn State.remove_member(edit self, edit tx: Tx, _member_id: Str) {
