@@ -1,6 +1,6 @@
 // The routes that show what came of a round. All three members of a trio see the same proposal,
 // which has nothing of anyone's rankings, budget or limits.
-part shown
+part shown, promises, proofs/promises
 
 import error
 import json { Json }
@@ -14,6 +14,7 @@ import ./schedule { Block }
 import ./state { database, State }
 import ./submission { Family, Money, Nanny }
 import ./week { Day, TimeOfDay }
+import ./workable { children_at, is_within }
 
 pub fn add_routes(edit router: http.Router<Text>) {
   router.read("GET /rounds/:round/proposal", show_own)

@@ -1,0 +1,76 @@
+// What must never happen to a member, in terms of just what the trio submitted and what they're
+// shown. This is worded apart from workable.stet and pricing.stet, so it would notice a fault in
+// their rules.
+part of proposals
+
+spec fn needs_care(family: Family, slot: Int) -> Bool {
+  any child in family.children { is_within(child.hours, slot) }
+}
+
+spec fn BlockView.includes(self, slot: Int) -> Bool {
+  slot / 96 == Int(@day) and @from.quarter <= slot % 96 < @to.quarter
+}
+
+// A family isn't billed for an hour that its children don't need, or for more than it can afford.
+// Rounding adds under two cents.
+spec fn FamilyView.is_fair_to(self, family: Family, shared_hours: HourCount, nanny: Nanny) -> Bool {
+  needed = range_list(0, 672).count(slot => needs_care(family, slot))
+  @solo_hours.units + shared_hours.units == 25 * needed
+    and 200 * (@weekly_cost.units - 2)
+      < 2 * @solo_hours.units * nanny.solo_rate.units + shared_hours.units * nanny.shared_rate.units
+    and @solo_cost.units + @shared_cost.units == @weekly_cost.units
+    and 0 <= @weekly_cost <= family.weekly_budget
+}
+
+// The nanny isn't underpaid or overworked, and no money goes missing on its way to her.
+spec fn ProposalView.is_fair_to(self, nanny: Nanny) -> Bool {
+  solo_hours = @host.solo_hours.units + @guest.solo_hours.units
+  @nanny.weekly_pay.units == @host.weekly_cost.units + @guest.weekly_cost.units
+    and @nanny.weekly_pay >= nanny.min_weekly_pay
+    and 100 * @nanny.weekly_pay.units
+      >= solo_hours * nanny.solo_rate.units + @shared_hours.units * nanny.shared_rate.units
+    and @nanny.weekly_hours.units <= 100 * nanny.max_weekly_hours
+}
+
+// No child is left without care, and the nanny is never expected when she can't come, or with more
+// children than she takes.
+spec fn ProposalView.is_safe_at(
+  self,
+  slot: Int,
+  host: Family,
+  guest: Family,
+  nanny: Nanny,
+) -> Bool {
+  (not needs_care(host, slot)
+      or any block in @schedule { block.includes(slot) and block.host_children > 0 })
+    and (not needs_care(guest, slot)
+      or any block in @schedule { block.includes(slot) and block.guest_children > 0 })
+    and every block in @schedule {
+      if block.includes(slot) {
+        is_within(nanny.available, slot)
+          and block.host_children + block.guest_children <= nanny.max_children
+      }
+    }
+}
+
+spec fn ProposalView.harms_nobody(self, state: State, round: Str) -> Bool {
+  (host, guest, nanny) = state.terms_of(round, @trio()) else return false
+  @host.is_fair_to(host, @shared_hours, nanny)
+    and @guest.is_fair_to(guest, @shared_hours, nanny)
+    and @is_fair_to(nanny)
+    and every slot in 0..672 { @is_safe_at(slot, host, guest, nanny) }
+}
+
+// A member or the agency is only shown a view that `is_saved_in` the State.
+pub proof fn what_is_shown_harms_nobody(view: ProposalView, state: State, round: Str) {
+  require state.is_valid(), view.is_saved_in(state, round)
+  claim view.harms_nobody(state, round)
+
+  if state.proposals.row((round, view.nanny.id)) is some(saved)
+      and state.terms_of(round, view.trio()) is some((host, guest, nanny)) {
+    costs_are_fair(view, saved, host, guest, nanny)
+    prove every slot in 0..672 { view.is_safe_at(slot, host, guest, nanny) } by {
+      schedule_is_safe(view, saved, host, guest, nanny, slot)
+    }
+  }
+}

@@ -1,0 +1,54 @@
+// Why a sound proposal harms nobody.
+part of proposals
+
+proof fn hours_add_up(family: Family, other: Family, until: Int) {
+  require until >= 0
+  decreases until
+  claim range_list(0, until).count(slot => needs_care(family, slot))
+    == range_list(0, until)
+        .count(slot => children_at(family, slot) > 0 and children_at(other, slot) == 0)
+      + range_list(0, until)
+        .count(slot => children_at(family, slot) > 0 and children_at(other, slot) > 0)
+
+  if until > 0 { hours_add_up(family, other, until - 1) }
+}
+
+proof fn costs_are_fair(
+  view: ProposalView,
+  saved: Proposal,
+  host: Family,
+  guest: Family,
+  nanny: Nanny,
+) {
+  require view.shows(saved), saved.offer.is_workable_for(host, guest, nanny)
+  claim view.host.is_fair_to(host, view.shared_hours, nanny)
+  claim view.guest.is_fair_to(guest, view.shared_hours, nanny)
+  claim view.is_fair_to(nanny)
+
+  hours_add_up(host, guest, 672)
+  hours_add_up(guest, host, 672)
+  prove workable.shared_quarters(host, guest) == workable.shared_quarters(guest, host)
+  prove workable.quarters_worked(host, guest, 0, 672)
+    == workable.solo_quarters(host, guest)
+      + workable.solo_quarters(guest, host)
+      + workable.shared_quarters(host, guest)
+}
+
+proof fn schedule_is_safe(
+  view: ProposalView,
+  saved: Proposal,
+  host: Family,
+  guest: Family,
+  nanny: Nanny,
+  slot: Int,
+) {
+  require view.shows(saved), saved.is_sound_for(host, guest, nanny), 0 <= slot < 672
+  claim view.is_safe_at(slot, host, guest, nanny)
+
+  prove needs_care(host, slot) == (children_at(host, slot) > 0)
+  prove needs_care(guest, slot) == (children_at(guest, slot) > 0)
+  prove workable.is_safe_at(host, guest, nanny, slot)
+  prove every i, block in saved.schedule {
+    view.schedule[i].includes(slot) == workable.is_during(block.span, slot)
+  }
+}
