@@ -2,6 +2,7 @@
 import error
 import server/http
 import server/private_rows { Private, Reader }
+import server/saved_state { Tx }
 import server/store
 import ./matching { Proposal }
 import ./state { agency_role, Party, Round, State }
@@ -14,6 +15,13 @@ pub fn viewer_for(caller: http.SignedIn<Text>) -> Viewer {
   claim result.id() == caller.id
 
   Viewer { reader: private_rows.read_as(caller.id), is_agency: caller.role >= agency_role }
+}
+
+// The same for whoever a change is made for.
+pub fn writer_for(tx: Tx) -> Viewer {
+  claim result.id() == tx.user_id
+
+  Viewer { reader: private_rows.read_as(tx.user_id), is_agency: tx.role >= agency_role }
 }
 
 pub fn Viewer.id(self) -> Str { @reader.owner }
@@ -43,6 +51,8 @@ pub fn own_proposal(state: State, viewer: Viewer, round_id: Str) -> Proposal? {
 
 // The viewer's own submission. Being the agency makes no difference here.
 pub fn own_submission(state: State, viewer: Viewer, round_id: Str) -> Submission? {
+  claim result == state.submitted(round_id, viewer.id())
+
   stored = try state.submissions.get((round_id, viewer.reader.owner))
   try stored.read(viewer.reader)
 }

@@ -19,7 +19,7 @@ import ./submissions
 import ./state { agency_role, database }
 
 // A saved submission can only be read for its owner, once they've signed in, or to match its round.
-claim never uses private_rows.read_as except [access.viewer_for, access.unseal]
+claim never uses private_rows.read_as except [access.viewer_for, access.writer_for, access.unseal]
 
 fn add_routes(edit router: http.Router<Text>) {
   accounts.add_routes(edit router)

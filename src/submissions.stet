@@ -22,16 +22,55 @@ fn submit(
   submission: Submission,
 ) -> Response {
   database.write(request, caller, (state, tx) => {
-    party = error.found(state.parties.get((round, tx.user_id)))
-    rounds.check_open(error.found(state.rounds.get(round)), tx.now)
-    if submission.role() != party.role {
-      fail bad_field("role", "must be the role that you're enrolled in")
-    }
-
-    check_rankings(state, access.viewer_for(caller), round, submission)
-    state.submissions.put((round, tx.user_id), Private(tx.user_id, submission))
+    save(edit state, access.writer_for(tx), tx.now, round, submission)
     http.empty(204)
   })
+}
+
+// Whether this member may send this submission now.
+spec fn may_submit(state: State, id: Str, now: Moment, round_id: Str, sent: Submission) -> Bool {
+  round = state.rounds.row(round_id) else return false
+  party = state.parties.row((round_id, id)) else return false
+  saved = state.submitted(round_id, id)
+  round.stage is :open and now < round.closes_at and match sent {
+    :family(family) => party.role is :family
+      and may_rank(state, round_id, id, family.ranked_nannies, :nanny, saved)
+      and may_rank(state, round_id, id, family.ranked_families, :family, saved)
+    :nanny(nanny) =>
+      party.role is :nanny and may_rank(state, round_id, id, nanny.ranked_families, :family, saved)
+  }
+}
+
+spec fn may_rank(
+  state: State,
+  round: Str,
+  own_id: Str,
+  ranking: [Text],
+  role: Role,
+  saved: Submission?,
+) -> Bool {
+  every id in ranking {
+    (id != own_id and state.parties.row((round, id))?.role == role) or match (saved, role) {
+      (some(:family(family)), :nanny) => family.ranked_nannies.has(id)
+      (some(:family(family)), :family) => family.ranked_families.has(id)
+      (some(:nanny(nanny)), :family) => nanny.ranked_families.has(id)
+      else => false
+    }
+  }
+}
+
+pub fn save(edit state: State, writer: Viewer, now: Moment, round: Str, submission: Submission) {
+  claim succeeds == may_submit(old state, writer.id(), now, round, submission)
+  claim if succeeds { state.submitted(round, writer.id()) == submission }
+
+  party = access.own_party(state, writer, round)
+  rounds.check_open(error.found(state.rounds.get(round)), now)
+  if submission.role() != party.role {
+    fail bad_field("role", "must be the role that you're enrolled in")
+  }
+
+  check_rankings(state, writer, round, submission)
+  state.submissions.put((round, writer.id()), Private(writer.id(), submission))
 }
 
 fn show(caller: SignedIn<Text>, request: Request, round: Str) -> Submission {
