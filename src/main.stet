@@ -13,6 +13,7 @@ import ./access
 import ./accounts
 import ./closing
 import ./parties
+import ./privacy
 import ./proposals
 import ./rounds
 import ./submissions

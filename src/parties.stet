@@ -3,9 +3,9 @@ import error
 import json { Json }
 import server/http { Created, Reply, Request, Response, SignedIn, Staff }
 import server/verbs { Verbs }
-import ./access
+import ./access { Viewer }
 import ./rounds
-import ./state { database, Party }
+import ./state { database, Party, State }
 import ./submission { Role }
 
 pub fn add_routes(edit router: http.Router<Text>) {
@@ -15,8 +15,8 @@ pub fn add_routes(edit router: http.Router<Text>) {
 }
 
 data NewParty is Json { name: Text, role: Role }
-data PartyView is Json { id: Text, name: Text, role: Role }
-data Roster is Json { parties: List<PartyView> }
+pub data PartyView is Json { id: Text, name: Text, role: Role }
+pub data Roster is Json { parties: List<PartyView> }
 
 fn enroll(agency: Staff<Text>, request: Request, round: Str, new: NewParty) -> Response {
   database.write(request, agency, (state, tx) => {
@@ -32,20 +32,26 @@ fn enroll(agency: Staff<Text>, request: Request, round: Str, new: NewParty) -> R
 }
 
 fn list(caller: SignedIn<Text>, request: Request, round: Str) -> Roster {
-  database.read(request, state => {
-    _ = access.round(state, access.viewer_for(caller), round)
-    rows = state.parties.all().under(round).to_list()
-    Roster {
-      parties: rows.map((((_, id), party)) => PartyView { id, name: party.name, role: party.role }),
-    }
-  })
+  database.read(request, state => roster_for(state, access.viewer_for(caller), round))
+}
+
+pub fn roster_for(state: State, viewer: Viewer, round: Str) -> Roster {
+  _ = access.round(state, viewer, round)
+  rows = state.parties.all().under(round).to_list()
+  Roster {
+    parties: rows.map((((_, id), party)) => PartyView { id, name: party.name, role: party.role }),
+  }
 }
 
 fn remove(agency: Staff<Text>, request: Request, round: Str, party: Str) -> Response {
   database.write(request, agency, (state, tx) => {
-    _ = error.found(state.parties.get((round, party)))
-    rounds.check_open(error.found(state.rounds.get(round)), tx.now)
-    state.remove_party(round, party)
+    take_out(edit state, tx.now, round, party)
     http.empty(204)
   })
+}
+
+pub fn take_out(edit state: State, now: Moment, round: Str, party: Str) {
+  _ = error.found(state.parties.get((round, party)))
+  rounds.check_open(error.found(state.rounds.get(round)), now)
+  state.remove_party(round, party)
 }

@@ -21,11 +21,11 @@ pub fn add_routes(edit router: http.Router<Text>) {
   router.read("GET /rounds/:round/proposals", list)
 }
 
-type HourCount = Decimal(2)
+pub type HourCount = Decimal(2)
 
-data NannyView { id: Text, name: Text, weekly_hours: HourCount, weekly_pay: Money }
+pub data NannyView { id: Text, name: Text, weekly_hours: HourCount, weekly_pay: Money }
 
-data FamilyView {
+pub data FamilyView {
   id: Text,
   name: Text,
   solo_hours: HourCount,
@@ -34,9 +34,15 @@ data FamilyView {
   weekly_cost: Money,
 }
 
-data BlockView { day: Day, from: TimeOfDay, to: TimeOfDay, host_children: Int, guest_children: Int }
+pub data BlockView {
+  day: Day,
+  from: TimeOfDay,
+  to: TimeOfDay,
+  host_children: Int,
+  guest_children: Int,
+}
 
-data ProposalView {
+pub data ProposalView {
   nanny: NannyView,
   host: FamilyView,
   guest: FamilyView,
@@ -44,14 +50,14 @@ data ProposalView {
   schedule: List<BlockView>,
 }
 
-type Status = pending | proposed | unplaced | dissolved
-data Outcome is Json { status: Status, proposal: ProposalView? = none }
+pub type Status = pending | proposed | unplaced | dissolved
+pub data Outcome is Json { status: Status, proposal: ProposalView? = none }
 
 fn show_own(caller: SignedIn<Text>, request: Request, round: Str) -> Outcome {
   database.read(request, state => outcome_for(state, access.viewer_for(caller), round))
 }
 
-fn outcome_for(state: State, viewer: Viewer, round: Str) -> Outcome {
+pub fn outcome_for(state: State, viewer: Viewer, round: Str) -> Outcome {
   spec id = viewer.id()
   claim fails == (state.parties.row((round, id)) is none or state.rounds.row(round) is none)
   claim if succeeds and state.is_valid() { result.status == status_of(state, round, id) }
@@ -70,14 +76,19 @@ fn outcome_for(state: State, viewer: Viewer, round: Str) -> Outcome {
   Outcome { status: :proposed, proposal: view_of(state, round, proposal) }
 }
 
-data PartyName { id: Text, name: Text }
-data Report is Json { is_fairest: Bool, proposals: List<ProposalView>, unplaced: List<PartyName> }
+pub data PartyName { id: Text, name: Text }
+
+pub data Report is Json {
+  is_fairest: Bool,
+  proposals: List<ProposalView>,
+  unplaced: List<PartyName>,
+}
 
 fn list(_: Staff<Text>, request: Request, round: Str) -> Report {
   database.read(request, state => report_on(state, round))
 }
 
-fn report_on(state: State, round: Str) -> Report {
+pub fn report_on(state: State, round: Str) -> Report {
   claim succeeds == state.is_matched(round)
   claim if succeeds {
     state.rounds.row(round)?.stage == :matched(result.is_fairest)

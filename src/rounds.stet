@@ -4,9 +4,9 @@ import error
 import json { Json }
 import server/http { Created, Reply, Request, Response, SignedIn, Staff }
 import server/verbs { Verbs }
-import ./access
+import ./access { Viewer }
 import ./closing
-import ./state { database, Round, RoundName }
+import ./state { database, Round, RoundName, State }
 
 pub fn add_routes(edit router: http.Router<Text>) {
   router.write("POST /rounds", open)
@@ -20,8 +20,8 @@ pub fn check_open(round: Round, now: Moment) {
   if not round.is_open(now) { fail error.conflict("The round has closed.", code: "closed") }
 }
 
-type Status = open | matching | matched
-data RoundView is Json { id: Text, name: Text, closes_at: Moment, status: Status }
+pub type Status = open | matching | matched
+pub data RoundView is Json { id: Text, name: Text, closes_at: Moment, status: Status }
 
 fn view_of(id: Str, round: Round) -> RoundView {
   status: Status = match round.stage {
@@ -46,26 +46,25 @@ fn open(agency: Staff<Text>, request: Request, new: NewRound) -> Response {
   })
 }
 
-type PageSize = Int where 1 <= it <= 200
-data Wanted is http.Query { from: Text = "", limit: PageSize = 50 }
-data RoundsView is Json { rounds: List<RoundView>, next: Text? }
+pub type PageSize = Int where 1 <= it <= 200
+pub data Wanted is http.Query { from: Text = "", limit: PageSize = 50 }
+pub data RoundsView is Json { rounds: List<RoundView>, next: Text? }
 
 fn list(caller: SignedIn<Text>, request: Request, wanted: Wanted) -> RoundsView {
-  database.read(request, state => {
-    viewer = access.viewer_for(caller)
-    page = access.round_ids(state, viewer, wanted.from, wanted.limit)
-    RoundsView {
-      rounds: page.items.map(id => view_of(id, access.round(state, viewer, id))),
-      next: page.next,
-    }
-  })
+  database.read(request, state => page_for(state, access.viewer_for(caller), wanted))
+}
+
+pub fn page_for(state: State, viewer: Viewer, wanted: Wanted) -> RoundsView {
+  page = access.round_ids(state, viewer, wanted.from, wanted.limit)
+  RoundsView { rounds: page.items.map(id => view_for(state, viewer, id)), next: page.next }
 }
 
 fn show(caller: SignedIn<Text>, request: Request, round: Str) -> RoundView {
-  database.read(
-    request,
-    state => view_of(round, access.round(state, access.viewer_for(caller), round)),
-  )
+  database.read(request, state => view_for(state, access.viewer_for(caller), round))
+}
+
+pub fn view_for(state: State, viewer: Viewer, id: Str) -> RoundView {
+  view_of(id, access.round(state, viewer, id))
 }
 
 fn close_early(agency: Staff<Text>, request: Request, round: Str) -> Response {

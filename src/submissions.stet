@@ -82,30 +82,43 @@ fn show(caller: SignedIn<Text>, request: Request, round: Str) -> Submission {
 
 fn withdraw(caller: SignedIn<Text>, request: Request, round: Str) -> Response {
   database.write(request, caller, (state, tx) => {
-    _ = error.found(state.submissions.get((round, tx.user_id)))
-    rounds.check_open(error.found(state.rounds.get(round)), tx.now)
-    state.submissions.remove((round, tx.user_id))
+    remove(edit state, access.writer_for(tx), tx.now, round)
     http.empty(204)
   })
 }
 
-// This looks only at the roster and the sender's own submission, so a refusal says nothing of what
-// anyone else has submitted.
-fn check_rankings(state: State, viewer: Viewer, round: Str, submission: Submission) {
-  saved = access.own_submission(state, viewer, round)
-  for role in [Role.nanny, :family] {
-    is_allowed = submission.ranking_of(role).all(id => {
-      // An id may stay after its owner has left, so that what was saved can be sent back.
-      if saved is some(earlier) and earlier.ranking_of(role).has(id) { return true }
-      id != viewer.id() and state.parties.get((round, id))?.role == role
-    })
+pub fn remove(edit state: State, writer: Viewer, now: Moment, round: Str) {
+  _ = error.found(state.submissions.get((round, writer.id())))
+  rounds.check_open(error.found(state.rounds.get(round)), now)
+  state.submissions.remove((round, writer.id()))
+}
 
-    if is_allowed { continue }
-    match role {
-      :family => fail bad_field("ranked_families", "must list only other families in this round")
-      :nanny => fail bad_field("ranked_nannies", "must list only nannies in this round")
-    }
+fn check_rankings(state: State, writer: Viewer, round: Str, submission: Submission) {
+  if not is_allowed(state, writer, round, submission, :nanny) {
+    fail bad_field("ranked_nannies", "must list only nannies in this round")
   }
+
+  if not is_allowed(state, writer, round, submission, :family) {
+    fail bad_field("ranked_families", "must list only other families in this round")
+  }
+}
+
+fn is_allowed(state: State, writer: Viewer, round: Str, sent: Submission, role: Role) -> Bool {
+  claim result == may_rank(
+    state,
+    round,
+    writer.id(),
+    sent.ranking_of(role),
+    role,
+    state.submitted(round, writer.id()),
+  )
+
+  saved = access.own_submission(state, writer, round)
+  sent.ranking_of(role).all(id => {
+    // An id may stay after its owner has left, so that what was saved can be sent back.
+    if saved is some(earlier) and earlier.ranking_of(role).has(id) { return true }
+    id != writer.id() and state.parties.get((round, id))?.role == role
+  })
 }
 
 fn bad_field(name: Str, take reason: error.Sentence) -> error.Error {

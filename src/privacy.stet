@@ -1,0 +1,77 @@
+// Proves that no reply depends on what someone else has submitted, or on whether they have. Only
+// the job that matches a round may. Nothing calls this code.
+import error
+import server/private_rows { Private }
+import ./access { Viewer }
+import ./parties { Roster }
+import ./proposals { Outcome, Report }
+import ./rounds { RoundsView, RoundView, Wanted }
+import ./state { State }
+import ./submission { Submission }
+import ./submissions
+
+// Every route that reads the State, and every write that touches a submission. Add a case for each
+// new one.
+pub type Call =
+  | list_rounds(Wanted)
+  | show_round
+  | list_parties
+  | show_submission
+  | show_proposal
+  | list_proposals
+  | submit(Submission)
+  | withdraw
+  | take_out(party: Text)
+
+type Reply =
+  | rounds(RoundsView)
+  | round(RoundView)
+  | roster(Roster)
+  | submission(Submission?)
+  | outcome(Outcome)
+  | report(Report)
+  | saved
+  | refused(error.Error)
+
+fn reply_to(call: Call, edit state: State, viewer: Viewer, round: Str, now: Moment) -> Reply {
+  match call {
+    :list_rounds(wanted) => return :rounds(rounds.page_for(state, viewer, wanted))
+    :show_round => return :round(rounds.view_for(state, viewer, round))
+    :list_parties => return :roster(parties.roster_for(state, viewer, round))
+    :show_submission => return :submission(access.own_submission(state, viewer, round))
+    :show_proposal => return :outcome(proposals.outcome_for(state, viewer, round))
+    :list_proposals => return :report(proposals.report_on(state, round))
+    :submit(sent) => submissions.save(edit state, viewer, now, round, sent)
+    :withdraw => submissions.remove(edit state, viewer, now, round)
+    :take_out(party) => parties.take_out(edit state, now, round, party)
+  }
+
+  :saved
+}
+
+// `fails nothing` makes sure that refusals are caught and compared too.
+pub fn sealed_submission_changes_no_reply(
+  edit state: State,
+  call: Call,
+  viewer: Viewer,
+  round: Str,
+  now: Moment,
+  sealed_round: Str,
+  owner: Str,
+  other: Submission?,
+) -> ProofOnly<Bool> fails nothing {
+  claim result
+
+  if owner == viewer.id() { return proof_only(true) }
+  var first = copy state
+
+  // allow(lost-edit): only the reply matters here.
+  before = reply_to(call, edit first, viewer, round, now) catch refusal { :refused(refusal) }
+  match other {
+    some(submission) => state.submissions.put((sealed_round, owner), Private(owner, submission))
+    none => state.submissions.remove((sealed_round, owner))
+  }
+
+  after = reply_to(call, edit state, viewer, round, now) catch refusal { :refused(refusal) }
+  proof_only(identical(before, after))
+}
