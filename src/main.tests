@@ -7,8 +7,8 @@ import server/two_worlds
 import server/scenarios {
   Reply, TestClient, anonymous, as_user, becomes_true, day, kill, start, wait,
 }
-import ./samples { child, family, nanny }
-import ./submission { Family, Submission }
+import ./samples { child, family, nanny, unusual_family, unusual_nanny, weekdays }
+import ./submission { AgeRange, Family, Nanny, Submission }
 
 fn with_server(scene: fn()) {
   scenarios.run(main, settings: ["AGENCY_NAME=agency", "AGENCY_PASSWORD=agency password"], scene)
@@ -427,7 +427,25 @@ test "no sequence of requests breaks a rule" (seed: request_search.Seed) with sc
   request_search.run(with_server, seed, set_up_customer)
 }
 
+// Has an outsider send, replace and withdraw a submission, and try to take the owner out.
+// two_worlds can't make up these writes by itself.
+fn TestRound.try_writes(self, outsider: Person, submissions: [Submission], owner: Person) {
+  path = "{@path}/submission"
+  expect outsider.client.delete(path).status() == 404
+  for submission in submissions { expect @submit(outsider, submission).status() == 204 }
+  expect outsider.client.delete(path).status() == 204
+  expect outsider.client.delete("{@path}/parties/{owner.id}").status() == 403
+}
+
+// This deletes the secret, so its owner reads it first.
+fn TestRound.take_out_owner(self, owner: Person) {
+  _ = owner.client.get("{@path}/submission")
+  expect @agency.delete("{@path}/submission").status() == 404
+  @take_out(owner)
+}
+
 test "before closing, not even the agency can tell that Ann has submitted" with scenarios {
+  is_taken_out = each(false, true)
   two_worlds.run(with_server, worlds => {
     round = open_round()
     (ann, bo, nina) =
@@ -437,7 +455,50 @@ test "before closing, not even the agency can tell that Ann has submitted" with 
       outsiders: [bo.client, nina.client, round.agency, anonymous()],
       () => round.submit(ann, :family(family([nina.id], [bo.id]))),
     )
+    round.try_writes(
+      bo,
+      [:family(family([nina.id], [ann.id])), :family(unusual_family([nina.id], [ann.id]))],
+      ann,
+    )
+    round.try_writes(nina, [:nanny(nanny([ann.id, bo.id])), :nanny(unusual_nanny([ann.id]))], ann)
+    if is_taken_out { round.take_out_owner(ann) } else { round.take_out(bo) }
   })
+}
+
+test "before closing, not even the agency can tell that Nina has submitted" with scenarios {
+  is_taken_out = each(false, true)
+  two_worlds.run(with_server, worlds => {
+    round = open_round()
+    (ann, bo, nina) =
+      (round.add("ann", "family"), round.add("bo", "family"), round.add("nina", "nanny"))
+    olga = round.add("olga", "nanny")
+    _ = worlds.secretly(
+      owner: nina.client,
+      outsiders: [ann.client, bo.client, olga.client, round.agency, anonymous()],
+      () => round.submit(nina, :nanny(unusual_nanny([ann.id, bo.id]))),
+    )
+    round.try_writes(
+      ann,
+      [:family(family([nina.id], [bo.id])), :family(unusual_family([nina.id, olga.id], []))],
+      nina,
+    )
+    round.try_writes(olga, [:nanny(unusual_nanny([ann.id, bo.id]))], nina)
+    if is_taken_out { round.take_out_owner(nina) } else { round.take_out(bo) }
+  })
+}
+
+// Closes the round, with both DELETE routes called before and after. two_worlds needs to see each
+// of them work once.
+fn TestRound.close_amid_deletes(self, outsiders: [Person], owner: Person) {
+  spare = @add("spare", "family")
+  @try_writes(spare, [:family(family())], owner)
+  @take_out(spare)
+  @close()
+  for outsider in outsiders {
+    expect outsider.client.delete("{@path}/submission").status() == 409
+  }
+
+  expect @agency.delete("{@path}/parties/{owner.id}").status() == 409
 }
 
 test "after matching, Bo's trio and the agency can't tell his budget or his other choices"
@@ -455,9 +516,67 @@ test "after matching, Bo's trio and the agency can't tell his budget or his othe
       })),
       () => round.submit(bo, :family(family([nina.id], [cy.id, ann.id]))),
     )
-    round.close()
+    round.close_amid_deletes([ann, nina], bo)
     expect round.outcome(ann).text_at("status") == "proposed"
-    expect ann.client.delete("{round.path}/submission").status() == 409
-    expect round.agency.delete("{round.path}/parties/{bo.id}").status() == 409
+  })
+}
+
+// The trio just meets each of Nina's limits in one world, and is far inside it in the other.
+test "after matching, Nina's trio and the agency can't tell her minimum pay, limits or ranking"
+    with scenarios {
+  two_worlds.run(with_server, worlds => {
+    round = open_round()
+    (ann, bo, nina) = round.add_trio("ann", "bo", "nina")
+    cy = round.add("cy", "family")
+    expect round.submit(cy, :family(family([nina.id], [ann.id]))).status() == 204
+    strict = Nanny {
+      ..nanny([ann.id, bo.id]),
+      available: weekdays("08:00", "17:00"),
+      max_daily_hours: 9,
+      max_weekly_hours: 45,
+      max_children: 2,
+      ages: AgeRange { min_months: 10, max_months: 36 },
+      min_weekly_pay: 1225,
+    }
+
+    easy = Nanny {
+      ..unusual_nanny([cy.id, bo.id, ann.id]),
+      max_daily_hours: 24,
+      max_weekly_hours: 168,
+      max_children: 12,
+      max_infants: 12,
+      min_weekly_pay: 0,
+    }
+
+    _ = worlds.secretly_either(
+      owner: nina.client,
+      outsiders: [ann.client, bo.client, cy.client, round.agency],
+      () => round.submit(nina, :nanny(strict)),
+      () => round.submit(nina, :nanny(easy)),
+    )
+    round.close_amid_deletes([ann, bo, cy], nina)
+    expect round.outcome(ann).text_at("status") == "proposed"
+  })
+}
+
+test "a trio that isn't formed can't tell whether Nina turned them down, or why" with scenarios {
+  reason = each("pay", "hours", "children", "no submission")
+  two_worlds.run(with_server, worlds => {
+    round = open_round()
+    (ann, bo, nina) = round.add_trio("ann", "bo", "nina")
+    willing = nanny([ann.id, bo.id])
+    _ = worlds.secretly_either(
+      owner: nina.client,
+      outsiders: [ann.client, bo.client, round.agency],
+      () => round.submit(nina, :nanny(nanny([ann.id]))),
+      () => match reason {
+        "pay" => round.submit(nina, :nanny(Nanny { ..willing, min_weekly_pay: 1225.01 }))
+        "hours" => round.submit(nina, :nanny(Nanny { ..willing, max_weekly_hours: 44 }))
+        "children" => round.submit(nina, :nanny(Nanny { ..willing, max_children: 1 }))
+        else => nina.client.delete("{round.path}/submission")
+      },
+    )
+    round.close_amid_deletes([ann, bo], nina)
+    expect round.outcome(ann).text_at("status") == "unplaced"
   })
 }

@@ -1,5 +1,5 @@
 // Submissions for tests to start from.
-import ./submission { Child, Family, Months, Nanny, Ranking }
+import ./submission { AgeRange, Child, Family, Months, Nanny, Pet, Ranking }
 import ./week { Day, Span, TimeOfDay }
 
 pub fn span(day: Day, from: Str, to: Str) -> Span {
@@ -11,6 +11,8 @@ pub fn span(day: Day, from: Str, to: Str) -> Span {
 }
 
 pub fn weekdays(from: Str, to: Str) -> List<Span> { Day.all[..5].map(day => span(day, from, to)) }
+
+fn every_day(from: Str, to: Str) -> List<Span> { Day.all.map(day => span(day, from, to)) }
 
 pub fn child(age_months: Months, from: Str, to: Str) -> Child {
   Child { age_months, hours: weekdays(from, to) }
@@ -39,5 +41,32 @@ pub fn nanny(ranked_families: Ranking = []) -> Nanny {
     max_infants: 1,
     solo_rate: 20,
     shared_rate: 30,
+  }
+}
+
+// These two use every day, every pet and every optional field.
+pub fn unusual_family(ranked_nannies: Ranking, ranked_families: Ranking) -> Family {
+  Family {
+    ranked_nannies,
+    ranked_families,
+    children: [
+      child(3, "00:00", "24:00"),
+      Child { age_months: 216, hours: every_day("06:15", "07:45") },
+    ],
+    weekly_budget: 4321.09,
+    hosting: :guest_only,
+    pets: Pet.all,
+    avoids_pets: Pet.all,
+    companion_ages: AgeRange { min_months: 2, max_months: 99 },
+  }
+}
+
+pub fn unusual_nanny(ranked_families: Ranking) -> Nanny {
+  Nanny {
+    ..nanny(ranked_families),
+    available: every_day("00:00", "24:00"),
+    ages: AgeRange { min_months: 2, max_months: 99 },
+    min_weekly_pay: 1234.56,
+    avoids_pets: Pet.all,
   }
 }
