@@ -7,8 +7,9 @@ import server/two_worlds
 import server/scenarios {
   Reply, TestClient, anonymous, as_user, becomes_true, day, kill, start, wait,
 }
-import ./samples { child, family, nanny, unusual_family, unusual_nanny, weekdays }
-import ./submission { AgeRange, Family, Nanny, Submission }
+import ./samples { child, family, nanny, span, unusual_family, unusual_nanny, weekdays }
+import ./submission { AgeRange, Child, Family, Nanny, Pet, Submission }
+import ./week { Day }
 
 fn with_server(scene: fn()) {
   scenarios.run(main, settings: ["AGENCY_NAME=agency", "AGENCY_PASSWORD=agency password"], scene)
@@ -67,7 +68,11 @@ fn TestRound.outcome(self, person: Person) -> Reply { person.client.get("{@path}
 
 // Adds a host, a guest and a nanny who suit each other, and has them submit.
 fn TestRound.add_trio(self, host: Str, guest: Str, carer: Str) -> (Person, Person, Person) {
-  (ann, bo, nina) = (@add(host, "family"), @add(guest, "family"), @add(carer, "nanny"))
+  // All three sign up first, so that the access test can have each of them try to enroll someone.
+  clients = [host, guest, carer].map(sign_up)
+  ann = Person { client: clients[0], id: @enroll(host, "family").text_at("id") }
+  bo = Person { client: clients[1], id: @enroll(guest, "family").text_at("id") }
+  nina = Person { client: clients[2], id: @enroll(carer, "nanny").text_at("id") }
   early = Family {
     ..family([nina.id], [bo.id]),
     children: [child(10, "08:00", "15:30")],
@@ -397,10 +402,11 @@ fn set_up_customer(name: Str) -> Customer {
   expect next.enroll("{name}host", "family").status() == 201
   expect next.enroll("{name}guest", "family").status() == 201
   expect next.enroll("{name}nanny", "nanny").status() == 201
+  spare = next.add("{name}spare", "nanny")
   expect next.submit(host, :family(family([carer.id], [guest.id]))).status() == 204
-  expect next.submit(guest, :family(family([carer.id], [host.id]))).status() == 204
-  expect next.submit(carer, :nanny(nanny([host.id, guest.id]))).status() == 204
-  spare = next.add("{name}spare", "family")
+  expect next.submit(guest, :family(unusual_family([carer.id, spare.id], [host.id]))).status()
+    == 204
+  expect next.submit(carer, :nanny(unusual_nanny([host.id, guest.id]))).status() == 204
   Customer {
     people: [host.client, guest.client, carer.client],
     staff: [next.agency],
@@ -417,9 +423,34 @@ fn set_up_customer(name: Str) -> Customer {
   }
 }
 
+// The access test only tries the kinds of submission that it has seen accepted.
+fn set_up_varied_customer(name: Str) -> Customer {
+  customer = set_up_customer(name)
+  (as_family, as_nanny) = (open_round("{name} as a family"), open_round("{name} as a nanny"))
+  id = as_family.enroll("{name}host", "family").text_at("id")
+  expect as_nanny.enroll("{name}host", "nanny").status() == 201
+  sender = Person { client: customer.people[0], id }
+  for at, weekday in Day.all {
+    (hours, pets) = ([span(weekday, "09:00", "17:00")], [Pet.all[at % Pet.all.size]])
+    parent = Family {
+      ..family(),
+      children: [Child { age_months: 36, hours }],
+      pets,
+      avoids_pets: pets,
+    }
+
+    expect as_family.submit(sender, :family(parent)).status() == 204
+    expect as_nanny.submit(sender, :nanny(Nanny { ..nanny(), available: hours, avoids_pets: pets }))
+        .status()
+      == 204
+  }
+
+  customer
+}
+
 test "each route keeps rounds apart, and the agency's routes refuse everyone else" with scenarios {
   set_time_limit(5m)
-  access_test.run(with_server, set_up_customer)
+  access_test.run(with_server, set_up_varied_customer)
 }
 
 test "no sequence of requests breaks a rule" (seed: request_search.Seed) with scenarios {
