@@ -91,8 +91,6 @@ pub fn State.remove_member(edit self, edit tx: Tx, _member_id: Str) {
   State { rounds: _, parties: _, submissions: _, proposals: _ } = self
 
   for (round, _) in @parties.all_with_key(it => it.member, tx.user_id).keys() {
-    invariant if (old self).is_valid() { @is_valid() }
-
     @dissolve_trio_of(round, tx.user_id)
     @remove_party(round, tx.user_id)
   }

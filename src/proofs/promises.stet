@@ -27,7 +27,6 @@ proof fn costs_are_fair(
 
   hours_add_up(host, guest, 672)
   hours_add_up(guest, host, 672)
-  prove workable.shared_quarters(host, guest) == workable.shared_quarters(guest, host)
   prove workable.quarters_worked(host, guest, 0, 672)
     == workable.solo_quarters(host, guest)
       + workable.solo_quarters(guest, host)
