@@ -86,11 +86,28 @@ pub fn State.proposal_of(self, round: Str, id: Str) -> Proposal? {
 // pay. The library calls it as that member.
 pub fn State.remove_member(edit self, edit tx: Tx, _member_id: Str) {
   claim if (old self).is_valid() { @is_valid() }
+  claim if (old self).is_valid() {
+    every round: Text {
+      @parties.row((round, tx.user_id)) is none
+        and @submissions.row((round, tx.user_id)) is none
+        and not @has_trio(round, tx.user_id)
+    }
+  }
 
   // A new table won't compile until it's listed here.
   State { rounds: _, parties: _, submissions: _, proposals: _ } = self
 
-  for (round, _) in @parties.all_with_key(it => it.member, tx.user_id).keys() {
+  keys = @parties.all_with_key(it => it.member, tx.user_id).keys()
+  for done, (round, _) in keys {
+    invariant every other: Text {
+      if @parties.row((other, tx.user_id)) is not none { keys[done..].has((other, tx.user_id)) }
+    }
+
+    invariant every other: Text, id: Text {
+      (not @has_trio(other, id) or (old self).has_trio(other, id))
+        and (not @has_lost_trio(other, id) or (old self).was_placed(other, id))
+    }
+
     @dissolve_trio_of(round, tx.user_id)
     @remove_party(round, tx.user_id)
   }
@@ -98,6 +115,11 @@ pub fn State.remove_member(edit self, edit tx: Tx, _member_id: Str) {
 
 fn State.dissolve_trio_of(edit self, round: Str, id: Str) {
   claim if (old self).is_valid() { @is_valid() and not @has_trio(round, id) }
+  claim every other: Text, member: Text {
+    (@parties.row((other, member)) is none) == ((old self).parties.row((other, member)) is none)
+      and (not @has_trio(other, member) or (old self).has_trio(other, member))
+      and (not @has_lost_trio(other, member) or (old self).was_placed(other, member))
+  }
 
   (key, proposal) = @proposals.find(it => it.party, (round, id)) else return
   members = proposal.offer.trio.members()
@@ -248,6 +270,16 @@ pub State is saved_state.Stored {
       made_at_matching,
     )
     proved require kept_proposals
+
+    // A lost trio counts as a placement in `is_valid`, so it mustn't be made up.
+    had_trio = parties.all_changes(before.parties, (key, old_party, new_party) => {
+      new_party?.has_lost_trio != true
+        or old_party?.has_lost_trio == true
+        or before.proposal_of(key.0, key.1) is not none
+    })
+
+    kept_had_trio = tx.keeps_rule("only someone who had a trio can lose it", had_trio)
+    proved require kept_had_trio
 
     if not tx.skips_proof {
       proved require if before.is_valid() { after.is_valid() }

@@ -124,6 +124,15 @@ test "proposals are only made as their round is matched" {
   expect broken_rule(before, "agency", closing, state => propose(edit state)) == proposal_rule
 }
 
+test "a member who had no trio can't be told that theirs has dissolved" {
+  var before = open_round()
+  enroll(edit before, "cy")
+  set_stage(edit before, :matched(true))
+  expect broken_rule(before, "agency", closing, state => {
+    _ = state.parties.update(("spring", "cy"), party => { party.has_lost_trio = true })
+  }) == "only someone who had a trio can lose it"
+}
+
 test "after closing, only a member's leaving removes their submission or their proposal" {
   var before = open_round()
   for id in ["ann", "bo", "nina", "cy"] {
