@@ -16,7 +16,7 @@ pub fn add_routes(edit router: http.Router<Text>) {
 
 data NewParty is Json { name: Text, role: Role }
 pub data PartyView is Json { id: Text, name: Text, role: Role }
-pub data Roster is Json { parties: List<PartyView> }
+pub data RosterView is Json { parties: List<PartyView> }
 
 fn enroll(agency: Staff<Text>, request: Request, round: Str, new: NewParty) -> Response {
   database.write(request, agency, (state, tx) => {
@@ -31,14 +31,14 @@ fn enroll(agency: Staff<Text>, request: Request, round: Str, new: NewParty) -> R
   })
 }
 
-fn list(caller: SignedIn<Text>, request: Request, round: Str) -> Roster {
+fn list(caller: SignedIn<Text>, request: Request, round: Str) -> RosterView {
   database.read(request, state => roster_for(state, access.viewer_for(caller), round))
 }
 
-pub fn roster_for(state: State, viewer: Viewer, round: Str) -> Roster {
+pub fn roster_for(state: State, viewer: Viewer, round: Str) -> RosterView {
   _ = access.round(state, viewer, round)
   rows = state.parties.all().under(round).to_list()
-  Roster {
+  RosterView {
     parties: rows.map((((_, id), party)) => PartyView { id, name: party.name, role: party.role }),
   }
 }

@@ -3,7 +3,7 @@
 import error
 import server/private_rows { Private }
 import ./access { Viewer }
-import ./parties { Roster }
+import ./parties { RosterView }
 import ./proposals { Outcome, Report }
 import ./rounds { RoundsView, RoundView, Wanted }
 import ./state { State }
@@ -26,7 +26,7 @@ pub type Call =
 type Reply =
   | rounds(RoundsView)
   | round(RoundView)
-  | roster(Roster)
+  | roster(RosterView)
   | submission(Submission?)
   | outcome(Outcome)
   | report(Report)
