@@ -59,9 +59,15 @@ spec fn may_rank(
   }
 }
 
+// A mark in any other table could show others who has submitted.
+spec fn only_submissions_differ(before: State, after: State) -> Bool {
+  identical(after, State { ..before, submissions: after.submissions })
+}
+
 pub fn save(edit state: State, writer: Viewer, now: Moment, round: Str, submission: Submission) {
   claim succeeds == may_submit(old state, writer.id(), now, round, submission)
   claim if succeeds { state.submitted(round, writer.id()) == submission }
+  claim only_submissions_differ(old state, state)
 
   party = access.own_party(state, writer, round)
   rounds.check_open(error.found(state.rounds.get(round)), now)
@@ -88,6 +94,9 @@ fn withdraw(caller: SignedIn<Text>, request: Request, round: Str) -> Response {
 }
 
 pub fn remove(edit state: State, writer: Viewer, now: Moment, round: Str) {
+  claim if succeeds { state.submitted(round, writer.id()) is none }
+  claim only_submissions_differ(old state, state)
+
   _ = error.found(state.submissions.get((round, writer.id())))
   rounds.check_open(error.found(state.rounds.get(round)), now)
   state.submissions.remove((round, writer.id()))
