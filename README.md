@@ -85,8 +85,8 @@ With about 500, who could all have been placed, it left out up to about 3% of th
 
 ## What's proved
 
-For any submissions that are given to the matcher:
-- All three members of a proposed trio listed both of the others.
+**Every saved proposal agrees with its members' saved submissions,** whatever the routes and jobs do:
+- All three members listed both of the others.
 - In every quarter hour of the week, the nanny is within her limits on children and infants, and
   works only if she's available. She's within her daily and weekly hours. Everyone's conditions on
   ages, pets and hosting are met.
@@ -94,22 +94,51 @@ For any submissions that are given to the matcher:
   add up to the nanny's pay exactly, neither is over its budget, and she gets at least her rates and
   her minimum.
 - The schedule has exactly the times at which a child needs care, with the right number of each
-  family's children.
-- Nobody is in two trios, and no three who could share are all left out.
+  family's children. Times are read and written as HH:MM without a change.
+- Nobody is in two trios in a round. Once it's matched, of any three who could share, at least one
+  has a trio, or had one that has dissolved.
 
-For every route and job:
-- A submission is only written by its owner, and never after closing. It's only removed by them, or
-  by the agency's taking them out of an open round. After closing it only goes with their place in
-  the round.
-- A saved submission is only opened for its signed-in owner, or by the code that matches its round.
-- The proposal that's looked up for a member is one that they're in.
+**What's shown is what's saved:**
+- A member is shown their own proposal and no other, with its names, hours, costs and schedule as
+  they're saved. They're told `unplaced` only if the round is matched and they have no trio, and
+  `dissolved` only if they had one.
+- The agency's report has all of the round's proposals, and lists just those who have no trio.
+- In what's shown, no family is billed for an hour that it doesn't need, the nanny isn't underpaid
+  or overworked, and no child is left without care.
+
+**Submissions are sealed:**
+- One is accepted exactly when its sender is in an open round in that role, and it adds only other
+  parties in the right role to its rankings. It's saved and read back as it was sent.
+- It's only written by its owner, and never after closing. It's only removed by them, or by the
+  agency's taking them out of an open round. After closing it only goes with their place in the
+  round.
+- It's only opened for its signed-in owner, or by the code that matches its round.
+- What someone else has submitted, or whether they have, makes no difference to any GET under
+  `/rounds`, or to whether and why sending, withdrawing or taking someone out is refused. Sending
+  or withdrawing one changes no other table. What the result of matching gives away is only tested.
+
+**Closing is final:** a round is closed and matched at most once, a deadline that has passed isn't
+moved, and nobody then joins or changes role. Proposals are only made at matching, and each stays
+as it is until one of its members leaves. Clearing out a deleted account removes all of its places,
+submissions and trios.
+
+### Where the proofs stop
+- They take the store and the server library as given, including who has signed in and the time.
+  They start from an empty store, and rows that an earlier build saved aren't checked again.
+- They cover calls that return. They don't show that a round ever gets matched.
+- Those on replies are about the function that each handler calls. That the handler passes it the
+  real caller, and sends its answer as JSON, is only tested.
+- The one on secrets covers the routes that src/privacy.stet lists, and says nothing of timing.
+- The job compares the submissions that it matched with the saved ones as it saves, and starts again
+  if they differ. The proof relies on that check.
 
 ## What's only tested, or checked as it runs
 
 - **Tested:** that the selection is the fairest whenever it says so, against trying every selection
-  in small rounds; reading times, counting the children who are present at one, and telling whether
-  a round is open, which the proofs take as given; handing the saved submissions to the matcher, and
-  saving and showing its answer; who may use each route; that replies don't give away a submission;
+  in small rounds; regret, including that those who have left don't count; who may use each route;
   races with closing, and crashes during it; and the largest round, on the built server.
-- **Checked at every change:** only the agency opens rounds and enrolls parties, a round is matched
-  just once, and a proposal stays as it is until one of its members leaves.
+- **Tested by running a round twice, with one secret changed:** that the result of matching doesn't
+  give away a family's budget or other choices, a nanny's minimum pay, limits or ranking, or why a
+  trio wasn't formed. A secret can of course change which trios are formed.
+- **Checked at every change:** only the agency opens rounds and enrolls parties, and a round has at
+  most 500 of them.
