@@ -54,6 +54,9 @@ fn match_round(job: jobs.Job<Text>) -> Attempt {
 }
 
 fn entries_of(state: State, round_id: Str) -> (Map<Text, Submission>, Roster) {
+  // A round's job is added as it closes, and removed as its matching is saved.
+  require state.rounds.get(round_id)?.stage == :matching
+
   var roster = Roster {}
   for ((_, id), party) in state.parties.all().under(round_id).to_list() {
     match party.role {
