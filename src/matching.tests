@@ -43,6 +43,22 @@ test "three first choices are split up if that places everyone" {
   expect trios_in(pool).sorted() == ["n: a c", "o: b d"]
 }
 
+// Whoever shares with the last family has a regret of at least 18. Nobody has more if the first
+// nanny takes the first and last families, the second takes the next two from each end, and so on.
+test "when everyone ranks alike and there are nannies to spare, the worst regret is the least" {
+  set_time_limit(120s)
+  (families, nannies) = (List.filled_by(20, at => "f{at}"), List.filled_by(20, at => "n{at}"))
+  var pool = Pool {}
+  for id in nannies { pool.add(id, :nanny(nanny(families))) }
+  for id in families {
+    pool.add(id, :family(family(nannies, families.filter(it => it != id))))
+  }
+
+  proposals = match_pool(pool).proposals
+  expect proposals.size == 10
+  expect proposals.filter_map(it => regrets(pool, it.offer.trio).max()).max() == 18
+}
+
 test "a workable trio is proposed even if the search gets nowhere" {
   expect trios_in(contested(), 0).size == 1 and not match_pool(contested(), 0).is_fairest
 }
