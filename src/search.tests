@@ -1,4 +1,6 @@
-import ./selections { least_unhappiness, random_candidates, unhappiness }
+import ./selections {
+  fairer_pair, least_unhappiness, random_candidates, ranked_candidates, unhappiness,
+}
 
 test "a small pool gets the fairest selection, however it falls into parts" {
   for seed in 0..300 {
@@ -26,6 +28,15 @@ test "a search that's cut short says so, and still places nearly everyone" {
   selection = select(candidates, 1_000_000)
   expect not selection.is_fairest and selection.trios.size >= 58
   expect selection == select(candidates, 1_000_000)
+}
+
+// This allows fewer steps than a real round has, so that more searches are cut short.
+test "even if the search is cut short, no two trios could be regrouped more fairly" {
+  set_time_limit(120s)
+  (nannies, families, is_local) =
+    each((20, 20, false), (8, 40, false), (25, 30, false), (40, 40, true), (30, 60, true))
+  candidates = ranked_candidates(each(0..4), nannies, families, is_local, each(0.0, 0.05))
+  expect fairer_pair(candidates, select(candidates, 10_000_000).trios) is none
 }
 
 test "rearranging never makes a selection worse, and soon makes it better" {
