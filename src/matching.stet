@@ -8,7 +8,7 @@ import ./submission { Family, Nanny, Submission }
 import ./workable { family_in, nanny_in }
 
 // A few seconds' work.
-pub const max_search_steps = 50_000_000
+pub const max_search_steps = 70_000_000
 
 pub data Proposal { offer: Offer, schedule: List<Block> }
 pub data Matching { proposals: List<Proposal>, is_fairest: Bool }

@@ -56,11 +56,18 @@ fn search_part(candidates: [Candidate], max_steps: Int) -> Found {
     draft = Draft.new(candidates, first.selection)
   }
 
-  while steps < max_steps * 3 / 4 { steps += draft.rearrange(edit rng) }
+  while steps < max_steps * 3 / 5 { steps += draft.rearrange(edit rng) }
+  steps += draft.settle(candidates, max_steps / 10)
 
   // With a good selection to beat, the exact search can rule out much more.
-  last = exact.fairest(candidates, draft.selection(), max_steps - steps)
-  Found { ..last, steps: steps + last.steps }
+  last = exact.fairest(candidates, draft.selection(), max_steps * 4 / 5 - steps)
+  steps += last.steps
+  if last.is_fairest { return Found { ..last, steps } }
+
+  // What it finds before it's cut short may be better for one member, and needlessly bad for many.
+  draft = Draft.new(candidates, last.selection)
+  steps += draft.settle(candidates, max_steps - steps)
+  Found { selection: draft.selection(), is_fairest: false, steps }
 }
 
 // A selection that's being improved.
@@ -119,9 +126,8 @@ fn Draft.try_to_place_more(edit self, edit rng: random.Rng) -> Int {
   1
 }
 
-// Takes apart a few trios whose members could be with each other, and makes the fairest trios that
-// it can from them and the unplaced. That's never worse, since it has to beat those that it took
-// apart. Returns the steps that it took.
+// Takes apart a few trios whose members could be with each other, and regroups them. Returns the
+// steps that it took.
 fn Draft.rearrange(edit self, edit rng: random.Rng) -> Int {
   var taken = List<Candidate>(), reached: List<u16> = [pick(@parties, edit rng)]
   for _ in 0..4 * trios_to_rearrange {
@@ -139,6 +145,42 @@ fn Draft.rearrange(edit self, edit rng: random.Rng) -> Int {
     }
   }
 
+  @regroup(taken, reached)
+}
+
+// Regroups each trio, and each two whose members could be with each other, until that makes none of
+// them fairer. Where most rank alike, there are too many ways to try among more trios than that.
+// Returns the steps that it took.
+fn Draft.settle(edit self, candidates: [Candidate], max_steps: Int) -> Int {
+  var steps = 0
+  loop {
+    before = fairness.score_of(@selection())
+    var tried = Set<List<Candidate>>()
+    for candidate in candidates {
+      if steps >= max_steps { return steps }
+      steps += 1
+      var taken =
+        candidate.parties.filter_map(party => @placed[party]).sorted_by(it => it.parties[0])
+      taken.dedup()
+      if taken.size > 2 or tried.has(taken) { continue }
+      tried.add(taken)
+
+      var reached = List<u16>()
+      for trio in taken + [candidate] {
+        for party in trio.parties { reached.push_unique(party) }
+      }
+
+      for trio in taken { @remove(trio) }
+      steps += @regroup(taken, reached)
+    }
+
+    if not fairness.score_of(@selection()).beats(before) { return steps }
+  }
+}
+
+// Makes the fairest trios that it can from the unplaced, each with someone in `reached`. That's
+// never worse than `taken`, the trios that were taken apart for it. Returns the steps that it took.
+fn Draft.regroup(edit self, taken: [Candidate], reached: [u16]) -> Int {
   var open = List<Candidate>(), steps = 0
   for at, party in reached {
     steps += 1 + @choices[party].size / 8
