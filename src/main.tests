@@ -383,6 +383,25 @@ test "someone who leaves as their round is matched ends up in no proposal" with 
   })
 }
 
+test "someone who deletes their account just before closing doesn't cost the others their trio"
+    with scenarios {
+  with_server(() => {
+    round = open_round()
+    (ann, bo, nina) = round.add_trio("ann", "bo", "nina")
+    cy = round.add("cy", "family")
+    expect round.submit(ann, :family(family([nina.id], [bo.id, cy.id]))).status() == 204
+    expect round.submit(cy, :family(family([nina.id], [ann.id]))).status() == 204
+    expect round.submit(nina, :nanny(nanny([ann.id, bo.id, cy.id]))).status() == 204
+    simulate(only: [], () => {
+      expect bo.client.delete("/me").status() == 204
+      round.close()
+      wait(1m)
+    })
+
+    for person in [ann, cy, nina] { expect round.outcome(person).text_at("status") == "proposed" }
+  })
+}
+
 test "an old session needs the password to delete the account" with scenarios {
   with_server(() => {
     ann = sign_up("ann")
