@@ -402,6 +402,30 @@ test "someone who deletes their account just before closing doesn't cost the oth
   })
 }
 
+test "from the moment that an account is deleted, none of its rounds has it" with scenarios {
+  set_time_limit(120s)
+  with_server(() => {
+    (spring, fall) = (open_round("Spring"), open_round("Fall"))
+    (ann, bo, nina) = spring.add_trio("ann", "bo", "nina")
+    cy = spring.add("cy", "family")
+    (name, leaver) = [("bo", bo), ("nina", nina), ("cy", cy)][each(0..3)]
+    expect fall.enroll(name, "family").status() == 201
+    if each(false, true) { spring.close() }
+    views = ["{spring.path}/parties", "{spring.path}/proposals", "{fall.path}/parties"]
+    replies = simulate(only: [], () => {
+      expect leaver.client.delete("/me").status() == 204
+      tasks.map_index(4, at => if at < 3 {
+        spring.agency.get(views[at])
+      } else {
+        spring.outcome(ann)
+      })
+    })
+
+    expect not replies.any(reply => reply.contains(leaver.id))
+    expect replies[0].int_at("parties.size") == 3 and replies[2].int_at("parties.size") == 0
+  })
+}
+
 test "an old session needs the password to delete the account" with scenarios {
   with_server(() => {
     ann = sign_up("ann")
