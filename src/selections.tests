@@ -42,8 +42,14 @@ pub fn ranked_candidates(
   for nanny in 0..nannies {
     for a in nannies..homes.size {
       for b in nannies..a {
-        [na, nb, an, ab, bn, ba] = [(nanny, a), (nanny, b), (a, nanny), (a, b), (b, nanny), (b, a)]
-          .filter_map(pair => places.get(pair)) else continue
+        [na, nb, an, ab, bn, ba] = [
+          (nanny, a),
+          (nanny, b),
+          (a, nanny),
+          (a, b),
+          (b, nanny),
+          (b, a),
+        ].filter_map(pair => places.get(pair)) else continue
         candidates.push(Candidate {
           parties: [u16(nanny), u16(a), u16(b)],
           regrets: [u8(na + nb - 1), u8(an + ab), u8(bn + ba)],
