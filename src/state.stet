@@ -83,7 +83,7 @@ pub fn State.proposal_of(self, round: Str, id: Str) -> Proposal? {
 }
 
 // Deletes a removed member's rows, and any proposal that has them, since it shows their hours and
-// pay. The library calls it as that member.
+// pay. It's called in a change that's made for that member.
 pub fn State.remove_member(edit self, edit tx: Tx, _member_id: Str) {
   claim if (old self).is_valid() { @is_valid() }
   claim if (old self).is_valid() {
