@@ -1,9 +1,19 @@
 import server/private_rows { Private }
+import ./submission { Role }
 import ./samples { family, nanny }
-import ./state { Round }
+import ./state { Party, Round }
 
 fn submit(edit state: State, id: Str, submission: Submission) {
   state.submissions.put(("spring", id), Private(id, submission))
+}
+
+fn enroll(edit state: State, id: Str, role: Role) {
+  state.parties.put(("spring", id), Party { name: id, role })
+}
+
+fn attempt_on(state: State) -> Attempt {
+  (submissions, roster) = entries_of(state, "spring")
+  Attempt(submissions, roster)
 }
 
 // A round with one workable trio, and the answer that its job has worked out.
@@ -13,8 +23,7 @@ fn round_being_matched() -> (State, Attempt) {
   submit(edit state, "ann", :family(family(["nina"], ["bo"])))
   submit(edit state, "bo", :family(family(["nina"], ["ann"])))
   submit(edit state, "nina", :nanny(nanny(["ann", "bo"])))
-  (submissions, roster) = entries_of(state, "spring")
-  (state, Attempt(submissions, roster))
+  (state, attempt_on(state))
 }
 
 test "a matching is saved if the submissions are those that it was made from" {
@@ -32,4 +41,38 @@ test "a matching isn't saved if someone has left since it began, or a submission
   if each(false, true) { submit(edit state, "bo", :family(family())) }
   expect save(edit state, edit tx, "spring", attempt) fails error.Error { .. }
   expect state.rounds.get("spring")?.stage == :matching and state.proposals.size() == 0
+}
+
+// Nina can take Ann with either Bo or Cy. It's Cy while Bo's ranking counts both Xia and Yan, who
+// have submitted nothing, and Bo once either has left.
+fn contested_round() -> State {
+  var state = State {}
+  state.rounds.put("spring", Round { name: "Spring", closes_at: Moment.epoch(), stage: :matching })
+  for id in ["ann", "bo", "cy", "xia", "yan"] { enroll(edit state, id, :family) }
+  enroll(edit state, "nina", :nanny)
+  submit(edit state, "ann", :family(family(["nina"], ["bo", "cy"])))
+  submit(edit state, "bo", :family(family(["nina"], ["xia", "yan", "ann"])))
+  submit(edit state, "cy", :family(family(["nina"], ["ann"])))
+  submit(edit state, "nina", :nanny(nanny(["ann", "bo", "cy"])))
+  state
+}
+
+// Returns the trios that are saved if these parties leave while the job is at work. If it can't
+// save, it's tried again.
+fn trios_if_they_leave(before: State, leavers: [Text]) -> List<Text> {
+  var state = copy before, tx = saved_state.fake_tx("", Moment.epoch())
+  attempt = attempt_on(state)
+  for id in leavers { state.remove_party("spring", id) }
+  save(edit state, edit tx, "spring", attempt) catch _ {
+    save(edit state, edit tx, "spring", attempt_on(state))
+  }
+
+  state.proposals.all().to_list().map(((_, proposal)) => proposal.offer.trio.members().join(" "))
+}
+
+test "someone who leaves during matching stops counting, whether or not they had submitted" {
+  var state = contested_round()
+  if each(true, false) { submit(edit state, "xia", :family(family())) }
+  expect trios_if_they_leave(state, []) == ["nina ann cy"]
+  expect trios_if_they_leave(state, ["xia"]) == ["nina ann bo"]
 }
