@@ -76,3 +76,19 @@ test "someone who leaves during matching stops counting, whether or not they had
   expect trios_if_they_leave(state, []) == ["nina ann cy"]
   expect trios_if_they_leave(state, ["xia"]) == ["nina ann bo"]
 }
+
+test "whoever leaves during matching, the trios are those of a round that they had left before" {
+  var state = contested_round()
+  for id in ["xia", "yan"] {
+    if each(true, false) { submit(edit state, id, :family(family())) }
+  }
+
+  var without = copy state, leavers = List<Text>()
+  for (_, id) in state.parties.all().keys() {
+    if each(true, false) { continue }
+    leavers.push(id)
+    without.remove_party("spring", id)
+  }
+
+  expect trios_if_they_leave(state, leavers) == trios_if_they_leave(without, [])
+}
