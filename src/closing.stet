@@ -39,21 +39,23 @@ pub fn close(edit state: State, edit tx: Tx, id: Str) {
   Matchings {}.add(edit tx, id, id)
 }
 
-// A matching, with the submissions that it was made from.
-type Attempt { submissions: Map<Text, Submission>, found: Matching }
-  claim @found.is_for(@submissions)
+// All that a round's matching depends on. The roster decides who counts toward regret.
+data Entries { submissions: Map<Text, Submission>, roster: Roster }
 
-fn Attempt.new(take submissions: Map<Text, Submission>, roster: Roster) -> Attempt {
-  Attempt { found: matching.match_submissions(submissions, roster), submissions }
+// A matching, with the entries that it was made from.
+type Attempt { entries: Entries, found: Matching }
+  claim @found.is_for(@entries.submissions)
+
+fn Attempt.new(take entries: Entries) -> Attempt {
+  Attempt { found: matching.match_submissions(entries.submissions, entries.roster), entries }
 }
 
 fn match_round(job: jobs.Job<Text>) -> Attempt {
-  (submissions, roster) = entries_of(database.state(), job.value)
-  cores.compute(() => Attempt(submissions, roster))
-    else fail error.other("matching was interrupted")
+  entries = entries_of(database.state(), job.value)
+  cores.compute(() => Attempt(entries)) else fail error.other("matching was interrupted")
 }
 
-fn entries_of(state: State, round_id: Str) -> (Map<Text, Submission>, Roster) {
+fn entries_of(state: State, round_id: Str) -> Entries {
   // A round's job is added as it closes, and removed as its matching is saved.
   require state.rounds.get(round_id)?.stage == :matching
 
@@ -65,16 +67,15 @@ fn entries_of(state: State, round_id: Str) -> (Map<Text, Submission>, Roster) {
     }
   }
 
-  (access.unseal(state, round_id), roster)
+  Entries { submissions: access.unseal(state, round_id), roster }
 }
 
 fn save(edit state: State, edit _tx: Tx, id: Text, attempt: Attempt) {
-  // After closing, submissions can only be lost, with a deleted account. Failing starts the job
-  // again.
-  Attempt { submissions, found } = attempt
-  if access.unseal(state, id) != submissions {
+  // After closing, entries can only be lost, with a deleted account. Failing starts the job again.
+  Attempt { entries, found } = attempt
+  if entries_of(state, id) != entries {
     fail error.other("someone left while the round was being matched")
   }
 
-  state.save_matching(id, found, proof_only(submissions))
+  state.save_matching(id, found, proof_only(entries.submissions))
 }

@@ -11,10 +11,7 @@ fn enroll(edit state: State, id: Str, role: Role) {
   state.parties.put(("spring", id), Party { name: id, role })
 }
 
-fn attempt_on(state: State) -> Attempt {
-  (submissions, roster) = entries_of(state, "spring")
-  Attempt(submissions, roster)
-}
+fn attempt_on(state: State) -> Attempt { Attempt(entries_of(state, "spring")) }
 
 // A round with one workable trio, and the answer that its job has worked out.
 fn round_being_matched() -> (State, Attempt) {
