@@ -1,6 +1,6 @@
 import ./model
-import ./samples { family, nanny }
-import ./submission { Family }
+import ./samples { child, family, nanny }
+import ./submission { Child, Family, Money }
 
 fn trios_in(pool: Pool, max_steps: Int = max_search_steps) -> List<Text> {
   match_pool(pool, max_steps).proposals.map(proposal => {
@@ -68,6 +68,17 @@ test "a trio's proposal doesn't give away a budget, or the nanny's order" {
   pool.add("c", :family(Family { ..family(["n"], ["x", "a"]), weekly_budget: each(600, 90_000) }))
   pool.add("n", :nanny(nanny(each(["a", "c"], ["c", "a"]))))
   expect match_pool(pool) == match_pool(contested())
+}
+
+// 37.5 shared hours at 27.75 come to 1,040.63, so the host pays 520.31 and the guest 520.32.
+test "the homes aren't swapped to move an odd cent off a family that can't afford it" {
+  budget: Money = each(520.32, 520.31)
+  children: List<Child> = [child(36, "09:00", "16:30")]
+  var pool = Pool {}
+  pool.add("n", :nanny(Nanny { ..nanny(["a", "b"]), shared_rate: 27.75 }))
+  pool.add("a", :family(Family { ..family(["n"], ["b"]), children }))
+  pool.add("b", :family(Family { ..family(["n"], ["a"]), children, weekly_budget: budget }))
+  expect trios_in(pool) == if budget == 520.32 { ["n: a b"] } else { [] }
 }
 
 test "random rounds are matched and priced as the plain model says" {
