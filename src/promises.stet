@@ -74,3 +74,35 @@ pub proof fn what_is_shown_harms_nobody(view: ProposalView, state: State, round:
     }
   }
 }
+
+spec fn differ_only_in_budget(one: Submission?, other: Submission?) -> Bool {
+  match (one, other) {
+    (some(:family(first)), some(:family(second))) => second
+      == Family { ..first, weekly_budget: second.weekly_budget }
+    else => one == other
+  }
+}
+
+// Whatever the families' budgets are, the same three members get the same host and the same costs.
+// So a proposal says no more of a budget than that it was enough.
+pub proof fn a_budget_only_says_yes_or_no(
+  view: ProposalView,
+  state: State,
+  other_view: ProposalView,
+  other_state: State,
+  round: Str,
+) {
+  require state.is_valid(), view.is_saved_in(state, round)
+  require other_state.is_valid(), other_view.is_saved_in(other_state, round)
+  require every id: Text {
+    differ_only_in_budget(state.submitted(round, id), other_state.submitted(round, id))
+  }
+
+  require every id in [view.nanny.id, view.host.id, view.guest.id] {
+    other_view.trio().includes(id)
+  }
+
+  claim view.trio() == other_view.trio()
+  claim view.host.weekly_cost == other_view.host.weekly_cost
+  claim view.guest.weekly_cost == other_view.guest.weekly_cost
+}

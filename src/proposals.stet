@@ -12,7 +12,7 @@ import ./pool { Trio }
 import ./pricing { Share }
 import ./schedule { Block }
 import ./state { database, State }
-import ./submission { Family, Money, Nanny }
+import ./submission { Family, Money, Nanny, Submission }
 import ./week { Day, TimeOfDay }
 import ./workable { children_at, is_within }
 
