@@ -75,7 +75,7 @@ pub fn match_pool(pool: Pool, max_steps: Int = max_search_steps) -> Matching {
     }
   }
 
-  // Ties go by id. The order of a nanny's ranking would give it away, through who hosts.
+  // Ties go by id. The order of a nanny's ranking would give it away, through which is picked.
   offers = pool.offers().sorted_by(offer => (offer.trio.nanny, offer.trio.host, offer.trio.guest))
   (positions, is_fairest) = suggest(pool, offers, max_steps)
   chosen = without_overlaps(positions.map(at => offers[at]) + offers)
@@ -120,9 +120,6 @@ fn suggest(pool: Pool, offers: [Offer], max_steps: Int) -> (List<Size>, Bool) {
   for at, offer in offers {
     (nanny, host, guest) =
       (numbers[offer.trio.nanny], numbers[offer.trio.host], numbers[offer.trio.guest])
-
-    // Who hosts makes no difference to anyone's regret, so the first of the two is enough.
-    if positions.has([nanny, guest, host]) { continue }
     positions[[nanny, host, guest]] = at
     candidates.push(Candidate { parties: [nanny, host, guest], regrets: regrets(pool, offer.trio) })
   }

@@ -25,10 +25,14 @@ fn fit(family: Family, range: AgeRange) -> Bool {
   )
 }
 
+fn may_host(host: Family, guest: Family, nanny: Nanny) -> Bool {
+  if host.hosting == :guest_only or guest.hosting == :host_only { return false }
+  not (guest.avoids_pets + nanny.avoids_pets).any(pet => host.pets.has(pet))
+}
+
 // Returns what each family would pay, or none if the three can't share with this host.
 pub fn deal(host: Family, guest: Family, nanny: Nanny) -> Deal? {
-  if host.hosting == :guest_only or guest.hosting == :host_only { return none }
-  if (guest.avoids_pets + nanny.avoids_pets).any(pet => host.pets.has(pet)) { return none }
+  if not may_host(host, guest, nanny) { return none }
   if not (fit(host, nanny.ages) and fit(guest, nanny.ages)) { return none }
   if not (fit(host, guest.companion_ages) and fit(guest, host.companion_ages)) { return none }
 
@@ -97,9 +101,13 @@ pub fn World.fairest(self) -> List<Int> {
     for a, first in @families {
       for b, second in @families[..a] {
         regrets = @regrets(@families.size + at, a, b) else continue
-        if (deal(first, second, nanny) else deal(second, first, nanny)) is not none {
-          trios.push(regrets)
+        (host, guest) = if may_host(second, first, nanny) {
+          (second, first)
+        } else {
+          (first, second)
         }
+
+        if deal(host, guest, nanny) is not none { trios.push(regrets) }
       }
     }
   }

@@ -74,6 +74,7 @@ pub data Offer { trio: Trio, quote: Quote }
 pub spec fn Offer.is_workable_for(self, host: Family, guest: Family, nanny: Nanny) -> Bool {
   Offer { trio, quote } = self
   workable.have_listed_each_other(trio.host, host, trio.guest, guest, trio.nanny, nanny)
+    and workable.is_first_in_line(trio.host, host, trio.guest, guest, nanny)
     and workable.can_share(host, guest, nanny)
     and quote.is_for(host, guest, nanny)
     and workable.is_affordable(quote.price, host, guest, nanny)
@@ -86,7 +87,7 @@ pub spec fn Pool.is_workable(self, offer: Offer) -> Bool {
   offer.is_workable_for(host, guest, nanny)
 }
 
-// Returns every workable trio. Three members are in it twice if either family could host.
+// Returns every workable trio.
 pub fn Pool.offers(self) -> List<Offer> {
   claim every offer in result { @is_workable(offer) }
   claim every offer: Offer {
@@ -157,5 +158,9 @@ fn Pool.offer_for(self, take trio: Trio) -> Offer? {
     and guest.family.has_listed(trio.nanny, trio.host)
     and carer.nanny.has_listed(trio.host, trio.guest)
   if not is_mutual { return none }
+  if trio.guest < trio.host and quotes.can_host(guest.family, host.family, carer.nanny) {
+    return none
+  }
+
   Offer { quote: try quotes.assess(host, guest, carer), trio }
 }

@@ -13,9 +13,9 @@ fn three_friends() -> Pool {
   pool
 }
 
-test "a trio is offered at each home that suits" {
+test "a trio is offered at the first home that suits" {
   var pool = three_friends()
-  expect trios_in(pool) == ["n with b at a", "n with a at b"]
+  expect trios_in(pool) == ["n with b at a"]
   pool.add("a", :family(Family { ..family(["n"], ["b"]), hosting: :guest_only }))
   expect trios_in(pool) == ["n with a at b"]
 }

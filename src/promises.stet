@@ -105,4 +105,31 @@ pub proof fn a_budget_only_says_yes_or_no(
   claim view.trio() == other_view.trio()
   claim view.host.weekly_cost == other_view.host.weekly_cost
   claim view.guest.weekly_cost == other_view.guest.weekly_cost
+
+  if state.proposals.row((round, view.nanny.id))?.offer is some(offer)
+      and other_state.proposals.row((round, other_view.nanny.id))?.offer is some(other)
+      and state.terms_of(round, view.trio()) is some((host, guest, nanny))
+      and other_state.terms_of(round, other_view.trio())
+        is some((other_host, other_guest, other_nanny)) {
+    prove offer.is_workable_for(host, guest, nanny)
+    prove other.is_workable_for(other_host, other_guest, other_nanny)
+    prove differ_only_in_budget(
+      state.submitted(round, view.nanny.id),
+      other_state.submitted(round, view.nanny.id),
+    )
+    prove differ_only_in_budget(
+      state.submitted(round, view.host.id),
+      other_state.submitted(round, view.host.id),
+    )
+    prove differ_only_in_budget(
+      state.submitted(round, view.guest.id),
+      other_state.submitted(round, view.guest.id),
+    )
+    prove view.nanny.id == other_view.nanny.id and nanny == other_nanny
+    if view.host.id == other_view.host.id {
+      costs_are_the_same(offer, host, guest, other, other_host, other_guest, nanny)
+    } else {
+      homes_are_not_swapped(offer, host, guest, other, other_host, other_guest, nanny)
+    }
+  }
 }

@@ -8,7 +8,7 @@ import server/http { Request, SignedIn, Staff }
 import server/verbs { Verbs }
 import ./access { Viewer }
 import ./matching { Proposal }
-import ./pool { Trio }
+import ./pool { Offer, Trio }
 import ./pricing { Share }
 import ./schedule { Block }
 import ./state { database, State }

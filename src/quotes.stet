@@ -99,7 +99,7 @@ pub fn assess(host: Household, guest: Household, carer: Carer) -> Quote? {
   if is_acceptable { offer } else { none }
 }
 
-fn can_host(host: Family, guest: Family, nanny: Nanny) -> Bool {
+pub fn can_host(host: Family, guest: Family, nanny: Nanny) -> Bool {
   claim result == workable.home_suits_everyone(host, guest, nanny)
 
   host.hosting is :host_only | :either

@@ -53,6 +53,18 @@ pub spec fn home_suits_everyone(host: Family, guest: Family, nanny: Nanny) -> Bo
   }
 }
 
+// If both homes suit, the lower id hosts. The guest pays any odd cent, so a free choice of home
+// would let a budget move it.
+pub spec fn is_first_in_line(
+  host_id: Str,
+  host: Family,
+  guest_id: Str,
+  guest: Family,
+  nanny: Nanny,
+) -> Bool {
+  host_id < guest_id or not home_suits_everyone(guest, host, nanny)
+}
+
 pub spec fn ages_suit(family: Family, other: Family, nanny: Nanny) -> Bool {
   every child in family.children {
     nanny.ages.min_months <= child.age_months <= nanny.ages.max_months

@@ -51,3 +51,46 @@ proof fn schedule_is_safe(
     view.schedule[i].includes(slot) == workable.is_during(block.span, slot)
   }
 }
+
+spec fn is_alike(one: Family, other: Family) -> Bool {
+  one.children == other.children
+    and one.hosting == other.hosting
+    and one.pets == other.pets
+    and one.avoids_pets == other.avoids_pets
+}
+
+proof fn homes_are_not_swapped(
+  offer: Offer,
+  host: Family,
+  guest: Family,
+  swapped: Offer,
+  new_host: Family,
+  new_guest: Family,
+  nanny: Nanny,
+) {
+  require offer.is_workable_for(host, guest, nanny),
+    swapped.is_workable_for(new_host, new_guest, nanny)
+  require offer.trio.host == swapped.trio.guest, offer.trio.guest == swapped.trio.host
+  claim not (is_alike(host, new_guest) and is_alike(guest, new_host))
+}
+
+proof fn costs_are_the_same(
+  offer: Offer,
+  host: Family,
+  guest: Family,
+  other: Offer,
+  other_host: Family,
+  other_guest: Family,
+  nanny: Nanny,
+) {
+  require offer.quote.is_for(host, guest, nanny), other.quote.is_for(other_host, other_guest, nanny)
+  require is_alike(host, other_host), is_alike(guest, other_guest)
+  claim offer.quote.price == other.quote.price
+
+  prove every slot: Int {
+    children_at(host, slot) == children_at(other_host, slot)
+      and children_at(guest, slot) == children_at(other_guest, slot)
+  }
+
+  prove offer.quote.usage == other.quote.usage
+}
