@@ -1,4 +1,4 @@
-// Why a sound proposal harms nobody.
+// Why a sound proposal harms nobody, and says no more of a budget than that it was enough.
 part of proposals
 
 proof fn hours_add_up(family: Family, other: Family, until: Int) {
@@ -86,11 +86,4 @@ proof fn costs_are_the_same(
   require offer.quote.is_for(host, guest, nanny), other.quote.is_for(other_host, other_guest, nanny)
   require is_alike(host, other_host), is_alike(guest, other_guest)
   claim offer.quote.price == other.quote.price
-
-  prove every slot: Int {
-    children_at(host, slot) == children_at(other_host, slot)
-      and children_at(guest, slot) == children_at(other_guest, slot)
-  }
-
-  prove offer.quote.usage == other.quote.usage
 }
