@@ -14,6 +14,17 @@
   they stay as they were sent. The id counts toward nobody's regret, unless its owner is enrolled
   again in the same role. A party who is still in the round counts even if they submit nothing, or
   the selection would show who had.
+- **Does a nanny's daily limit cover a night?** No, a day ends at midnight. So with a limit of 10
+  hours she can be proposed 20 without a break, from 14:00 on Monday to 10:00 on Tuesday. The limit
+  could cover any 24 hours instead.
+- **May someone have a trio in each of two rounds?** Yes. Rounds have no dates of care, so each is
+  matched alone, and a nanny in two can be proposed the same hours twice. Rules 2 and 3 are about
+  one proposal. The agency could be stopped from enrolling anyone in two open rounds instead.
+- **Are submissions sealed from whoever runs the server?** No, only from its callers. The data
+  folder isn't encrypted, a deleted account's rows stay in it for a time, and the log says who sent
+  or withdrew a submission, and when. Rule 6 needs an operator who doesn't tell the agency.
+- **May the agency delete its own account?** Yes, even its last. Anyone can then sign up under that
+  name, as an ordinary member, and the agency needs a restart with a new `AGENCY_NAME`.
 - **Is there overtime, tax or an agency fee?** The spec names none, so none is added.
 
 ## Rules that must always hold
@@ -33,11 +44,13 @@
 - Rule 6 has two limits. A proposal shows its trio and the agency the families' hours, how many
   children are there and what the nanny charges. And the agency can take someone out of an open
   round, which deletes their submission unread.
-- Deleting an account, even after closing, deletes its submissions and dissolves its trios.
-- One family hosts for the whole week, and only its pets matter. If either could, the ids decide.
+- Deleting an account, even after closing, deletes its submissions and dissolves its trios at once.
+  A round that's being matched is matched without it.
+- One family hosts for the whole week, and only its pets matter. If either could, the one with the
+  lower id does, which is the one that signed up first. Budgets have no say in that.
 - Each family's solo cost and the shared cost are rounded up to a cent. The guest pays an odd cent
   of the shared cost.
-- The nanny is paid, and her hours are counted, only while she has a child. A day ends at midnight.
+- The nanny is paid, and her hours are counted, only while she has a child.
 - Ages are as they were submitted, and all times and amounts are in the agency's zone and currency.
 - Only other parties of that round, in the right role, can be added to a ranking. An id that's in
   your saved ranking may stay there after its owner has left, so you can send back what you saved.

@@ -80,8 +80,9 @@ those it has the lowest worst regret, then the lowest next worst, and so on.
 
 Finding it is NP-hard, so the search stops after a fixed amount of work, which takes some seconds.
 If it doesn't finish, the best selection that it found is proposed, and the agency's report has
-`"is_fairest": false`. In trials on made-up rounds, it finished for up to 90 interlinked parties.
-With about 500, who could all have been placed, it left out up to about 3% of them.
+`"is_fairest": false`. In trials on made-up rounds, it sometimes didn't finish with 60 interlinked
+parties, and seldom did with several hundred. With about 500, who could all have been placed, it
+left out up to about 5% of them. The worst regret was as high as 14 where 10 was possible.
 
 ## What's proved
 
@@ -97,6 +98,7 @@ With about 500, who could all have been placed, it left out up to about 3% of th
   family's children. Times are read and written as HH:MM without a change.
 - Nobody is in two trios in a round. Once it's matched, of any three who could share, at least one
   has a trio, or had one that has dissolved.
+- If both homes suit, the family with the lower id hosts.
 
 **What's shown is what's saved:**
 - A member is shown their own proposal and no other, with its names, hours, costs and schedule as
@@ -105,6 +107,7 @@ With about 500, who could all have been placed, it left out up to about 3% of th
 - The agency's report has all of the round's proposals, and lists just those who have no trio.
 - In what's shown, no family is billed for an hour that it doesn't need, the nanny isn't underpaid
   or overworked, and no child is left without care.
+- Whatever the families' budgets are, the same three members are shown the same host and costs.
 
 **Submissions are sealed:**
 - One is accepted exactly when its sender is in an open round in that role, and it adds only other
@@ -115,7 +118,8 @@ With about 500, who could all have been placed, it left out up to about 3% of th
 - It's only opened for its signed-in owner, or by the code that matches its round.
 - What someone else has submitted, or whether they have, makes no difference to any GET under
   `/rounds`, or to whether and why sending, withdrawing or taking someone out is refused. Sending
-  or withdrawing one changes no other table. What the result of matching gives away is only tested.
+  or withdrawing one changes no other table. What else the result of matching gives away is only
+  tested.
 
 **Closing is final:** a round is closed and matched at most once, a deadline that has passed isn't
 moved, and nobody then joins or changes role. Proposals are only made at matching, and each stays
@@ -125,18 +129,22 @@ submissions and trios.
 ### Where the proofs stop
 - They take the store and the server library as given, including who has signed in and the time.
   They start from an empty store, and rows that an earlier build saved aren't checked again.
+- They take one round at a time, and count a day from midnight. NOTES.md asks the owner about both.
 - They cover calls that return. They don't show that a round ever gets matched.
 - Those on replies are about the function that each handler calls. That the handler passes it the
   real caller, and sends its answer as JSON, is only tested.
-- The one on secrets covers the routes that src/privacy.stet lists, and says nothing of timing.
-- The job compares the submissions that it matched with the saved ones as it saves, and starts again
-  if they differ. The proof relies on that check.
+- The one on secrets covers the routes that src/privacy.stet lists, and says nothing of timing, the
+  log or the data folder.
+- The job compares the submissions and the roster that it matched with the saved ones as it saves,
+  and starts again if they differ. The proof relies on that check.
 
 ## What's only tested, or checked as it runs
 
 - **Tested:** that the selection is the fairest whenever it says so, against trying every selection
-  in small rounds; regret, including that those who have left don't count; who may use each route;
-  races with closing, and crashes during it; and the largest round, on the built server.
+  in small rounds; that in rounds of up to 90 parties, no two trios could be regrouped more fairly
+  even if the search is cut short; regret, including that those who have left don't count; that an
+  account leaves its rounds as it's deleted; who may use each route; races with closing, and crashes
+  during it; and the largest round, on the built server.
 - **Tested by running a round twice, with one secret changed:** that the result of matching doesn't
   give away a family's budget or other choices, a nanny's minimum pay, limits or ranking, or why a
   trio wasn't formed. A secret can of course change which trios are formed.
