@@ -21,7 +21,7 @@
   matched alone, and a nanny in two can be proposed the same hours twice. Rules 2 and 3 are about
   one proposal. The agency could be stopped from enrolling anyone in two open rounds instead.
 - **Are submissions sealed from whoever runs the server?** No, only from its callers. The data
-  folder isn't encrypted, a deleted account's rows stay in it for a time, and the log says who sent
+  folder isn't encrypted, deleted rows stay in it for up to a day, and the log says who sent
   or withdrew a submission, and when. Rule 6 needs an operator who doesn't tell the agency.
 - **May the agency delete its own account?** Yes, even its last. Anyone can then sign up under that
   name, as an ordinary member, and the agency needs a restart with a new `AGENCY_NAME`.
