@@ -129,7 +129,7 @@ submissions and trios.
 ### Where the proofs stop
 - They take the store and the server library as given, including who has signed in and the time.
   They start from an empty store, and rows that an earlier build saved aren't checked again.
-- They take one round at a time, and count a day from midnight. NOTES.md asks the owner about both.
+- They take one round at a time, and count a day from midnight.
 - They cover calls that return. They don't show that a round ever gets matched.
 - Those on replies are about the function that each handler calls. That the handler passes it the
   real caller, and sends its answer as JSON, is only tested.
