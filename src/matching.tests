@@ -1,6 +1,7 @@
 import ./model
-import ./samples { child, family, nanny }
-import ./submission { Child, Family, Money }
+import ./samples { child, every_day, family, nanny, span }
+import ./submission { Child, DailyHours, Family, Money }
+import ./week { Hours }
 
 fn trios_in(pool: Pool, max_steps: Int = max_search_steps) -> List<Text> {
   match_pool(pool, max_steps).proposals.map(proposal => {
@@ -116,4 +117,75 @@ test "random rounds are matched and priced as the plain model says" {
   }
 
   expect contested_rounds >= 30  // Otherwise the worlds are too sparse to show much.
+}
+
+// A round in which these families and Nina all list each other, in this order. Each family has one
+// child, who needs these hours.
+fn round_of(needs: [(Text, Hours)], max_daily_hours: DailyHours) -> Pool {
+  var pool = Pool {}
+  ids = needs.map(((id, _)) => id)
+  for (id, hours) in needs {
+    pool.add(id, :family(Family {
+      ..family(["nina"], ids.filter(other => other != id)),
+      children: [Child { age_months: 30, hours }],
+      weekly_budget: 2000,
+    }))
+  }
+
+  pool.add("nina", :nanny(Nanny {
+    ..nanny(ids),
+    available: every_day("00:00", "24:00"),
+    max_daily_hours,
+    max_weekly_hours: 60,
+    max_children: 4,
+    solo_rate: 22,
+    shared_rate: 32,
+  }))
+
+  pool
+}
+
+// What the host pays, what the guest pays and what Nina gets, in each proposal.
+fn payments_in(pool: Pool) -> List<Text> {
+  match_pool(pool).proposals.map(proposal => {
+    price = proposal.offer.quote.price
+    "{price.host.total} + {price.guest.total} = {price.nanny_pay}"
+  })
+}
+
+fn payments_if_both_need(hours: Hours, max_daily_hours: DailyHours = 10) -> List<Text> {
+  payments_in(round_of([("ann", hours), ("bo", hours)], max_daily_hours))
+}
+
+test "the daily limit covers a stretch that runs past midnight" {
+  night = [span(:monday, "14:00", "24:00"), span(:tuesday, "00:00", "10:00")]
+  expect payments_if_both_need(night, each(10, 19)) == []
+  expect payments_if_both_need(night, 20) == ["320.00 + 320.00 = 640.00"]
+}
+
+test "a stretch runs from Sunday into Monday, and may equal the limit" {
+  sunday = span(:sunday, "19:00", "24:00")
+  expect payments_if_both_need([sunday, span(:monday, "00:00", "05:00")])
+    == ["160.00 + 160.00 = 320.00"]
+  expect payments_if_both_need([sunday, span(:monday, "00:00", "05:15")]) == []
+}
+
+test "a stretch counts both families' hours" {
+  evening = [span(:monday, "14:00", "22:00")]
+  night = [span(:monday, "21:00", "24:00"), span(:tuesday, "00:00", "07:00")]
+  pool = round_of([("ann", evening), ("bo", night), ("cy", evening)], 10)
+  expect trios_in(pool) == ["nina: ann cy"]
+  expect payments_in(pool) == ["128.00 + 128.00 = 256.00"]
+}
+
+test "any quarter hour with no child ends a stretch" {
+  expect payments_if_both_need([span(:monday, "09:00", "19:00"), span(:tuesday, "08:00", "18:00")])
+    == ["320.00 + 320.00 = 640.00"]
+  expect payments_if_both_need([span(:monday, "14:00", "24:00"), span(:tuesday, "00:15", "10:00")])
+    == ["316.00 + 316.00 = 632.00"]
+}
+
+test "a daily limit of 24 doesn't limit a stretch" {
+  weekend = [span(:saturday, "00:00", "24:00"), span(:sunday, "00:00", "24:00")]
+  expect payments_if_both_need(weekend, 24) == ["768.00 + 768.00 = 1536.00"]
 }

@@ -12,7 +12,7 @@ pub fn span(day: Day, from: Str, to: Str) -> Span {
 
 pub fn weekdays(from: Str, to: Str) -> List<Span> { Day.all[..5].map(day => span(day, from, to)) }
 
-fn every_day(from: Str, to: Str) -> List<Span> { Day.all.map(day => span(day, from, to)) }
+pub fn every_day(from: Str, to: Str) -> List<Span> { Day.all.map(day => span(day, from, to)) }
 
 pub fn child(age_months: Months, from: Str, to: Str) -> Child {
   Child { age_months, hours: weekdays(from, to) }
