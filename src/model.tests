@@ -30,6 +30,21 @@ fn may_host(host: Family, guest: Family, nanny: Nanny) -> Bool {
   not (guest.avoids_pets + nanny.avoids_pets).any(pet => host.pets.has(pet))
 }
 
+// The most minutes for which the nanny has a child without a break. Going through the week twice
+// takes Sunday into Monday.
+fn longest_stretch(host: Family, guest: Family) -> Int {
+  var longest = 0, minutes = 0
+  for day in Day.all[..] + Day.all {
+    for minute in 0..1440 by 15 {
+      is_alone = (ages_present(host, day, minute) + ages_present(guest, day, minute)).is_empty()
+      minutes = if is_alone { 0 } else { minutes + 15 }
+      longest = max(longest, minutes)
+    }
+  }
+
+  longest
+}
+
 // Returns what each family would pay, or none if the three can't share with this host.
 pub fn deal(host: Family, guest: Family, nanny: Nanny) -> Deal? {
   if not may_host(host, guest, nanny) { return none }
@@ -64,6 +79,10 @@ pub fn deal(host: Family, guest: Family, nanny: Nanny) -> Deal? {
   }
 
   if host_minutes + guest_minutes + shared_minutes > 60 * nanny.max_weekly_hours { return none }
+  if nanny.max_daily_hours < 24 and longest_stretch(host, guest) > 60 * nanny.max_daily_hours {
+    return none
+  }
+
   shared_cents = (shared_minutes * nanny.shared_rate.units + 59) / 60
   host_cents = (host_minutes * nanny.solo_rate.units + 59) / 60 + shared_cents / 2
   guest_cents = (guest_minutes * nanny.solo_rate.units + 59) / 60 + (shared_cents + 1) / 2
@@ -183,4 +202,16 @@ fn some_hours(edit rng: random.Rng) -> List<Span> {
     from = 30 + rng.below(20)
     span(if rng.below(2) == 0 { :monday } else { :sunday }, from, from + 8 + rng.below(26))
   })
+}
+
+// Care around the midnight that ends this day. It may stop a quarter hour short on either side, and
+// the family may need just one of the two sides.
+pub fn night_hours(day: Day, edit rng: random.Rng) -> List<Span> {
+  evening = span(day, rng.below(95), 96 - rng.below(6) / 5)
+  morning = span(Day.all[(Int(day) + 1) % 7], rng.below(6) / 5, 2 + rng.below(95))
+  match rng.below(4) {
+    0 => [evening]
+    1 => [morning]
+    else => [morning, evening]
+  }
 }

@@ -53,11 +53,32 @@ spec fn ProposalView.is_safe_at(
     }
 }
 
+// The week repeats, so slot 672 is the next Monday's first.
+spec fn ProposalView.has_work_at(self, slot: Int) -> Bool {
+  any block in @schedule { block.includes(slot % 672) }
+}
+
+// The schedule never keeps the nanny for more than her daily limit, in one day or at one go.
+spec fn ProposalView.lets_her_rest(self, nanny: Nanny) -> Bool {
+  limit = 4 * nanny.max_daily_hours
+  every day in 0..7 {
+    range_list(96 * day, 96 * (day + 1)).count(slot => @has_work_at(slot)) <= limit
+  }
+    and every from in 0..672 {
+      every to: Int {
+        if every slot in from..to { @has_work_at(slot) } {
+          to - from <= limit or nanny.max_daily_hours == 24
+        }
+      }
+    }
+}
+
 spec fn ProposalView.harms_nobody(self, state: State, round: Str) -> Bool {
   (host, guest, nanny) = state.terms_of(round, @trio()) else return false
   @host.is_fair_to(host, @shared_hours, nanny)
     and @guest.is_fair_to(guest, @shared_hours, nanny)
     and @is_fair_to(nanny)
+    and @lets_her_rest(nanny)
     and every slot in 0..672 { @is_safe_at(slot, host, guest, nanny) }
 }
 
@@ -69,6 +90,7 @@ pub proof fn what_is_shown_harms_nobody(view: ProposalView, state: State, round:
   if state.proposals.row((round, view.nanny.id)) is some(saved)
       and state.terms_of(round, view.trio()) is some((host, guest, nanny)) {
     costs_are_fair(view, saved, host, guest, nanny)
+    schedule_lets_her_rest(view, saved, host, guest, nanny)
     prove every slot in 0..672 { view.is_safe_at(slot, host, guest, nanny) } by {
       schedule_is_safe(view, saved, host, guest, nanny, slot)
     }

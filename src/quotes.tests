@@ -1,5 +1,8 @@
-import ./samples { child, family, nanny, span, weekdays }
+import random
+import ./model
+import ./samples { child, every_day, family, nanny, span, weekdays }
 import ./submission { AgeRange, Child }
+import ./week { Day }
 
 fn works(host: Family, guest: Family, carer: Nanny) -> Bool {
   assess(Household(host), Household(guest), Carer(carer)) is not none
@@ -29,6 +32,24 @@ test "the limits on hours apply to the two families combined" {
 
   expect not works(early_family(), family(), Nanny { ..nanny(), max_daily_hours: 8 })
   expect not works(early_family(), family(), Nanny { ..nanny(), max_weekly_hours: 44 })
+}
+
+test "on any night and with any daily limit, a trio works just when the plain model says so" {
+  var rng = random.new(1), workable_trios = 0
+  for day in Day.all {
+    for _ in 0..20 {
+      host = with_children([Child { age_months: 36, hours: model.night_hours(day, edit rng) }])
+      guest = with_children([Child { age_months: 36, hours: model.night_hours(day, edit rng) }])
+      for max_daily_hours in 1..=24 {
+        carer = Nanny { ..nanny(), available: every_day("00:00", "24:00"), max_daily_hours }
+        is_workable = model.deal(host, guest, carer) is not none
+        expect works(host, guest, carer) == is_workable
+        if is_workable { workable_trios += 1 }
+      }
+    }
+  }
+
+  expect workable_trios >= 300  // Otherwise the nights are too long to show much.
 }
 
 test "the nanny has to be free for every quarter hour, to the end of the week" {

@@ -52,6 +52,25 @@ proof fn schedule_is_safe(
   }
 }
 
+proof fn schedule_lets_her_rest(
+  view: ProposalView,
+  saved: Proposal,
+  host: Family,
+  guest: Family,
+  nanny: Nanny,
+) {
+  require view.shows(saved), saved.is_sound_for(host, guest, nanny)
+  claim view.lets_her_rest(nanny)
+
+  prove every slot in 0..672 {
+    view.has_work_at(slot) == (children_at(host, slot) > 0 or children_at(guest, slot) > 0)
+  } by {
+    prove every i, block in saved.schedule {
+      view.schedule[i].includes(slot) == workable.is_during(block.span, slot)
+    }
+  }
+}
+
 spec fn is_alike(one: Family, other: Family) -> Bool {
   one.children == other.children
     and one.hosting == other.hosting
