@@ -1,16 +1,14 @@
 # Notes
 
 ## Open questions about the spec
-- **Does a nanny's daily limit cover a night?** No, a day ends at midnight. So with a limit of 10
-  hours she can be proposed 20 without a break, from 14:00 on Monday to 10:00 on Tuesday. The limit
-  could cover any 24 hours instead.
 - **May the agency delete its own account?** Yes, even its last. Anyone can then sign up under that
   name, as an ordinary member, and the agency needs a restart with a new `AGENCY_NAME`.
 
 ## Rules that must always hold
 1. I'm only proposed with two others whom I listed, and who both listed me.
 2. The nanny never works outside her hours, or beyond her limits on hours and children, at any time
-   of the week. Everyone's conditions on ages, pets and hosting are met.
+   of the week. She's never newly proposed more than her daily limit in one day or, unless it's 24,
+   in one unbroken stretch. Everyone's conditions on ages, pets and hosting are met.
 3. Our two payments add up to the nanny's pay to the cent, she gets at least what she asked for, and
    neither of us pays more than our budget.
 4. The schedule covers all the hours that my children need, and I pay for no others.
@@ -38,6 +36,8 @@ The owner has settled these:
 - Names that only look alike are different names.
 
 The rest:
+- A proposal that an earlier build saved stays as it is, even if it has a longer stretch than rule 2
+  allows.
 - Rule 5 is about closing. A round isn't matched again if a trio dissolves later.
 - Rule 6 has two limits. A proposal shows its trio and the agency the families' hours, how many
   children are there and what the nanny charges. And the agency can take someone out of an open

@@ -68,6 +68,10 @@ family's children. Those ranges look like `{"min_months": 6, "max_months": 48}`.
 - Rankings have the first choice first. Times are on the quarter hour, up to `24:00`.
 - `hosting` is `host_only`, `guest_only` or `either`. A pet is a `dog`, `cat`, `bird`, `rodent`,
   `reptile` or `other`.
+- `max_daily_hours` limits each day from midnight, and each unbroken stretch of work, for both
+  families combined. A stretch runs across any midnight, including Sunday's into Monday, and may
+  equal the limit. Any quarter hour with no child ends it, and no longer rest is promised. A limit
+  of 24 doesn't limit a stretch, so it allows round-the-clock care.
 - `max_children` and `max_infants` (under 24 months) are limits at any one time.
 - Each family pays `solo_rate` an hour while only its own children are there, and half of
   `shared_rate` while both families' are.
@@ -89,8 +93,8 @@ left out up to about 5% of them. The worst regret was as high as 14 where 10 was
 **Every saved proposal agrees with its members' saved submissions,** whatever the routes and jobs do:
 - All three members listed both of the others.
 - In every quarter hour of the week, the nanny is within her limits on children and infants, and
-  works only if she's available. She's within her daily and weekly hours. Everyone's conditions on
-  ages, pets and hosting are met.
+  works only if she's available. She's within her daily and weekly hours, and no unbroken stretch is
+  over her daily limit, unless that's 24. Everyone's conditions on ages, pets and hosting are met.
 - Each family pays for its own solo hours and half of the shared ones, to the cent. The two payments
   add up to the nanny's pay exactly, neither is over its budget, and she gets at least her rates and
   her minimum.
@@ -106,7 +110,8 @@ left out up to about 5% of them. The worst regret was as high as 14 where 10 was
   `dissolved` only if they had one.
 - The agency's report has all of the round's proposals, and lists just those who have no trio.
 - In what's shown, no family is billed for an hour that it doesn't need, the nanny isn't underpaid
-  or overworked, and no child is left without care.
+  or overworked, and no child is left without care. Her schedule has no more than her daily limit in
+  one day or, unless that's 24, in one stretch.
 - Whatever the families' budgets are, the same three members are shown the same host and costs.
 
 **Submissions are sealed:**
@@ -128,8 +133,9 @@ submissions and trios.
 
 ### Where the proofs stop
 - They take the store and the server library as given, including who has signed in and the time.
-  They start from an empty store, and rows that an earlier build saved aren't checked again.
-- They take one round at a time, and count a day from midnight.
+  They start from an empty store, and rows that an earlier build saved aren't checked again. So a
+  proposal from such a build may have a longer stretch. That it can still be read is only tested.
+- They take one round at a time.
 - They cover calls that return. They don't show that a round ever gets matched.
 - Those on replies are about the function that each handler calls. That the handler passes it the
   real caller, and sends its answer as JSON, is only tested.

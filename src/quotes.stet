@@ -129,12 +129,38 @@ fn can_cover(host: Household, guest: Household, carer: Carer) -> Bool {
 }
 
 fn is_within_hours(host: Household, guest: Household, nanny: Nanny) -> Bool {
+  daily_limit = nanny.max_daily_hours * quarters_per_hour
   for day in 0..7 {
     worked = count_worked(host, guest, day * quarters_per_day, (day + 1) * quarters_per_day)
-    if worked > nanny.max_daily_hours * quarters_per_hour { return false }
+    if worked > daily_limit { return false }
   }
 
+  // A limit of 24 hours allows round-the-clock care.
+  if daily_limit < quarters_per_day and has_stretch_over(host, guest, daily_limit) { return false }
   count_worked(host, guest, 0, slots_per_week) <= nanny.max_weekly_hours * quarters_per_hour
+}
+
+fn has_stretch_over(host: Household, guest: Household, limit: Quarters) -> Bool {
+  claim result == workable.has_stretch_over(host.family, guest.family, limit)
+
+  // This goes on into the next week, since a stretch can run from Sunday into Monday.
+  var start = 0
+  for at in 0..slots_per_week + limit {
+    invariant 0 <= start <= at <= start + limit
+    invariant workable.is_unbroken(host.family, guest.family, start, at)
+    invariant every from in 0..start {
+      not workable.is_unbroken(host.family, guest.family, from, from + limit + 1)
+    }
+
+    slot = at % slots_per_week
+    if host.children[slot] == 0 and guest.children[slot] == 0 {
+      start = at + 1
+    } else if at - start >= limit {
+      return true
+    }
+  }
+
+  false
 }
 
 fn count_worked(host: Household, guest: Household, from: Int, to: Int) -> Int {

@@ -91,11 +91,25 @@ pub spec fn shared_quarters(host: Family, guest: Family) -> Int {
   range_list(0, 672).count(slot => children_at(host, slot) > 0 and children_at(guest, slot) > 0)
 }
 
+// Whether the nanny has a child in every one of these slots. The week repeats, so slot 672 is the
+// next Monday's first.
+pub spec fn is_unbroken(host: Family, guest: Family, from: Int, to: Int) -> Bool {
+  every slot in from..to {
+    children_at(host, slot % 672) > 0 or children_at(guest, slot % 672) > 0
+  }
+}
+
+pub spec fn has_stretch_over(host: Family, guest: Family, quarters: Int) -> Bool {
+  any from in 0..672 { is_unbroken(host, guest, from, from + quarters + 1) }
+}
+
 pub spec fn limits_hold_all_week(host: Family, guest: Family, nanny: Nanny) -> Bool {
   every slot in 0..672 { is_safe_at(host, guest, nanny, slot) }
     and every day in 0..7 {
       quarters_worked(host, guest, 96 * day, 96 * (day + 1)) <= 4 * nanny.max_daily_hours
     }
+    and (nanny.max_daily_hours == 24
+      or not has_stretch_over(host, guest, 4 * nanny.max_daily_hours))
     and quarters_worked(host, guest, 0, 672) <= 4 * nanny.max_weekly_hours
 }
 

@@ -69,7 +69,8 @@ def submit_all(round_path, tokens, families, nannies):
             "ranked_families": neighbors(families, at, range(-10, 10)),
             "available": [{"day": day, "from": f"{hour:02}:00", "to": f"{hour + 6:02}:00"}
                           for day in DAYS for hour in [0, 6, 12, 18]],
-            "max_daily_hours": 24, "max_weekly_hours": 168, "max_children": 12, "max_infants": 12,
+            # Under 24, so that each trio's stretches are measured too. No day has that much care.
+            "max_daily_hours": 23, "max_weekly_hours": 168, "max_children": 12, "max_infants": 12,
             "solo_rate": 99_999.99, "shared_rate": 100_000,
         }, 204)
 

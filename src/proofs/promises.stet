@@ -69,6 +69,15 @@ proof fn schedule_lets_her_rest(
       view.schedule[i].includes(slot) == workable.is_during(block.span, slot)
     }
   }
+
+  spec limit = 4 * nanny.max_daily_hours
+  prove every from in 0..672 {
+    every to: Int {
+      if to - from > limit and every slot in from..to { view.has_work_at(slot) } {
+        workable.is_unbroken(host, guest, from, from + limit + 1)
+      }
+    }
+  }
 }
 
 spec fn is_alike(one: Family, other: Family) -> Bool {
