@@ -435,6 +435,45 @@ test "an old session needs the password to delete the account" with scenarios {
   })
 }
 
+// Restarts the server with this name in its settings, which adds another agency account.
+fn add_agency(name: Str) -> TestClient {
+  start(["AGENCY_NAME={name}", "AGENCY_PASSWORD={name} password"])
+  log_in(name)
+}
+
+test "the agency's only account can't be deleted, and nothing changes if it tries" with scenarios {
+  with_server(() => {
+    round = open_round()
+    (agency, ann) = (round.agency, sign_up("ann"))
+    expect round.enroll("agency", "family").status() == 201
+    refusal = agency.delete("/me")
+    expect refusal.status() == 409 and refusal.text_at("error") == "last_agency"
+    expect agency.post("/rounds", round_body("Fall", Clock.now() + day)).status() == 201
+    expect agency.get("{round.path}/parties").int_at("parties.size") == 1
+    expect anonymous().post("/join", "name=agency&password=a+stranger's+own", :form).status() == 409
+    expect ann.delete("/me").status() == 204
+
+    // The password is checked first.
+    wait(1h)
+    expect agency.delete("/me").status() == 403
+    expect agency.call("DELETE", "/me", `{"password":"not the password"}`).status() == 403
+    expect agency.call("DELETE", "/me", `{"password":"agency password"}`).text_at("error")
+      == "last_agency"
+  })
+}
+
+test "one of two agency accounts may leave, and then the other may not" with scenarios {
+  with_server(() => {
+    (agency, office) = (log_in("agency"), add_agency("office"))
+    expect agency.delete("/me").status() == 204
+    expect office.delete("/me").text_at("error") == "last_agency"
+
+    // Whoever takes the name that was freed is an ordinary member.
+    _ = sign_up("agency")
+    expect office.delete("/me").text_at("error") == "last_agency"
+  })
+}
+
 // A customer here is a trio with rounds of its own, of which one has been matched and one is open.
 fn set_up_customer(name: Str) -> Customer {
   past = open_round("{name} past")
