@@ -474,6 +474,22 @@ test "one of two agency accounts may leave, and then the other may not" with sce
   })
 }
 
+test "if all of the agency's accounts ask to leave at once, just one is refused" with scenarios {
+  set_time_limit(120s)
+  other_names = each(["office"], ["office", "desk"])
+  with_server(() => {
+    agencies = [log_in("agency")] + other_names.map(add_agency)
+    leavers = agencies + [sign_up("ann")]
+    statuses = simulate(
+      only: [],
+      () => tasks.map_index(leavers.size, at => leavers[at].delete("/me").status()),
+    )
+    expect statuses.count(status => status == 204) == leavers.size - 1
+    refused = statuses.find(409) else panic("nobody was refused")
+    expect leavers[refused].post("/rounds", round_body("Fall", Clock.now() + day)).status() == 201
+  })
+}
+
 // A customer here is a trio with rounds of its own, of which one has been matched and one is open.
 fn set_up_customer(name: Str) -> Customer {
   past = open_round("{name} past")

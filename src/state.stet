@@ -1,6 +1,7 @@
 // The stored data, and the rules that every change to it has to pass.
 part valid, proofs/valid
 
+import server/members { Member }
 import server/private_rows { Private }
 import server/saved_state { Tx }
 import server/store
@@ -178,6 +179,8 @@ pub fn State.save_matching(
   }
 }
 
+fn can_run_agency(member: Member) -> Bool { member.role >= agency_role and not member.disabled }
+
 pub State is saved_state.Stored {
   keeps_members = true
   keeps_jobs = true
@@ -186,6 +189,13 @@ pub State is saved_state.Stored {
     // A new table won't compile until it's listed here.
     State { rounds, parties, submissions, proposals } = after
     is_agency = tx.role >= agency_role
+
+    // Only the agency can remove or demote its accounts. The list is only read if the caller's own
+    // no longer counts.
+    has_agency = not is_agency
+      or (tx.members.get(tx.user_id) is some(caller) and can_run_agency(caller))
+      or tx.members.list().items.any(can_run_agency)
+    tx.guard_rule("the agency keeps an account", has_agency)
 
     opened_by_agency =
       rounds.all_changes(before.rounds, (id, _, _) => before.rounds.has(id) or is_agency)

@@ -33,14 +33,38 @@ fn propose(edit state: State) {
   state.proposals.put(("spring", "nina"), matching.match_pool(pool).proposals[0])
 }
 
+// Adds an agency account, and returns its id.
+fn add_agency(edit tx: Tx, name: Str) -> Text {
+  id = members.add_account(edit tx, name, members.no_password(), database).id
+  members.set_role(edit tx, id, agency_role, members.allowed_by_app(), database)
+  id
+}
+
 // Returns the rule that this edit by a member breaks, or "" if it's allowed.
 fn broken_rule(before: State, user_id: Str, now: Moment, make_edit: fn(edit State)) -> Text {
   role = if user_id == "agency" { agency_role } else { 0 }
   var after = copy before, tx = saved_state.fake_tx(user_id, now, role)
+  _ = add_agency(edit tx, "office")
   make_edit(edit after)
   saved_state.run_rules(before, after, edit tx)
   broken = tx.broken_rule else return ""
   "{broken.text()}"
+}
+
+test "no change leaves the agency without an account that it can use" {
+  var tx = saved_state.fake_tx("agency", Moment.epoch(), agency_role)
+  _ = members.add_account(edit tx, "ann", members.no_password(), database)
+  (id, has_another) = (add_agency(edit tx, "agency"), each(false, true))
+  if has_another { _ = add_agency(edit tx, "office") }
+  match each("removed", "disabled", "demoted") {
+    "removed" => members.remove_account(edit tx, id, members.allowed_by_app(), database)
+    "disabled" => members.disable(edit tx, id, members.allowed_by_app(), database)
+    else => members.set_role(edit tx, id, 0, members.allowed_by_app(), database)
+  }
+
+  saved_state.run_rules(State {}, State {}, edit tx)
+  expect tx.broken_rule.map(rule => "{rule.text()}")
+    == if has_another { none } else { "the agency keeps an account" }
 }
 
 test "only the agency opens a round" {
