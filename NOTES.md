@@ -1,8 +1,7 @@
 # Notes
 
 ## Open questions about the spec
-- **May the agency delete its own account?** Yes, even its last. Anyone can then sign up under that
-  name, as an ordinary member, and the agency needs a restart with a new `AGENCY_NAME`.
+None.
 
 ## Rules that must always hold
 1. I'm only proposed with two others whom I listed, and who both listed me.
@@ -16,6 +15,7 @@
    with are left out too.
 6. Nobody else can read or change what I submitted, not even the agency, and nothing can be
    submitted or changed after closing.
+7. No request, nor two at once, leaves the agency without an account.
 
 ## Other rules
 The owner has settled these:
@@ -36,6 +36,8 @@ The owner has settled these:
 - Names that only look alike are different names.
 
 The rest:
+- `DELETE /me` checks the password before it says `last_agency`. The name of a deleted agency
+  account is free for anyone to take, as an ordinary member.
 - A proposal that an earlier build saved stays as it is, even if it has a longer stretch than rule 2
   allows.
 - Rule 5 is about closing. A round isn't matched again if a trio dissolves later.

@@ -10,7 +10,8 @@ conditions. At closing the service selects trios, and gives each its weekly sche
     AGENCY_NAME=agency AGENCY_PASSWORD='a long password' tmp/main
 
 It listens on `HOST` and `PORT` (127.0.0.1:8080), and saves its data in `DATA` (data/). The two
-`AGENCY_` settings create the agency's account, the first time that the name is given.
+`AGENCY_` settings create the agency's account, the first time that the name is given. To add
+another, restart with a new name.
 
 This takes one trio through a round, in bash:
 
@@ -49,7 +50,7 @@ Ann hosts, because of Bo's cat. With 7 hours shared, she pays 125.00, Bo pays 13
 | Route | Who | What it does |
 |-|-|-|
 | `POST /join`, `POST /login` | anyone | Take `name` and `password`, and return a bearer `token` |
-| `POST /logout`, `DELETE /me` | a member | End the session, or delete the account |
+| `POST /logout`, `DELETE /me` | a member | End the session, or delete the account. The agency's last account gets 409 `last_agency` |
 | `POST /rounds` | agency | Opens a round, with a `name` and `closes_at` |
 | `GET /rounds`, `GET /rounds/:round` | agency, its parties | Show rounds, as `open`, `matching` or `matched`. For more of the list, pass its `next` as `?from=` |
 | `POST /rounds/:round/parties` | agency | Enrolls a member by `name`, with the `role` `family` or `nanny` |
@@ -154,5 +155,6 @@ submissions and trios.
 - **Tested by running a round twice, with one secret changed:** that the result of matching doesn't
   give away a family's budget or other choices, a nanny's minimum pay, limits or ranking, or why a
   trio wasn't formed. A secret can of course change which trios are formed.
-- **Checked at every change:** only the agency opens rounds and enrolls parties, and a round has at
-  most 500 of them.
+- **Checked at every change:** only the agency opens rounds and enrolls parties, a round has at most
+  500 of them, and the agency isn't left without an account. That its last one gets 409, even if all
+  ask to leave at once, is tested.

@@ -1,9 +1,11 @@
 // Signing up, logging in and leaving.
+import error
 import server/account
 import server/http { Anyone, NoLimit, Request, Response, SignedIn }
 import server/members
+import server/saved_state { Tx }
 import server/verbs { Verbs }
-import ./state { database, State }
+import ./state { agency_role, database, State }
 
 pub fn add_routes(edit router: http.Router<Text>) {
   router.write("POST /logout", log_out)
@@ -39,10 +41,21 @@ fn leave(caller: SignedIn<Text>, request: Request) -> Response {
   password = account.password_if_sent(request)
   members.confirm_caller(request, caller, password, database, grace: 600s)
 
-  // Their rows go in the same change, or a round that closed next could still match them.
   database.write(request, caller, (state, tx) => {
+    if is_last_agency(tx) {
+      fail error.conflict("The agency has no other account.", code: "last_agency")
+    }
+
+    // Their rows go in the same change, or a round that closed next could still match them.
     members.remove_account(edit tx, caller.id, members.as_self(), database)
     state.remove_member(edit tx, caller.id)
     http.empty(204)
   })
+}
+
+// This is asked inside the change, or two accounts that left at once could each count on the other.
+fn is_last_agency(tx: Tx) -> Bool {
+  tx.role >= agency_role
+    and not tx.members.list().items
+      .any(member => member.id != tx.user_id and member.role >= agency_role)
 }
