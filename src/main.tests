@@ -28,6 +28,10 @@ fn round_body(name: Str, closes_at: Moment) -> Text {
   json.object().put("name", name).put("closes_at", "{closes_at}").finish()
 }
 
+fn open_until(agency: TestClient, closes_at: Str) -> Reply {
+  agency.post("/rounds", json.object().put("name", "Far").put("closes_at", closes_at).finish())
+}
+
 // A round that closes in a day.
 data TestRound { agency: TestClient, path: Text }
 data Person { client: TestClient, id: Text }
@@ -92,6 +96,16 @@ test "only the agency opens a round, and it has to close in the future" with sce
     expect sign_up("ann").post("/rounds", spring).status() == 403
     expect agency.post("/rounds", round_body("Past", Clock.now() - 1s)).status() == 400
     expect agency.post("/rounds", spring).text_at("name") == "Spring"
+  })
+}
+
+test "a deadline can't be after the year 9999 in UTC" with scenarios {
+  with_server(() => {
+    agency = log_in("agency")
+    refusal = open_until(agency, "9999-12-31T23:59:59-23:59")
+    expect refusal.status() == 400 and refusal.text_at("field") == "closes_at"
+    expect agency.get("/rounds").int_at("rounds.size") == 0
+    expect open_until(agency, "9999-12-31T23:59:59Z").status() == 201
   })
 }
 
