@@ -1,6 +1,7 @@
 // These tests run the real server on a simulated network, disk and clock.
 import json
 import tasks
+import time
 import server/access_test { Customer }
 import server/request_search
 import server/two_worlds
@@ -106,6 +107,31 @@ test "a deadline can't be after the year 9999 in UTC" with scenarios {
     expect refusal.status() == 400 and refusal.text_at("field") == "closes_at"
     expect agency.get("/rounds").int_at("rounds.size") == 0
     expect open_until(agency, "9999-12-31T23:59:59Z").status() == 201
+  })
+}
+
+// `time.parse` is as strict as an ordinary client, and JSON's own reader isn't.
+test "a deadline is accepted just when it can be shown in RFC 3339" with scenarios {
+  with_server(() => {
+    agency = log_in("agency")
+    var opened = 0
+    for date in ["2999-01-01", "9999-12-30", "9999-12-31", "+010000-01-01", "+019999-06-01"] {
+      for clock in ["00:00:00", "23:59:00", "23:59:59.999999", "23:59:60"] {
+        for offset in ["Z", "+00:01", "-00:01", "+23:59", "-23:59"] {
+          sent = "{date}T{clock}{offset}"
+          reply = open_until(agency, sent)
+          if json.try_decode<Moment>(json.quote(sent)) is some(moment)
+              and time.parse("{moment}") == moment {
+            expect reply.status() == 201 and time.parse(reply.text_at("closes_at")) == moment
+            opened += 1
+          } else {
+            expect reply.status() == 400 and reply.text_at("field") == "closes_at"
+          }
+        }
+      }
+    }
+
+    expect opened > 40 and agency.get("/rounds?limit=200").int_at("rounds.size") == opened
   })
 }
 
