@@ -39,7 +39,7 @@ The rest:
 - `DELETE /me` checks the password before it says `last_agency`. The name of a deleted agency
   account is free for anyone to take, as an ordinary member.
 - A proposal that an earlier build saved stays as it is, even if it has a longer stretch than rule 2
-  allows.
+  allows. So does a round with a deadline after the year 9999, until the agency closes it.
 - Rule 5 is about closing. A round isn't matched again if a trio dissolves later.
 - Rule 6 has two limits. A proposal shows its trio and the agency the families' hours, how many
   children are there and what the nanny charges. And the agency can take someone out of an open

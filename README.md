@@ -51,7 +51,7 @@ Ann hosts, because of Bo's cat. With 7 hours shared, she pays 125.00, Bo pays 13
 |-|-|-|
 | `POST /join`, `POST /login` | anyone | Take `name` and `password`, and return a bearer `token` |
 | `POST /logout`, `DELETE /me` | a member | End the session, or delete the account. The agency's last account gets 409 `last_agency` |
-| `POST /rounds` | agency | Opens a round, with a `name` and `closes_at` |
+| `POST /rounds` | agency | Opens a round, with a `name` and a `closes_at` that's in the future, and not after the year 9999 in UTC |
 | `GET /rounds`, `GET /rounds/:round` | agency, its parties | Show rounds, as `open`, `matching` or `matched`. For more of the list, pass its `next` as `?from=` |
 | `POST /rounds/:round/parties` | agency | Enrolls a member by `name`, with the `role` `family` or `nanny` |
 | `DELETE /rounds/:round/parties/:party` | agency | Takes them out again |
@@ -150,8 +150,8 @@ submissions and trios.
 - **Tested:** that the selection is the fairest whenever it says so, against trying every selection
   in small rounds; that in rounds of up to 90 parties, no two trios could be regrouped more fairly
   even if the search is cut short; regret, including that those who have left don't count; that an
-  account leaves its rounds as it's deleted; who may use each route; races with closing, and crashes
-  during it; and the largest round, on the built server.
+  account leaves its rounds as it's deleted; who may use each route; that a new deadline is shown in
+  RFC 3339; races with closing, and crashes during it; and the largest round, on the built server.
 - **Tested by running a round twice, with one secret changed:** that the result of matching doesn't
   give away a family's budget or other choices, a nanny's minimum pay, limits or ranking, or why a
   trio wasn't formed. A secret can of course change which trios are formed.

@@ -33,7 +33,13 @@ fn view_of(id: Str, round: Round) -> RoundView {
   RoundView { id, name: round.name, closes_at: round.closes_at, status }
 }
 
-data NewRound is Json { name: RoundName, closes_at: Moment }
+const start_of_year_10000 = Moment.from_seconds(253_402_300_800)
+
+// RFC 3339 has no later years. A saved Round doesn't use this type, since one from an earlier build
+// may close later, and still has to be read.
+type Deadline = Moment where it < start_of_year_10000, "can't be after the year 9999 in UTC"
+
+data NewRound is Json { name: RoundName, closes_at: Deadline }
 
 fn open(agency: Staff<Text>, request: Request, new: NewRound) -> Response {
   // An id from `tx.new_id()` would show how many changes have been saved, sealed ones included.
