@@ -1,4 +1,5 @@
 import server/private_rows { Private }
+import ./proposals
 import ./submission { Role }
 import ./samples { family, nanny }
 import ./state { Party, Round }
@@ -88,4 +89,35 @@ test "whoever leaves during matching, the trios are those of a round that they h
   }
 
   expect trios_if_they_leave(state, leavers) == trios_if_they_leave(without, [])
+}
+
+// The ids of those in this role who live within 9 numbers of this one, lowest number first.
+fn neighbors(role: Role, number: Int) -> List<Text> {
+  List
+    .filled_by(100, at => at)
+    .filter(other => (other - number).abs() <= 9 and (role is :family or other % 2 == 0))
+    .map(other => "{role}{other.zero_pad(2)}")
+}
+
+// A family lives at each of a street's 100 numbers, and a nanny at every second one. This is too
+// much work for a scene's job, so test/largest_round.py checks the report after a restart.
+test "the agency is told when the search was cut short" {
+  set_time_limit(5m)
+  var state = State {}, tx = saved_state.fake_tx("", Moment.epoch())
+  state.rounds.put("spring", Round { name: "Spring", closes_at: Moment.epoch(), stage: :matching })
+  for number in 0..100 {
+    (family_id, nanny_id) = ("family{number.zero_pad(2)}", "nanny{number.zero_pad(2)}")
+    families = neighbors(:family, number)
+    others = families.filter(id => id != family_id)
+    enroll(edit state, family_id, :family)
+    submit(edit state, family_id, :family(family(neighbors(:nanny, number), others)))
+    if number % 2 == 0 {
+      enroll(edit state, nanny_id, :nanny)
+      submit(edit state, nanny_id, :nanny(nanny(families)))
+    }
+  }
+
+  save(edit state, edit tx, "spring", attempt_on(state))
+  report = proposals.report_on(state, "spring")
+  expect not report.is_fairest and not report.proposals.is_empty()
 }

@@ -18,6 +18,21 @@ test "with any number of steps, the trios are candidates and don't overlap" {
   expect unhappiness(selection.trios, 65) is not none
 }
 
+test "with any number of steps, a selection is only called the fairest if it is" {
+  var cut_short = 0
+  for seed in 0..200 {
+    candidates = random_candidates(seed, 8, 24, seed % 12)
+    least = least_unhappiness(candidates, 32)
+    for max_steps in [0, 3, 10, 30, 100, 300, 1_000] {
+      selection = select(candidates, max_steps)
+      if selection.is_fairest { expect unhappiness(selection.trios, 32) == least }
+      if unhappiness(selection.trios, 32) != least { cut_short += 1 }
+    }
+  }
+
+  expect cut_short >= 100  // Otherwise the steps are too many to show much.
+}
+
 test "a search that's cut short says so, and still places nearly everyone" {
   var candidates = random_candidates(7, 60, 120, 700)
   for nanny in 0..60 {  // These would place everyone.

@@ -108,7 +108,11 @@ try:
     for token, party in zip(tokens, ids):
         assert call(token, "GET", path + "/proposal").get("proposal") == placed.get(party)
 
+    assert report["is_fairest"] is False, "the search can't finish on this round"
     server.terminate()
     assert server.wait(30) == 0, "the server didn't stop cleanly"
+    server = start()
+    assert call(agency, "GET", path + "/proposals") == report, "a restart changed the report"
 finally:
     server.kill()
+    server.wait()
