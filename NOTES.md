@@ -16,6 +16,7 @@ None.
 6. Nobody else can read or change what I submitted, not even the agency, and nothing can be
    submitted or changed after closing.
 7. No request, nor two at once, leaves the agency without an account.
+8. The agency's report never calls a selection the fairest when the search was cut short.
 
 ## Other rules
 The owner has settled these:

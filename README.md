@@ -109,7 +109,9 @@ left out up to about 5% of them. The worst regret was as high as 14 where 10 was
 - A member is shown their own proposal and no other, with its names, hours, costs and schedule as
   they're saved. They're told `unplaced` only if the round is matched and they have no trio, and
   `dissolved` only if they had one.
-- The agency's report has all of the round's proposals, and lists just those who have no trio.
+- The agency's report has all of the round's proposals, and lists just those who have no trio. Its
+  `is_fairest` is the saved one, and matching saves the one that it found. That this is false
+  whenever the search was cut short is only tested.
 - In what's shown, no family is billed for an hour that it doesn't need, the nanny isn't underpaid
   or overworked, and no child is left without care. Her schedule has no more than her daily limit in
   one day or, unless that's 24, in one stretch.

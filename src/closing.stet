@@ -71,6 +71,10 @@ fn entries_of(state: State, round_id: Str) -> Entries {
 }
 
 fn save(edit state: State, edit _tx: Tx, id: Text, attempt: Attempt) {
+  claim if succeeds {
+    state.rounds.row(id)?.stage == :matched(attempt.found.is_fairest)
+  }
+
   // After closing, entries can only be lost, with a deleted account. Failing starts the job again.
   Attempt { entries, found } = attempt
   if entries_of(state, id) != entries {

@@ -164,6 +164,7 @@ pub fn State.save_matching(
 ) {
   proved require @is_ready_for(round_id, found, submissions)
   claim if (old self).is_valid() { @is_valid() }
+  claim @rounds.row(round_id)?.stage == :matched(found.is_fairest)
 
   var round = @rounds.get(round_id) else panic("a round is never removed")
   round.stage = :matched(found.is_fairest)
