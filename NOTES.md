@@ -1,7 +1,11 @@
 # Notes
 
 ## Open questions about the spec
-None.
+- An earlier build may have saved a proposal with a stretch that's over its nanny's daily limit. May
+  she accept it? For now she gets 409 `clash`, even if she has accepted nothing else, since rule 9
+  says that what she has accepted never takes her past her hours.
+- A share has no end date. Should one that's over stop causing clashes by itself? For now it counts,
+  along with the limits that the nanny gave in its round, until one of the three declines it.
 
 ## Rules that must always hold
 1. I'm only proposed with two others whom I listed, and who both listed me.
@@ -12,11 +16,16 @@ None.
    neither of us pays more than our budget.
 4. The schedule covers all the hours that my children need, and I pay for no others.
 5. I'm in at most one trio in a round, and I'm never left out while two others whom I could share
-   with are left out too.
+   with are left out too. In a follow-up, that doesn't count a trio that rule 10 rules out.
 6. Nobody else can read or change what I submitted, not even the agency, and nothing can be
    submitted or changed after closing.
 7. No request, nor two at once, leaves the agency without an account.
 8. The agency's report never calls a selection the fairest when the search was cut short.
+9. My share is confirmed only while all three of us have accepted it, and what I've accepted in one
+   role never double-books me or takes a nanny past her hours, even if requests arrive at once.
+10. A follow-up never proposes a trio that was already declined earlier in its chain.
+11. What's carried over to a follow-up is exactly what I submitted, and it stays as sealed as any
+    submission.
 
 ## Other rules
 The owner has settled these:
@@ -29,8 +38,10 @@ The owner has settled these:
 - Someone who has left a round counts toward nobody's regret, unless they're enrolled again in the
   same role. Their id may stay in a saved ranking, so you can send back what you saved. A party who
   is still in the round counts even if they submit nothing.
-- A proposal is only an offer, so each round is matched alone. Someone may have one in each of two
-  rounds, even for the same hours. Rules 2 and 3 are about one proposal.
+- Each round is matched without regard to what anyone has accepted elsewhere. Someone may have a
+  proposal in each of two rounds for the same hours, though they can't accept both. Rules 2 and 3
+  are about one proposal.
+- No reply says who declined a trio.
 - Whoever runs the server is trusted with its data and its log, so rule 6 is about its callers. The
   data folder isn't encrypted, deleted rows stay in it for up to a day, and the log says who sent or
   withdrew a submission, and when.
@@ -42,11 +53,16 @@ The rest:
 - A proposal that an earlier build saved stays as it is, even if it has a longer stretch than rule 2
   allows. So does a round with a deadline after the year 9999, until the agency closes it.
 - Rule 5 is about closing. A round isn't matched again if a trio dissolves later.
+- Rule 10 is about the same three people, even if they're enrolled in other roles. A decline counts
+  until the follow-up's proposals are saved. A later one leaves them as they are.
+- A repeated accept is answered afresh, even if it has the same `idempotency-key`.
+- A follow-up's 404 and 409s come before the 400 for a `closes_at` that has passed. An ordinary
+  round has no `follows` field.
 - Rule 6 has two limits. A proposal shows its trio and the agency the families' hours, how many
   children are there and what the nanny charges. And the agency can take someone out of an open
   round, which deletes their submission unread.
-- Deleting an account, even after closing, deletes its submissions and dissolves its trios at once.
-  A round that's being matched is matched without it.
+- Deleting an account, even after closing, deletes its submissions and their copies, and dissolves
+  its trios at once, confirmed or not. A round that's being matched is matched without it.
 - Each family's solo cost and the shared cost are rounded up to a cent. The guest pays an odd cent
   of the shared cost.
 - The nanny is paid, and her hours are counted, only while she has a child.
