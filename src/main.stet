@@ -11,6 +11,7 @@ import server/private_rows
 import server/saved_state
 import ./access
 import ./accounts
+import ./answers
 import ./closing
 import ./parties
 import ./privacy
@@ -28,6 +29,7 @@ fn add_routes(edit router: http.Router<Text>) {
   parties.add_routes(edit router)
   submissions.add_routes(edit router)
   proposals.add_routes(edit router)
+  answers.add_routes(edit router)
   closing.add_work(edit router)
   router.health("/healthz", () => true)
 }

@@ -8,9 +8,9 @@ import server/two_worlds
 import server/scenarios {
   Reply, TestClient, anonymous, as_user, becomes_true, day, kill, start, wait,
 }
-import ./samples { child, family, nanny, span, unusual_family, unusual_nanny, weekdays }
+import ./samples { child, every_day, family, nanny, span, unusual_family, unusual_nanny, weekdays }
 import ./submission { AgeRange, Child, Family, Nanny, Pet, Submission }
-import ./week { Day }
+import ./week { Day, Hours }
 
 fn with_server(scene: fn()) {
   scenarios.run(main, settings: ["AGENCY_NAME=agency", "AGENCY_PASSWORD=agency password"], scene)
@@ -530,6 +530,131 @@ test "if all of the agency's accounts ask to leave at once, just one is refused"
   })
 }
 
+// The tests of answers and follow-ups start from this family and this nanny.
+fn usual_family(nannies: [Text], families: [Text], hours: Hours) -> Family {
+  Family {
+    ..family(nannies, families),
+    children: [Child { age_months: 30, hours }],
+    weekly_budget: 2000,
+  }
+}
+
+fn usual_nanny(families: [Text]) -> Nanny {
+  Nanny {
+    ..nanny(families),
+    available: every_day("00:00", "24:00"),
+    max_children: 4,
+    max_infants: 2,
+    solo_rate: 22,
+    shared_rate: 32,
+  }
+}
+
+fn monday(from: Str = "08:00", to: Str = "16:00") -> Hours { [span(:monday, from, to)] }
+
+fn ids_of(people: [Person]) -> List<Text> { people.map(person => person.id) }
+
+// Has each of them list all the others, in this order.
+fn TestRound.submit_all(self, families: [Person], nannies: [Person], hours: Hours = monday()) {
+  for person in families {
+    others = ids_of(families).filter(id => id != person.id)
+    expect @submit(person, :family(usual_family(ids_of(nannies), others, hours))).status() == 204
+  }
+
+  for person in nannies {
+    expect @submit(person, :nanny(usual_nanny(ids_of(families)))).status() == 204
+  }
+}
+
+// Adds Ann, Bo and Nina, and has them submit.
+fn TestRound.add_usual_trio(self, hours: Hours = monday()) -> (Person, Person, Person) {
+  (ann, bo, nina) = (@add("ann", "family"), @add("bo", "family"), @add("nina", "nanny"))
+  @submit_all([ann, bo], [nina], hours)
+  (ann, bo, nina)
+}
+
+fn TestRound.accept(self, person: Person) -> Reply {
+  person.client.post("{@path}/proposal/accept", "")
+}
+
+fn TestRound.report(self) -> Reply { @agency.get("{@path}/proposals") }
+
+fn is_conflict(reply: Reply, code: Str) -> Bool {
+  reply.status() == 409 and reply.text_at("error") == code
+}
+
+fn shows(reply: Reply, status: Str, accepted: [Person]) -> Bool {
+  reply.status() == 200
+    and reply.text_at("status") == status
+    and reply.json_at("proposal.accepted") == json.encode(ids_of(accepted))
+}
+
+fn restart() {
+  kill()
+  start([])
+}
+
+test "only a member of a trio can answer" with scenarios {
+  with_server(() => {
+    round = open_round()
+    (ann, _, _) = round.add_usual_trio()
+    (cy, di) = (sign_up("cy"), round.add("di", "family"))
+    path = "{round.path}/proposal/accept"
+    expect is_conflict(ann.client.post(path, ""), "no_proposal")
+    round.close()
+    expect cy.post(path, "").status() == 404 and round.agency.post(path, "").status() == 404
+    expect is_conflict(di.client.post(path, ""), "no_proposal")
+    expect shows(round.outcome(ann), "proposed", [])
+  })
+}
+
+test "a share is confirmed once all three have accepted it" with scenarios {
+  with_server(() => {
+    round = open_round()
+    (ann, bo, nina) = round.add_usual_trio()
+    round.close()
+    for _ in 0..2 { expect shows(round.accept(bo), "proposed", [bo]) }
+    expect shows(round.accept(ann), "proposed", [ann, bo])
+    last = round.accept(nina)
+    expect shows(last, "confirmed", [nina, ann, bo])
+    expect last.json_at("proposal.nanny.weekly_pay") == "256.00"
+
+    if each(false, true) { restart() }
+    for person in [ann, bo, nina] { expect round.outcome(person).body == last.body }
+    expect round.report().json_at("proposals") == "[{last.json_at("proposal")}]"
+  })
+}
+
+test "if all three accept at once, just the last is told that it's confirmed" with scenarios {
+  with_server(() => {
+    round = open_round()
+    (ann, bo, nina) = round.add_usual_trio()
+    round.close()
+    trio = [nina, ann, bo]
+    statuses =
+      simulate(only: [], () => tasks.map_index(3, at => round.accept(trio[at]).text_at("status")))
+    expect statuses.sorted() == ["confirmed", "proposed", "proposed"]
+    expect shows(round.outcome(ann), "confirmed", trio)
+  })
+}
+
+test "a deleted account dissolves a confirmed trio, and a repeated accept doesn't show it"
+    with scenarios {
+  with_server(() => {
+    round = open_round()
+    (ann, bo, nina) = round.add_usual_trio()
+    round.close()
+    retrying = Person { ..ann, client: ann.client.with_header("idempotency-key", "the same key") }
+    for person in [bo, nina, retrying] { expect round.accept(person).status() == 200 }
+    expect bo.client.delete("/me").status() == 204
+    for person in [ann, nina] {
+      expect round.outcome(person).body == `{"status":"dissolved"}`
+    }
+
+    expect is_conflict(round.accept(retrying), "no_proposal")
+  })
+}
+
 // A customer here is a trio with rounds of its own, of which one has been matched and one is open.
 fn set_up_customer(name: Str) -> Customer {
   past = open_round("{name} past")
@@ -606,6 +731,16 @@ fn TestRound.try_writes(self, outsider: Person, submissions: [Submission], owner
   expect outsider.client.delete("{@path}/parties/{owner.id}").status() == 403
 }
 
+// Has these outsiders try to answer, though they have no trio. two_worlds needs to see an answer
+// work once, so that's done in another round.
+fn TestRound.try_answers(self, outsiders: [Person]) {
+  other = open_round("Other")
+  (eve, _, _) = other.add_trio("eve", "flo", "pia")
+  other.close()
+  expect other.accept(eve).status() == 200
+  for outsider in outsiders { expect is_conflict(@accept(outsider), "no_proposal") }
+}
+
 // This deletes the secret, so its owner reads it first.
 fn TestRound.take_out_owner(self, owner: Person) {
   _ = owner.client.get("{@path}/submission")
@@ -630,6 +765,7 @@ test "before closing, not even the agency can tell that Ann has submitted" with 
       ann,
     )
     round.try_writes(nina, [:nanny(nanny([ann.id, bo.id])), :nanny(unusual_nanny([ann.id]))], ann)
+    round.try_answers([bo, nina])
     if is_taken_out { round.take_out_owner(ann) } else { round.take_out(bo) }
   })
 }
@@ -652,6 +788,7 @@ test "before closing, not even the agency can tell that Nina has submitted" with
       nina,
     )
     round.try_writes(olga, [:nanny(unusual_nanny([ann.id, bo.id]))], nina)
+    round.try_answers([ann, bo, olga])
     if is_taken_out { round.take_out_owner(nina) } else { round.take_out(bo) }
   })
 }
@@ -746,6 +883,7 @@ test "a trio that isn't formed can't tell whether Nina turned them down, or why"
       },
     )
     round.close_amid_deletes([ann, bo], nina)
+    round.try_answers([ann, bo])
     expect round.outcome(ann).text_at("status") == "unplaced"
   })
 }

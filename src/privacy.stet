@@ -3,6 +3,7 @@
 import error
 import server/private_rows { Private }
 import ./access { Viewer }
+import ./answers
 import ./parties { RosterView }
 import ./proposals { Outcome, Report }
 import ./rounds { RoundsView, RoundView, Wanted }
@@ -22,6 +23,7 @@ pub type Call =
   | submit(Submission)
   | withdraw
   | take_out(party: Text)
+  | accept
 
 type Reply =
   | rounds(RoundsView)
@@ -41,6 +43,7 @@ fn reply_to(call: Call, edit state: State, viewer: Viewer, round: Str, now: Mome
     :show_submission => return :submission(access.own_submission(state, viewer, round))
     :show_proposal => return :outcome(proposals.outcome_for(state, viewer, round))
     :list_proposals => return :report(proposals.report_on(state, round))
+    :accept => return :outcome(answers.accept_own(edit state, viewer, round))
     :submit(sent) => submissions.save(edit state, viewer, now, round, sent)
     :withdraw => submissions.remove(edit state, viewer, now, round)
     :take_out(party) => parties.take_out(edit state, now, round, party)

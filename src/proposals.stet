@@ -11,7 +11,7 @@ import ./matching { Proposal }
 import ./pool { Offer, Trio }
 import ./pricing { Share }
 import ./schedule { Block }
-import ./state { database, State }
+import ./state { database, Party, State }
 import ./submission { Family, Money, Nanny, Submission }
 import ./week { Day, TimeOfDay }
 import ./workable { children_at, is_within }
@@ -48,9 +48,10 @@ pub data ProposalView {
   guest: FamilyView,
   shared_hours: HourCount,
   schedule: List<BlockView>,
+  accepted: List<Text>,  // ids, in the order nanny, host, guest
 }
 
-pub type Status = pending | proposed | unplaced | dissolved
+pub type Status = pending | proposed | confirmed | unplaced | dissolved
 pub data Outcome is Json { status: Status, proposal: ProposalView? = none }
 
 fn show_own(caller: SignedIn<Text>, request: Request, round: Str) -> Outcome {
@@ -62,7 +63,7 @@ pub fn outcome_for(state: State, viewer: Viewer, round: Str) -> Outcome {
   claim fails == (state.parties.row((round, id)) is none or state.rounds.row(round) is none)
   claim if succeeds and state.is_valid() { result.status == status_of(state, round, id) }
   claim if succeeds {
-    (result.proposal is not none) == (result.status is :proposed)
+    (result.proposal is not none) == (result.status is :proposed | :confirmed)
   }
 
   claim if succeeds and state.is_valid() and result.proposal is some(view) {
@@ -73,7 +74,8 @@ pub fn outcome_for(state: State, viewer: Viewer, round: Str) -> Outcome {
   if access.own_party(state, viewer, round).has_lost_trio { return Outcome { status: :dissolved } }
   if stage is not :matched(_) { return Outcome { status: :pending } }
   proposal = access.own_proposal(state, viewer, round) else return Outcome { status: :unplaced }
-  Outcome { status: :proposed, proposal: view_of(state, round, proposal) }
+  view = view_of(state, round, proposal)
+  Outcome { status: if view.accepted.size == 3 { :confirmed } else { :proposed }, proposal: view }
 }
 
 pub data PartyName { id: Text, name: Text }
@@ -140,25 +142,32 @@ fn unplaced_in(state: State, round: Str) -> List<PartyName> {
 
 fn view_of(state: State, round: Str, proposal: Proposal) -> ProposalView {
   claim result.shows(proposal) and result.has_names_from(state, round)
+  claim result.has_answers_from(state, round)
 
   (trio, usage, price) =
     (proposal.offer.trio, proposal.offer.quote.usage, proposal.offer.quote.price)
   ProposalView {
     nanny: NannyView {
       id: trio.nanny,
-      name: name_of(state, round, trio.nanny),
+      name: party_of(state, round, trio.nanny).name,
       weekly_hours: in_hours(usage.host_only + usage.guest_only + usage.shared),
       weekly_pay: price.nanny_pay,
     },
-    host: family_view(trio.host, name_of(state, round, trio.host), usage.host_only, price.host),
+    host: family_view(
+      trio.host,
+      party_of(state, round, trio.host).name,
+      usage.host_only,
+      price.host,
+    ),
     guest: family_view(
       trio.guest,
-      name_of(state, round, trio.guest),
+      party_of(state, round, trio.guest).name,
       usage.guest_only,
       price.guest,
     ),
     shared_hours: in_hours(usage.shared),
     schedule: proposal.schedule.map(block_view),
+    accepted: trio.members().filter(id => party_of(state, round, id).has_accepted),
   }
 }
 
@@ -180,6 +189,6 @@ fn block_view(block: Block) -> BlockView {
 
 fn in_hours(quarters: Int) -> HourCount { HourCount.units(25 * quarters) }
 
-fn name_of(state: State, round: Str, id: Str) -> Text {
-  state.parties.get((round, id))?.name else panic("a proposal's members are in its round")
+fn party_of(state: State, round: Str, id: Str) -> Party {
+  state.parties.get((round, id)) else panic("a proposal's members are in its round")
 }

@@ -4,8 +4,19 @@ part of proposals
 
 spec fn status_of(state: State, round: Str, id: Str) -> Status {
   if not state.is_matched(round) { return :pending }
+  if is_confirmed(state, round, id) { return :confirmed }
   if state.has_trio(round, id) { return :proposed }
   if state.has_lost_trio(round, id) { :dissolved } else { :unplaced }
+}
+
+spec fn is_confirmed(state: State, round: Str, id: Str) -> Bool {
+  any nanny: Text {
+    state.proposals.row((round, nanny))?.offer.trio is some(trio)
+      and trio.includes(id)
+      and state.has_accepted(round, trio.nanny)
+      and state.has_accepted(round, trio.host)
+      and state.has_accepted(round, trio.guest)
+  }
 }
 
 spec fn ProposalView.trio(self) -> Trio {
@@ -30,7 +41,7 @@ spec fn BlockView.shows(self, block: Block) -> Bool {
     and @guest_children == block.guest_children
 }
 
-// Every field but the names.
+// Every field but the names and the answers.
 spec fn ProposalView.shows(self, proposal: Proposal) -> Bool {
   (usage, price) = (proposal.offer.quote.usage, proposal.offer.quote.price)
   @trio() == proposal.offer.trio
@@ -49,10 +60,16 @@ spec fn ProposalView.has_names_from(self, state: State, round: Str) -> Bool {
     and state.parties.row((round, @guest.id))?.name == @guest.name
 }
 
+spec fn ProposalView.has_answers_from(self, state: State, round: Str) -> Bool {
+  ids: List<Text> = [@nanny.id, @host.id, @guest.id]
+  @accepted == ids.filter(id => state.has_accepted(round, id))
+}
+
 spec fn ProposalView.is_saved_in(self, state: State, round: Str) -> Bool {
   state.proposals.row((round, @nanny.id)) is some(saved)
     and @shows(saved)
     and @has_names_from(state, round)
+    and @has_answers_from(state, round)
 }
 
 spec fn are_all_proposals(views: [ProposalView], state: State, round: Str) -> Bool {

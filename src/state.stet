@@ -37,6 +37,7 @@ pub data Party {
   name: Text,
   role: Role,
   has_lost_trio: Bool = false,  // because one of the other two deleted their account
+  has_accepted: Bool = false,   // the proposal that they have now
 }
 
 // The id of a round, and the id of a member.
@@ -127,7 +128,10 @@ fn State.dissolve_trio_of(edit self, round: Str, id: Str) {
   for done, member in members {
     invariant has_marked(old self, self, round, members[..done])
 
-    _ = @parties.update((round, member), party => { party.has_lost_trio = true })
+    _ = @parties.update((round, member), party => {
+      party.has_lost_trio = true
+      party.has_accepted = false
+    })
   }
 
   @proposals.remove(key)
@@ -291,6 +295,13 @@ pub State is saved_state.Stored {
 
     kept_had_trio = tx.keeps_rule("only someone who had a trio can lose it", had_trio)
     proved require kept_had_trio
+
+    own_answer = parties.all_changes(before.parties, (key, old_party, new_party) => {
+      new_party?.has_accepted != true or old_party?.has_accepted == true or key.1 == tx.user_id
+    })
+
+    kept_own_answer = tx.keeps_rule("nobody accepts for someone else", own_answer)
+    proved require kept_own_answer
 
     if not tx.skips_proof {
       proved require if before.is_valid() { after.is_valid() }

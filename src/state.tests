@@ -157,6 +157,19 @@ test "a member who had no trio can't be told that theirs has dissolved" {
   }) == "only someone who had a trio can lose it"
 }
 
+test "nobody accepts for someone else" {
+  var before = open_round()
+  enroll(edit before, "ann")
+  (sender, rule) = each(
+    ("ann", ""),
+    ("bo", "nobody accepts for someone else"),
+    ("agency", "nobody accepts for someone else"),
+  )
+  expect broken_rule(before, sender, closing, state => {
+    _ = state.parties.update(("spring", "ann"), party => { party.has_accepted = true })
+  }) == rule
+}
+
 test "after closing, only a member's leaving removes their submission or their proposal" {
   var before = open_round()
   for id in ["ann", "bo", "nina", "cy"] {

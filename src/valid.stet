@@ -43,6 +43,10 @@ pub spec fn State.has_lost_trio(self, round: Str, id: Str) -> Bool {
   @parties.row((round, id))?.has_lost_trio == true
 }
 
+pub spec fn State.has_accepted(self, round: Str, id: Str) -> Bool {
+  @parties.row((round, id))?.has_accepted == true
+}
+
 pub spec fn State.was_placed(self, round: Str, id: Str) -> Bool {
   @has_trio(round, id) or @has_lost_trio(round, id)
 }
