@@ -10,6 +10,7 @@ import ./state { database, State }
 
 pub fn add_routes(edit router: http.Router<Text>) {
   router.write("POST /rounds/:round/proposal/accept", accept)
+  router.write("POST /rounds/:round/proposal/decline", decline)
 }
 
 fn accept(caller: SignedIn<Text>, request: Request, round: Str) -> Response {
@@ -22,6 +23,18 @@ fn accept(caller: SignedIn<Text>, request: Request, round: Str) -> Response {
 pub fn accept_own(edit state: State, writer: Viewer, round: Str) -> Outcome {
   _ = proposal_to_answer(state, writer, round)
   _ = state.parties.update((round, writer.id()), party => { party.has_accepted = true })
+  proposals.outcome_for(state, writer, round)
+}
+
+fn decline(caller: SignedIn<Text>, request: Request, round: Str) -> Response {
+  database.write(request, caller, (state, tx) => {
+    http.json_of(200, decline_own(edit state, access.writer_for(tx), round))
+  })
+}
+
+pub fn decline_own(edit state: State, writer: Viewer, round: Str) -> Outcome {
+  _ = proposal_to_answer(state, writer, round)
+  state.dissolve_trio_of(round, writer.id())
   proposals.outcome_for(state, writer, round)
 }
 

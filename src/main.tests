@@ -577,6 +577,10 @@ fn TestRound.accept(self, person: Person) -> Reply {
   person.client.post("{@path}/proposal/accept", "")
 }
 
+fn TestRound.decline(self, person: Person) -> Reply {
+  person.client.post("{@path}/proposal/decline", "")
+}
+
 fn TestRound.report(self) -> Reply { @agency.get("{@path}/proposals") }
 
 fn is_conflict(reply: Reply, code: Str) -> Bool {
@@ -595,11 +599,12 @@ fn restart() {
 }
 
 test "only a member of a trio can answer" with scenarios {
+  answer = each("accept", "decline")
   with_server(() => {
     round = open_round()
     (ann, _, _) = round.add_usual_trio()
     (cy, di) = (sign_up("cy"), round.add("di", "family"))
-    path = "{round.path}/proposal/accept"
+    path = "{round.path}/proposal/{answer}"
     expect is_conflict(ann.client.post(path, ""), "no_proposal")
     round.close()
     expect cy.post(path, "").status() == 404 and round.agency.post(path, "").status() == 404
@@ -635,6 +640,48 @@ test "if all three accept at once, just the last is told that it's confirmed" wi
       simulate(only: [], () => tasks.map_index(3, at => round.accept(trio[at]).text_at("status")))
     expect statuses.sorted() == ["confirmed", "proposed", "proposed"]
     expect shows(round.outcome(ann), "confirmed", trio)
+  })
+}
+
+test "any of the three can decline, even after confirmation, and that's final" with scenarios {
+  (decliner, acceptances) = (each(0..3), each(0, 3))
+  with_server(() => {
+    round = open_round()
+    (ann, bo, nina) = round.add_usual_trio()
+    round.close()
+    trio = [nina, ann, bo]
+    for person in trio[..acceptances] { expect round.accept(person).status() == 200 }
+    reply = round.decline(trio[decliner])
+    expect reply.status() == 200 and reply.body == `{"status":"dissolved"}`
+
+    restart()
+    expect round.report().int_at("proposals.size") == 0
+    expect round.report().int_at("unplaced.size") == 3
+    for person in trio {
+      expect round.outcome(person).body == reply.body
+      expect is_conflict(round.accept(person), "no_proposal")
+      expect is_conflict(round.decline(person), "no_proposal")
+    }
+  })
+}
+
+test "a decline that races with the last accept and another decline still dissolves the trio"
+    with scenarios {
+  with_server(() => {
+    round = open_round()
+    (ann, bo, nina) = round.add_usual_trio()
+    round.close()
+    for person in [ann, bo] { expect round.accept(person).status() == 200 }
+    statuses = simulate(only: [], () => tasks.map_index(3, at => match at {
+      0 => round.decline(ann).status()
+      1 => round.decline(bo).status()
+      else => round.accept(nina).status()
+    }))
+
+    expect statuses[..2].sorted() == [200, 409]
+    for person in [ann, bo, nina] {
+      expect round.outcome(person).body == `{"status":"dissolved"}`
+    }
   })
 }
 
@@ -737,8 +784,11 @@ fn TestRound.try_answers(self, outsiders: [Person]) {
   other = open_round("Other")
   (eve, _, _) = other.add_trio("eve", "flo", "pia")
   other.close()
-  expect other.accept(eve).status() == 200
-  for outsider in outsiders { expect is_conflict(@accept(outsider), "no_proposal") }
+  expect other.accept(eve).status() == 200 and other.decline(eve).status() == 200
+  for outsider in outsiders {
+    expect is_conflict(@accept(outsider), "no_proposal")
+    expect is_conflict(@decline(outsider), "no_proposal")
+  }
 }
 
 // This deletes the secret, so its owner reads it first.

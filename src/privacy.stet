@@ -24,6 +24,7 @@ pub type Call =
   | withdraw
   | take_out(party: Text)
   | accept
+  | decline
 
 type Reply =
   | rounds(RoundsView)
@@ -44,6 +45,7 @@ fn reply_to(call: Call, edit state: State, viewer: Viewer, round: Str, now: Mome
     :show_proposal => return :outcome(proposals.outcome_for(state, viewer, round))
     :list_proposals => return :report(proposals.report_on(state, round))
     :accept => return :outcome(answers.accept_own(edit state, viewer, round))
+    :decline => return :outcome(answers.decline_own(edit state, viewer, round))
     :submit(sent) => submissions.save(edit state, viewer, now, round, sent)
     :withdraw => submissions.remove(edit state, viewer, now, round)
     :take_out(party) => parties.take_out(edit state, now, round, party)

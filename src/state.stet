@@ -36,7 +36,7 @@ pub RoundIndexes is store.Indexes<Text, Round> {
 pub data Party {
   name: Text,
   role: Role,
-  has_lost_trio: Bool = false,  // because one of the other two deleted their account
+  has_lost_trio: Bool = false,  // because one of the three declined it, or deleted their account
   has_accepted: Bool = false,   // the proposal that they have now
 }
 
@@ -115,7 +115,7 @@ pub fn State.remove_member(edit self, edit tx: Tx, _member_id: Str) {
   }
 }
 
-fn State.dissolve_trio_of(edit self, round: Str, id: Str) {
+pub fn State.dissolve_trio_of(edit self, round: Str, id: Str) {
   claim if (old self).is_valid() { @is_valid() and not @has_trio(round, id) }
   claim every other: Text, member: Text {
     (@parties.row((other, member)) is none) == ((old self).parties.row((other, member)) is none)
@@ -272,7 +272,8 @@ pub State is saved_state.Stored {
       before.proposals,
       ((round, _), old_proposal, new_proposal) => {
         if old_proposal is some(proposal) and new_proposal is none {
-          return proposal.offer.trio.has(tx.user_id) and not parties.has((round, tx.user_id))
+          return proposal.offer.trio.has(tx.user_id)
+            and parties.get((round, tx.user_id))?.has_lost_trio != false
         }
 
         before.rounds.get(round)?.stage == :matching
@@ -281,7 +282,7 @@ pub State is saved_state.Stored {
     )
 
     kept_proposals = tx.keeps_rule(
-      "a proposal is made at matching, and stays until a member leaves",
+      "a proposal is made at matching, and stays until a member declines or leaves",
       made_at_matching,
     )
     proved require kept_proposals

@@ -4,7 +4,7 @@ import ./matching
 import ./pool { Pool }
 import ./samples
 
-const proposal_rule = "a proposal is made at matching, and stays until a member leaves"
+const proposal_rule = "a proposal is made at matching, and stays until a member declines or leaves"
 const closing = Moment.epoch() + 24h
 
 fn open_round() -> State {
@@ -170,7 +170,17 @@ test "nobody accepts for someone else" {
   }) == rule
 }
 
-test "after closing, only a member's leaving removes their submission or their proposal" {
+test "only one of its members dissolves a trio" {
+  var before = open_round()
+  for id in ["ann", "bo", "nina", "cy"] { enroll(edit before, id) }
+  set_stage(edit before, :matched(true))
+  propose(edit before)
+  (sender, rule) = each(("bo", ""), ("cy", proposal_rule), ("agency", proposal_rule))
+  expect broken_rule(before, sender, closing, state => state.dissolve_trio_of("spring", "bo"))
+    == rule
+}
+
+test "after closing, a submission only goes as its owner leaves, and a proposal as it dissolves" {
   var before = open_round()
   for id in ["ann", "bo", "nina", "cy"] {
     enroll(edit before, id)
