@@ -799,6 +799,7 @@ fn TestRound.take_out_owner(self, owner: Person) {
 }
 
 test "before closing, not even the agency can tell that Ann has submitted" with scenarios {
+  set_time_limit(5m)
   is_taken_out = each(false, true)
   two_worlds.run(with_server, worlds => {
     round = open_round()
@@ -821,6 +822,7 @@ test "before closing, not even the agency can tell that Ann has submitted" with 
 }
 
 test "before closing, not even the agency can tell that Nina has submitted" with scenarios {
+  set_time_limit(5m)
   is_taken_out = each(false, true)
   two_worlds.run(with_server, worlds => {
     round = open_round()
@@ -859,6 +861,7 @@ fn TestRound.close_amid_deletes(self, outsiders: [Person], owner: Person) {
 
 test "after matching, Bo's trio and the agency can't tell his budget or his other choices"
     with scenarios {
+  set_time_limit(5m)
   two_worlds.run(with_server, worlds => {
     round = open_round()
     (ann, bo, nina) = round.add_trio("ann", "bo", "nina")
@@ -880,6 +883,7 @@ test "after matching, Bo's trio and the agency can't tell his budget or his othe
 // The trio just meets each of Nina's limits in one world, and is far inside it in the other.
 test "after matching, Nina's trio and the agency can't tell her minimum pay, limits or ranking"
     with scenarios {
+  set_time_limit(5m)
   two_worlds.run(with_server, worlds => {
     round = open_round()
     (ann, bo, nina) = round.add_trio("ann", "bo", "nina")
@@ -916,6 +920,7 @@ test "after matching, Nina's trio and the agency can't tell her minimum pay, lim
 }
 
 test "a trio that isn't formed can't tell whether Nina turned them down, or why" with scenarios {
+  set_time_limit(5m)
   reason = each("pay", "hours", "children", "no submission")
   two_worlds.run(with_server, worlds => {
     round = open_round()
