@@ -1,8 +1,9 @@
 // Whether two families and a nanny can share, and what it would cost them.
-import ./pricing { Price, Quarters, Usage }
+import ./pricing { Price, Usage }
 import ./submission { Family, Nanny }
-import ./week { quarters_per_day, quarters_per_hour, slots_per_week }
+import ./week { slots_per_week }
 import ./workable
+import ./workload
 
 // A family with its needs worked out for each slot, since it's tried in many trios.
 pub type Household { pub readonly family: Family, children: List<Int>, infants: List<Int> }
@@ -129,48 +130,34 @@ fn can_cover(host: Household, guest: Household, carer: Carer) -> Bool {
 }
 
 fn is_within_hours(host: Household, guest: Household, nanny: Nanny) -> Bool {
-  daily_limit = nanny.max_daily_hours * quarters_per_hour
-  for day in 0..7 {
-    worked = count_worked(host, guest, day * quarters_per_day, (day + 1) * quarters_per_day)
-    if worked > daily_limit { return false }
-  }
+  claim result == workable.hours_are_within_limits(host.family, guest.family, nanny)
 
-  // A limit of 24 hours allows round-the-clock care.
-  if daily_limit < quarters_per_day and has_stretch_over(host, guest, daily_limit) { return false }
-  count_worked(host, guest, 0, slots_per_week) <= nanny.max_weekly_hours * quarters_per_hour
+  is_working =
+    List.filled_by(slots_per_week, slot => host.children[slot] > 0 or guest.children[slot] > 0)
+  proof limits_agree(is_working, host.family, guest.family, nanny)
+  workload.is_within_limits(is_working, nanny)
 }
 
-fn has_stretch_over(host: Household, guest: Household, limit: Quarters) -> Bool {
-  claim result == workable.has_stretch_over(host.family, guest.family, limit)
-
-  // This goes on into the next week, since a stretch can run from Sunday into Monday.
-  var start = 0
-  for at in 0..slots_per_week + limit {
-    invariant 0 <= start <= at <= start + limit
-    invariant workable.is_unbroken(host.family, guest.family, start, at)
-    invariant every from in 0..start {
-      not workable.is_unbroken(host.family, guest.family, from, from + limit + 1)
-    }
-
-    slot = at % slots_per_week
-    if host.children[slot] == 0 and guest.children[slot] == 0 {
-      start = at + 1
-    } else if at - start >= limit {
-      return true
-    }
+proof fn limits_agree(is_working: [Bool], host: Family, guest: Family, nanny: Nanny) {
+  require every slot in 0..672 {
+    workload.works_at(is_working, slot)
+      == (workable.children_at(host, slot) > 0 or workable.children_at(guest, slot) > 0)
   }
 
-  false
-}
+  claim workload.respects_limits(is_working, nanny)
+    == workable.hours_are_within_limits(host, guest, nanny)
 
-fn count_worked(host: Household, guest: Household, from: Int, to: Int) -> Int {
-  require 0 <= from <= to <= slots_per_week
-  claim result == workable.quarters_worked(host.family, guest.family, from, to)
-
-  var worked = 0
-  for slot in from..to {
-    if host.children[slot] > 0 or guest.children[slot] > 0 { worked += 1 }
+  prove every day in 0..7 {
+    workload.quarters_worked(is_working, 96 * day, 96 * (day + 1))
+      == workable.quarters_worked(host, guest, 96 * day, 96 * (day + 1))
   }
 
-  worked
+  prove workload.quarters_worked(is_working, 0, 672)
+    == workable.quarters_worked(host, guest, 0, 672)
+
+  spec limit = 4 * nanny.max_daily_hours
+  prove every from in 0..672 {
+    workload.is_unbroken(is_working, from, from + limit + 1)
+      == workable.is_unbroken(host, guest, from, from + limit + 1)
+  }
 }

@@ -105,9 +105,13 @@ pub spec fn has_stretch_over(host: Family, guest: Family, quarters: Int) -> Bool
 
 pub spec fn limits_hold_all_week(host: Family, guest: Family, nanny: Nanny) -> Bool {
   every slot in 0..672 { is_safe_at(host, guest, nanny, slot) }
-    and every day in 0..7 {
-      quarters_worked(host, guest, 96 * day, 96 * (day + 1)) <= 4 * nanny.max_daily_hours
-    }
+    and hours_are_within_limits(host, guest, nanny)
+}
+
+pub spec fn hours_are_within_limits(host: Family, guest: Family, nanny: Nanny) -> Bool {
+  every day in 0..7 {
+    quarters_worked(host, guest, 96 * day, 96 * (day + 1)) <= 4 * nanny.max_daily_hours
+  }
     and (nanny.max_daily_hours == 24
       or not has_stretch_over(host, guest, 4 * nanny.max_daily_hours))
     and quarters_worked(host, guest, 0, 672) <= 4 * nanny.max_weekly_hours
