@@ -6,7 +6,7 @@ import server/saved_state { Tx }
 import server/store
 import ./matching { Proposal }
 import ./state { agency_role, Party, Round, State }
-import ./submission { Submission }
+import ./submission { Role, Submission }
 
 // Who is asking.
 pub check Viewer { reader: Reader, is_agency: Bool }
@@ -47,6 +47,15 @@ pub fn own_proposal(state: State, viewer: Viewer, round_id: Str) -> Proposal? {
   claim if result is some(proposal) { proposal.offer.trio.includes(viewer.id()) }
 
   state.proposal_of(round_id, viewer.id())
+}
+
+// The ids of the rounds whose proposals the viewer has accepted in this role.
+pub fn accepted_rounds(state: State, viewer: Viewer, role: Role) -> List<Text> {
+  state.parties
+    .all_with_key(it => it.member, viewer.reader.owner)
+    .to_list()
+    .filter(((_, party)) => party.has_accepted and party.role == role)
+    .map(((key, _)) => key.0)
 }
 
 // The viewer's own submission. Being the agency makes no difference here.

@@ -4,9 +4,11 @@ import server/http { Request, Response, SignedIn }
 import server/rules
 import server/verbs { Verbs }
 import ./access { Viewer }
+import ./clashes
 import ./matching { Proposal }
 import ./proposals { Outcome }
-import ./state { database, State }
+import ./state { database, Party, State }
+import ./submission { Nanny, Role }
 
 pub fn add_routes(edit router: http.Router<Text>) {
   router.write("POST /rounds/:round/proposal/accept", accept)
@@ -21,9 +23,43 @@ fn accept(caller: SignedIn<Text>, request: Request, round: Str) -> Response {
 }
 
 pub fn accept_own(edit state: State, writer: Viewer, round: Str) -> Outcome {
-  _ = proposal_to_answer(state, writer, round)
-  _ = state.parties.update((round, writer.id()), party => { party.has_accepted = true })
+  proposal = proposal_to_answer(state, writer, round)
+  party = access.own_party(state, writer, round)
+  if not party.has_accepted {
+    if not fits_with_accepted(state, writer, round, party.role, proposal) {
+      fail error.conflict("It doesn't fit with your other shares, or your limits.", code: "clash")
+    }
+
+    state.parties.put((round, writer.id()), Party { ..party, has_accepted: true })
+  }
+
   proposals.outcome_for(state, writer, round)
+}
+
+fn fits_with_accepted(
+  state: State,
+  writer: Viewer,
+  round: Str,
+  role: Role,
+  wanted: Proposal,
+) -> Bool {
+  others = access.accepted_rounds(state, writer, role)
+  accepted = others.map(other => {
+    access.own_proposal(state, writer, other) else panic("an acceptance goes with its trio")
+  })
+
+  limits = match role {
+    :family => List<Nanny>()
+    :nanny => (others + [round]).map(it => own_limits(state, writer, it))
+  }
+
+  clashes.fits(writer.id(), wanted, accepted, limits)
+}
+
+fn own_limits(state: State, writer: Viewer, round: Str) -> Nanny {
+  some(:nanny(nanny)) =
+    access.own_submission(state, writer, round) else panic("a proposal's nanny has submitted")
+  nanny
 }
 
 fn decline(caller: SignedIn<Text>, request: Request, round: Str) -> Response {

@@ -35,7 +35,7 @@ fn open_until(agency: TestClient, closes_at: Str) -> Reply {
 
 // A round that closes in a day.
 data TestRound { agency: TestClient, path: Text }
-data Person { client: TestClient, id: Text }
+data Person { name: Text, client: TestClient, id: Text }
 
 fn open_round(name: Str = "Spring") -> TestRound {
   agency = log_in("agency")
@@ -49,7 +49,7 @@ fn TestRound.enroll(self, name: Str, role: Str) -> Reply {
 
 fn TestRound.add(self, name: Str, role: Str) -> Person {
   client = sign_up(name)
-  Person { client, id: @enroll(name, role).text_at("id") }
+  Person { name, client, id: @enroll(name, role).text_at("id") }
 }
 
 fn TestRound.submit(self, person: Person, submission: Submission) -> Reply {
@@ -75,9 +75,9 @@ fn TestRound.outcome(self, person: Person) -> Reply { person.client.get("{@path}
 fn TestRound.add_trio(self, host: Str, guest: Str, carer: Str) -> (Person, Person, Person) {
   // All three sign up first, so that the access test can have each of them try to enroll someone.
   clients = [host, guest, carer].map(sign_up)
-  ann = Person { client: clients[0], id: @enroll(host, "family").text_at("id") }
-  bo = Person { client: clients[1], id: @enroll(guest, "family").text_at("id") }
-  nina = Person { client: clients[2], id: @enroll(carer, "nanny").text_at("id") }
+  ann = Person { name: host, client: clients[0], id: @enroll(host, "family").text_at("id") }
+  bo = Person { name: guest, client: clients[1], id: @enroll(guest, "family").text_at("id") }
+  nina = Person { name: carer, client: clients[2], id: @enroll(carer, "nanny").text_at("id") }
   early = Family {
     ..family([nina.id], [bo.id]),
     children: [child(10, "08:00", "15:30")],
@@ -702,6 +702,116 @@ test "a deleted account dissolves a confirmed trio, and a repeated accept doesn'
   })
 }
 
+// Opens another round, with these members in it.
+fn round_with(families: [Person], nannies: [Person]) -> TestRound {
+  round = open_round("Another")
+  for person in families { expect round.enroll(person.name, "family").status() == 201 }
+  for person in nannies { expect round.enroll(person.name, "nanny").status() == 201 }
+  round
+}
+
+// Returns another round, which proposes Nina with Cy and Di, and returns Cy.
+fn second_share(
+  nina: Person,
+  hours: Hours,
+  limits: Nanny = usual_nanny([]),
+) -> (TestRound, Person) {
+  round = round_with([], [nina])
+  (cy, di) = (round.add("cy", "family"), round.add("di", "family"))
+  round.submit_all([cy, di], [nina], hours)
+  expect round.submit(nina, :nanny(Nanny { ..limits, ranked_families: [cy.id, di.id] })).status()
+    == 204
+  round.close()
+  (round, cy)
+}
+
+test "a nanny can't accept two shares for the same time, until the first is declined"
+    with scenarios {
+  with_server(() => {
+    first = open_round()
+    (ann, _, nina) = first.add_usual_trio()
+    first.close()
+    expect first.accept(nina).status() == 200
+    (second, cy) = second_share(nina, monday("15:45", "17:00"))
+    if each(false, true) { restart() }
+    expect second.accept(cy).status() == 200
+    expect is_conflict(second.accept(nina), "clash")
+    expect shows(second.outcome(nina), "proposed", [cy])
+
+    expect first.decline(ann).status() == 200
+    expect shows(second.accept(nina), "proposed", [nina, cy])
+  })
+}
+
+test "if a nanny accepts two shares that clash at once, just one is accepted" with scenarios {
+  with_server(() => {
+    first = open_round()
+    (_, _, nina) = first.add_usual_trio()
+    first.close()
+    both = [first, second_share(nina, monday("15:45", "17:00")).0]
+    statuses = simulate(only: [], () => tasks.map_index(2, at => both[at].accept(nina).status()))
+    expect statuses.sorted() == [200, 409]
+    for at, round in both {
+      expect shows(round.outcome(nina), "proposed", if statuses[at] == 200 { [nina] } else { [] })
+    }
+  })
+}
+
+test "a nanny's limits in each round cover all the shares that she accepts" with scenarios {
+  sunday: Hours = [span(:sunday, "18:00", "24:00")]
+  saturday: Hours = [span(:saturday, "08:00", "13:00")]
+  rows: List<(Hours, Hours, Int, Int, Bool)> = [
+    (monday(), monday("16:00", "18:00"), 12, 50, true),
+    (monday(), monday("16:00", "18:15"), 12, 50, false),
+    (sunday, monday("00:00", "04:00"), 10, 50, true),
+    (sunday, monday("00:00", "04:15"), 10, 50, false),
+    (weekdays("08:00", "17:00"), saturday, 10, 50, true),
+    (weekdays("08:00", "17:00"), saturday, 10, 49, false),
+  ]
+  (accepted, other, max_daily_hours, max_weekly_hours, does_fit) = rows[each(0..6)]
+  with_server(() => {
+    first = open_round()
+    (_, _, nina) = first.add_usual_trio(accepted)
+    first.close()
+    expect first.accept(nina).status() == 200
+    (second, _) =
+      second_share(nina, other, Nanny { ..usual_nanny([]), max_daily_hours, max_weekly_hours })
+    reply = second.accept(nina)
+    expect if does_fit { shows(reply, "proposed", [nina]) } else { is_conflict(reply, "clash") }
+  })
+}
+
+test "a family's shares clash only where both have its own children" with scenarios {
+  (from, does_fit) = each(("12:00", true), ("11:45", false))
+  with_server(() => {
+    first = open_round()
+    (ann, bo, nina) = first.add_usual_trio()
+    morning = usual_family([nina.id], [bo.id], monday("08:00", "12:00"))
+    expect first.submit(ann, :family(morning)).status() == 204
+    first.close()
+    expect first.accept(ann).status() == 200
+
+    second = round_with([ann], [])
+    (cy, olga) = (second.add("cy", "family"), second.add("olga", "nanny"))
+    second.submit_all([ann, cy], [olga], monday(from, "16:00"))
+    second.close()
+    reply = second.accept(ann)
+    expect if does_fit { shows(reply, "proposed", [ann]) } else { is_conflict(reply, "clash") }
+  })
+}
+
+test "a share as a family doesn't clash with one as a nanny" with scenarios {
+  with_server(() => {
+    first = open_round()
+    (ann, _, _) = first.add_usual_trio()
+    first.close()
+    (second, _) = second_share(ann, monday())
+    for round in if each(false, true) { [first, second] } else { [second, first] } {
+      expect shows(round.accept(ann), "proposed", [ann])
+    }
+  })
+}
+
 // A customer here is a trio with rounds of its own, of which one has been matched and one is open.
 fn set_up_customer(name: Str) -> Customer {
   past = open_round("{name} past")
@@ -739,7 +849,7 @@ fn set_up_varied_customer(name: Str) -> Customer {
   (as_family, as_nanny) = (open_round("{name} as a family"), open_round("{name} as a nanny"))
   id = as_family.enroll("{name}host", "family").text_at("id")
   expect as_nanny.enroll("{name}host", "nanny").status() == 201
-  sender = Person { client: customer.people[0], id }
+  sender = Person { name: "{name}host", client: customer.people[0], id }
   for at, weekday in Day.all {
     (hours, pets) = ([span(weekday, "09:00", "17:00")], [Pet.all[at % Pet.all.size]])
     parent = Family {

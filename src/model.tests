@@ -94,6 +94,38 @@ pub fn deal(host: Family, guest: Family, nanny: Nanny) -> Deal? {
   Deal { host_cents, guest_cents, shared_minutes }
 }
 
+// Whether a nanny can have all of these shares. Each has the hours of all of its children, and what
+// she submitted in its round.
+pub fn can_work(shares: [(List<Span>, Nanny)]) -> Bool {
+  var hours = List<Span>()
+  for (more, _) in shares {
+    if overlap(hours, more) { return false }
+    hours.append(more)
+  }
+
+  var longest = 0, stretch = 0, by_day = List.filled(14, 0)
+  for at, day in Day.all[..] + Day.all {
+    for minute in 0..1440 by 15 {
+      is_working = includes(hours, day, minute)
+      stretch = if is_working { stretch + 15 } else { 0 }
+      longest = max(longest, stretch)
+      if is_working { by_day[at] += 15 }
+    }
+  }
+
+  shares.all(((_, nanny)) => {
+    by_day.all(minutes => minutes <= 60 * nanny.max_daily_hours)
+      and (nanny.max_daily_hours == 24 or longest <= 60 * nanny.max_daily_hours)
+      and by_day[..7].sum() <= 60 * nanny.max_weekly_hours
+  })
+}
+
+pub fn overlap(one: [Span], other: [Span]) -> Bool {
+  one.any(a => other.any(b => {
+    a.day == b.day and a.from.quarter < b.to.quarter and b.from.quarter < a.to.quarter
+  }))
+}
+
 const departed = "departed"  // the id of someone who has left the round
 
 fn place(ranking: [Text], party: Int) -> Int? {

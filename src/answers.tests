@@ -1,0 +1,126 @@
+import random
+import server/private_rows { Private }
+import server/saved_state
+import ./fairness { Roster }
+import ./matching
+import ./model
+import ./samples { every_day, family, nanny, span }
+import ./state { Round }
+import ./submission { Child, Family, Submission }
+import ./week { Day, Hours, Span }
+
+// Saves a matched round that proposes these three. Nina's limits aren't looked at, as if an earlier
+// build had matched it.
+fn propose(edit state: State, round: Str, ann: Hours, bo: Hours, nina: Nanny) {
+  var submissions = Map<Text, Submission>()
+  for (id, other, hours) in [("ann", "bo", ann), ("bo", "ann", bo)] {
+    submissions[id] = :family(Family {
+      ..family(["nina"], [other]),
+      children: [Child { age_months: 30, hours }],
+      weekly_budget: 100_000,
+    })
+  }
+
+  submissions["nina"] = :nanny(nina)
+  state.rounds.put(round, Round { name: "Any", closes_at: Moment.epoch(), stage: :matched(true) })
+  for id, submission in submissions {
+    state.parties.put((round, id), Party { name: id, role: submission.role() })
+    state.submissions.put((round, id), Private(id, submission))
+  }
+
+  submissions["nina"] = :nanny(limited_to(24, 168))
+  state.proposals.put(
+    (round, "nina"),
+    matching.match_submissions(submissions, Roster {}).proposals[0],
+  )
+}
+
+fn limited_to(max_daily_hours: Int, max_weekly_hours: Int) -> Nanny {
+  Nanny {
+    ..nanny(["ann", "bo"]),
+    available: every_day("00:00", "24:00"),
+    max_daily_hours,
+    max_weekly_hours,
+  }
+}
+
+fn viewer(id: Str) -> Viewer { access.writer_for(saved_state.fake_tx(id, Moment.epoch())) }
+
+fn accepts(edit state: State, id: Str, round: Str) -> Bool {
+  _ = accept_own(edit state, viewer(id), round) catch error.Error { status: 409, .. } {
+    return false
+  }
+
+  true
+}
+
+test "a nanny can't accept a saved proposal whose own stretch is over her limit" {
+  night = [span(:monday, "14:00", "24:00"), span(:tuesday, "00:00", "10:00")]
+  var state = State {}
+  propose(edit state, "old", night, night, limited_to(10, 50))
+  expect accepts(edit state, "ann", "old") and not accepts(edit state, "nina", "old")
+}
+
+// A few hours near this day's first or last midnight, so that shares often touch or overlap.
+fn some_hours(day: Day, edit rng: random.Rng) -> Span {
+  (gap, size) = (8 * rng.below(3) + rng.below(8) / 7, 8 * (1 + rng.below(2)))
+  from = day.first_slot() + if rng.below(2) == 0 { gap } else { 96 - gap - size }
+  Span.of_slots(from, from + size)
+}
+
+data Drawn { ann: List<Span>, bo: List<Span>, nina: Nanny }
+
+fn draw(edit rng: random.Rng) -> Drawn {
+  days = [Day.sunday, Day.monday, Day.tuesday]
+  [both, own, other] =
+    List.filled_by(3, _ => some_hours(days[rng.below(3)], edit rng)) else panic("there are three")
+  Drawn {
+    ann: [both, own][..1 + rng.below(2)],
+    bo: [both, other][..1 + rng.below(2)],
+    nina: limited_to([4, 6, 8, 10, 24][rng.below(5)], 8 + rng.below(16)),
+  }
+}
+
+fn fit_in_model(id: Str, shares: [Drawn]) -> Bool {
+  if id == "nina" {
+    return model.can_work(shares.map(it => (it.ann + it.bo, it.nina)))
+  }
+
+  hours = shares.map(it => if id == "ann" { it.ann } else { it.bo })
+  for at, later in hours {
+    if hours[..at].any(earlier => model.overlap(earlier, later)) { return false }
+  }
+
+  true
+}
+
+test "in any order of answers, an accept is refused just when the plain model says so" {
+  set_time_limit(120s)
+  trio: List<Text> = ["nina", "ann", "bo"]
+  var rng = random.new(1), seen = Map<(Text, Bool), Int>()
+  for _ in 0..150 {
+    shares = List.filled_by(5, _ => draw(edit rng))
+    var state = State {}, accepted = Set<(Text, Int)>(), declined = Set<Int>()
+    for at, share in shares { propose(edit state, "{at}", share.ann, share.bo, share.nina) }
+    for _ in 0..25 {
+      (id, at) = (["nina", "nina", "ann", "bo"][rng.below(4)], rng.below(5))
+      if declined.has(at) { continue }
+      if rng.below(10) == 0 {
+        expect decline_own(edit state, viewer(id), "{at}").status is :dissolved
+        declined.add(at)
+        continue
+      }
+
+      others =
+        [0, 1, 2, 3, 4].filter(it => it != at and accepted.has((id, it)) and not declined.has(it))
+      does_fit = fit_in_model(id, (others + [at]).map(it => shares[it]))
+      expect accepts(edit state, id, "{at}") == does_fit
+      if does_fit { accepted.add((id, at)) }
+      if not others.is_empty() { seen.increment((id, does_fit)) }
+      shown = proposals.outcome_for(state, viewer(id), "{at}").proposal else panic("it stands")
+      expect shown.accepted == trio.filter(member => accepted.has((member, at)))
+    }
+  }
+
+  expect seen.size == 6 and seen.all((_, count) => count >= 50)  // Otherwise it shows little.
+}
