@@ -13,6 +13,7 @@ import ./access
 import ./accounts
 import ./answers
 import ./closing
+import ./follow_ups
 import ./parties
 import ./privacy
 import ./proposals
@@ -30,6 +31,7 @@ fn add_routes(edit router: http.Router<Text>) {
   submissions.add_routes(edit router)
   proposals.add_routes(edit router)
   answers.add_routes(edit router)
+  follow_ups.add_routes(edit router)
   closing.add_work(edit router)
   router.health("/healthz", () => true)
 }

@@ -812,6 +812,146 @@ test "a share as a family doesn't clash with one as a nanny" with scenarios {
   })
 }
 
+fn TestRound.ask_for_follow_up(self, sender: TestClient) -> Reply {
+  sender.post("{@path}/follow-up", round_body("Again", Clock.now() + day))
+}
+
+fn TestRound.follow_up(self) -> TestRound {
+  reply = @ask_for_follow_up(@agency)
+  expect reply.status() == 201 and reply.text_at("status") == "open"
+  expect "/rounds/{reply.text_at("follows")}" == @path
+  TestRound { agency: @agency, path: "/rounds/{reply.text_at("id")}" }
+}
+
+// Each party's name and role.
+fn TestRound.roster(self) -> Text {
+  roster = json.decode<parties.RosterView>(@agency.get("{@path}/parties").body)
+  roster.parties.map(party => "{party.name} {party.role}").join(", ")
+}
+
+// The names in each proposal, in the order nanny, host, guest.
+fn TestRound.trios(self) -> Text {
+  report = json.decode<proposals.Report>(@report().body)
+  report.proposals.map(it => "{it.nanny.name} {it.host.name} {it.guest.name}").join(", ")
+}
+
+fn TestRound.submission(self, person: Person) -> Reply { person.client.get("{@path}/submission") }
+
+test "only the agency follows up, once the round is matched, and just once" with scenarios {
+  with_server(() => {
+    round = open_round()
+    (agency, cy) = (round.agency, round.add("cy", "family"))
+    expect is_conflict(round.ask_for_follow_up(agency), "pending")
+    round.close()
+    expect round.ask_for_follow_up(cy.client).status() == 403
+    expect TestRound { agency, path: "/rounds/none" }.ask_for_follow_up(agency).status() == 404
+    for closes_at in [Clock.now() - 1s, Moment.from_seconds(253_402_300_800)] {
+      expect agency.post("{round.path}/follow-up", round_body("Bad", closes_at)).status() == 400
+    }
+
+    replies = simulate(only: [], () => tasks.map_index(2, _ => round.ask_for_follow_up(agency)))
+    expect replies.count(reply => reply.status() == 201) == 1
+    expect replies.any(reply => is_conflict(reply, "followed_up"))
+    restart()
+    expect is_conflict(round.ask_for_follow_up(agency), "followed_up")
+    expect cy.client.get("/rounds").int_at("rounds.size") == 2
+  })
+}
+
+test "a follow-up has those who are unplaced, with copies that are their own" with scenarios {
+  with_server(() => {
+    first = open_round()
+    [ann, bo, cy, di] =
+      ["ann", "bo", "cy", "di"].map(it => first.add(it, "family")) else panic("there are four")
+    (nina, olga) = (first.add("nina", "nanny"), first.add("olga", "nanny"))
+    first.submit_all([ann, bo, cy, di], [nina, olga])
+    expect olga.client.delete("{first.path}/submission").status() == 204
+    first.close()
+    expect first.trios() == "nina ann bo"
+    (report, sent) = (first.report().body, first.submission(cy).body)
+
+    second = first.follow_up()
+    if each(false, true) { restart() }
+    expect second.roster() == "cy family, di family, olga nanny"
+    expect "/rounds/{cy.client.get(second.path).text_at("follows")}" == first.path
+    expect cy.client.get("/rounds").contains(cy.client.get(second.path).body)
+    expect not cy.client.get(first.path).contains("follows")
+    expect ann.client.get(second.path).status() == 404
+    expect second.submission(olga).status() == 404 and second.submission(cy).body == sent
+
+    poorer = usual_family([nina.id, olga.id], [ann.id, bo.id, di.id], monday())
+    expect second.submit(cy, :family(Family { ..poorer, weekly_budget: 128 })).status() == 204
+    expect first.submission(cy).body == sent and first.report().body == report
+    expect second.submit(olga, :nanny(usual_nanny([cy.id, di.id]))).status() == 204
+    second.close()
+    expect second.trios() == "olga cy di"
+    for seat in ["host", "guest"] {
+      expect second.outcome(cy).json_at("proposal.{seat}.weekly_cost") == "128.00"
+    }
+
+    expect second.follow_up().roster() == ""
+  })
+}
+
+test "a copy can be withdrawn, and isn't made again for someone who is enrolled later"
+    with scenarios {
+  with_server(() => {
+    first = open_round()
+    (ann, bo, nina) = first.add_usual_trio()
+    first.close()
+    expect first.decline(bo).status() == 200
+    second = first.follow_up()
+    expect second.outcome(ann).body == `{"status":"pending"}`
+    expect ann.client.delete("{second.path}/submission").status() == 204
+    second.take_out(nina)
+    expect second.enroll("nina", "nanny").status() == 201
+    for person in [ann, nina] {
+      expect second.submission(person).status() == 404 and first.submission(person).status() == 200
+    }
+  })
+}
+
+test "those whom a deleted account leaves behind are followed up" with scenarios {
+  with_server(() => {
+    first = open_round()
+    (ann, bo, nina) = first.add_usual_trio()
+    first.close()
+    for person in [ann, bo, nina] { expect first.accept(person).status() == 200 }
+    expect bo.client.delete("/me").status() == 204
+    second = first.follow_up()
+    expect second.roster() == "ann family, nina nanny"
+    for person in [ann, nina] {
+      expect second.submission(person).body == first.submission(person).body
+    }
+
+    expect ann.client.delete("/me").status() == 204
+    expect second.roster() == "nina nanny"
+  })
+}
+
+// This runs many times, with a crash, a power loss, a full disk or a failed sync at each write.
+test "whatever fails, a follow-up is opened in full or not at all" with scenarios {
+  with_server(() => {
+    first = open_round()
+    (ann, bo, nina) = first.add_usual_trio()
+    first.close()
+    expect first.decline(bo).status() == 200
+    reply = simulate(() => first.ask_for_follow_up(first.agency))
+    listed = json.decode<rounds.RoundsView>(first.agency.get("/rounds").body).rounds
+    opened = listed.first_where(round => round.follows is not none)
+    expect opened is not none or reply.end is not :status(201)
+    second = if opened is some(round) {
+      TestRound { agency: first.agency, path: "/rounds/{round.id}" }
+    } else {
+      first.follow_up()
+    }
+
+    for person in [ann, bo, nina] {
+      expect second.submission(person).body == first.submission(person).body
+    }
+  })
+}
+
 // A customer here is a trio with rounds of its own, of which one has been matched and one is open.
 fn set_up_customer(name: Str) -> Customer {
   past = open_round("{name} past")
@@ -833,6 +973,7 @@ fn set_up_customer(name: Str) -> Customer {
     staff_only: [
       "POST /rounds",
       "POST /rounds/:round/close",
+      "POST /rounds/:round/follow-up",
       "POST /rounds/:round/parties",
       "DELETE /rounds/:round/parties/:party",
       "GET /rounds/:round/proposals",
@@ -952,6 +1093,25 @@ test "before closing, not even the agency can tell that Nina has submitted" with
     round.try_writes(olga, [:nanny(unusual_nanny([ann.id, bo.id]))], nina)
     round.try_answers([ann, bo, olga])
     if is_taken_out { round.take_out_owner(nina) } else { round.take_out(bo) }
+  })
+}
+
+test "a follow-up doesn't show what was carried over for Ann, or whether anything was"
+    with scenarios {
+  set_time_limit(5m)
+  two_worlds.run(with_server, worlds => {
+    first = open_round()
+    (ann, bo) = (first.add("ann", "family"), first.add("bo", "family"))
+    _ = worlds.secretly(
+      owner: ann.client,
+      outsiders: [bo.client, first.agency],
+      () => first.submit(ann, :family(family([], [bo.id]))),
+    )
+    first.close()
+    second = first.follow_up()
+    second.try_writes(bo, [:family(family([], [ann.id]))], ann)
+    second.try_answers([bo])
+    second.take_out(bo)
   })
 }
 

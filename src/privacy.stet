@@ -4,9 +4,10 @@ import error
 import server/private_rows { Private }
 import ./access { Viewer }
 import ./answers
+import ./follow_ups
 import ./parties { RosterView }
 import ./proposals { Outcome, Report }
-import ./rounds { RoundsView, RoundView, Wanted }
+import ./rounds { NewRound, RoundsView, RoundView, Wanted }
 import ./state { State }
 import ./submission { Submission }
 import ./submissions
@@ -25,6 +26,7 @@ pub type Call =
   | take_out(party: Text)
   | accept
   | decline
+  | follow_up(id: Text, new: NewRound)
 
 type Reply =
   | rounds(RoundsView)
@@ -46,6 +48,7 @@ fn reply_to(call: Call, edit state: State, viewer: Viewer, round: Str, now: Mome
     :list_proposals => return :report(proposals.report_on(state, round))
     :accept => return :outcome(answers.accept_own(edit state, viewer, round))
     :decline => return :outcome(answers.decline_own(edit state, viewer, round))
+    :follow_up(id, new) => return :round(follow_ups.follow_up(edit state, now, round, id, new))
     :submit(sent) => submissions.save(edit state, viewer, now, round, sent)
     :withdraw => submissions.remove(edit state, viewer, now, round)
     :take_out(party) => parties.take_out(edit state, now, round, party)

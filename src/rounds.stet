@@ -21,7 +21,14 @@ pub fn check_open(round: Round, now: Moment) {
 }
 
 pub type Status = open | matching | matched
-pub data RoundView is Json { id: Text, name: Text, closes_at: Moment, status: Status }
+
+pub data RoundView is Json {
+  id: Text,
+  name: Text,
+  closes_at: Moment,
+  status: Status,
+  follows: Text?,
+}
 
 fn view_of(id: Str, round: Round) -> RoundView {
   status: Status = match round.stage {
@@ -30,26 +37,32 @@ fn view_of(id: Str, round: Round) -> RoundView {
     :matched(_) => :matched
   }
 
-  RoundView { id, name: round.name, closes_at: round.closes_at, status }
+  RoundView { id, name: round.name, closes_at: round.closes_at, status, follows: round.follows }
 }
 
 const start_of_year_10000 = Moment.from_seconds(253_402_300_800)
 
 // RFC 3339 has no later years. A saved Round doesn't use this type, since one from an earlier build
 // may close later, and still has to be read.
-type Deadline = Moment where it < start_of_year_10000, "can't be after the year 9999 in UTC"
+pub type Deadline = Moment where it < start_of_year_10000, "can't be after the year 9999 in UTC"
 
-data NewRound is Json { name: RoundName, closes_at: Deadline }
+pub data NewRound is Json { name: RoundName, closes_at: Deadline }
 
 fn open(agency: Staff<Text>, request: Request, new: NewRound) -> Response {
-  // An id from `tx.new_id()` would show how many changes have been saved, sealed ones included.
-  id = codec.hex(Random.bytes(16))
+  id = new_id()
   database.write(request, agency, (state, tx) => {
-    error.check(tx.now < new.closes_at, "closes_at must be in the future")
-    round = Round { name: new.name, closes_at: new.closes_at }
-    state.rounds.insert(id, round)
-    Created(view_of(id, round)).respond()
+    Created(add(edit state, tx.now, id, new, follows: none)).respond()
   })
+}
+
+// An id from `tx.new_id()` would show how many changes have been saved, sealed ones included.
+pub fn new_id() -> Text { codec.hex(Random.bytes(16)) }
+
+pub fn add(edit state: State, now: Moment, id: Str, new: NewRound, follows: Text?) -> RoundView {
+  error.check(now < new.closes_at, "closes_at must be in the future")
+  round = Round { name: new.name, closes_at: new.closes_at, follows }
+  state.rounds.insert(id, round)
+  view_of(id, round)
 }
 
 pub type PageSize = Int where 1 <= it <= 200

@@ -19,16 +19,22 @@ pub type RoundName = Text where 1 <= it.char_count() <= 200
 pub type Stage = open | matching | matched(is_fairest: Bool)
 
 // One pool of families and nannies, who are matched together when it closes.
-pub data Round { name: RoundName, closes_at: Moment, stage: Stage = :open }
+pub data Round {
+  name: RoundName,
+  closes_at: Moment,
+  stage: Stage = :open,
+  follows: Text? = none,  // the id of the round that it's a follow-up of
+}
 
 // The step that closes a round may run late, so this goes by the time as well as the stage.
 pub fn Round.is_open(self, now: Moment) -> Bool { @stage is :open and now < @closes_at }
 
-pub data RoundIndexes { closing: store.Due }
+pub data RoundIndexes { closing: store.Due, follows: store.Index<Text> }
 
 pub RoundIndexes is store.Indexes<Text, Round> {
   fn add_keys(edit self, _id: Text, round: Round) {
     if round.stage is :open { @closing.add(round.closes_at) }
+    if round.follows is some(earlier) { @follows.add_unique(earlier) }
   }
 }
 
@@ -186,6 +192,13 @@ pub fn State.save_matching(
 
 fn can_run_agency(member: Member) -> Bool { member.role >= agency_role and not member.disabled }
 
+// Whether the round was open as a change began, or the change opened it. This doesn't call
+// `is_open`, or a slip there would change the rules along with the routes.
+fn was_open(before: State, after: State, id: Str, now: Moment) -> Bool {
+  round = before.rounds.get(id) else after.rounds.get(id) else return false
+  round.stage is :open and now < round.closes_at
+}
+
 pub State is saved_state.Stored {
   keeps_members = true
   keeps_jobs = true
@@ -215,9 +228,13 @@ pub State is saved_state.Stored {
       parties.all_changes(before.parties, ((round, _), _, _) => parties.count_under(round) <= 500)
     tx.guard_rule("a round has at most 500 parties", has_room, message: "The round is full.")
 
-    // The agency can take someone out of a round, and their submission goes with them.
+    // The agency can take someone out of a round, and their submission goes with them. As it opens
+    // a follow-up, it can also have their submission copied there.
     only_own = submissions.all_changes(before.submissions, (key, _, new) => match new {
-      some(stored) => key.1 == tx.user_id and stored.owner == tx.user_id
+      some(stored) => (key.1 == tx.user_id and stored.owner == tx.user_id)
+        or (not before.rounds.has(key.0)
+          and rounds.get(key.0)?.follows is some(earlier)
+          and before.submissions.get((earlier, key.1)) == stored)
       none => key.1 == tx.user_id or (is_agency and not parties.has(key))
     })
 
@@ -227,9 +244,7 @@ pub State is saved_state.Stored {
     // Someone who deletes their account takes their submission with them, however late it is.
     in_time = submissions.all_changes(before.submissions, (key, _, new) => {
       if new is none and key.1 == tx.user_id and not parties.has(key) { return true }
-
-      // This doesn't call `is_open`, or a slip there would change the rule along with the routes.
-      before.rounds.get(key.0) is some(round) and round.stage is :open and tx.now < round.closes_at
+      was_open(before, after, key.0, tx.now)
     })
 
     kept_in_time = tx.keeps_rule("submissions don't change after closing", in_time)
@@ -247,6 +262,15 @@ pub State is saved_state.Stored {
     kept_in_order = tx.keeps_rule("a round closes and is matched just once", in_order)
     proved require kept_in_order
 
+    follows_matched = rounds.all_changes(before.rounds, (_, old_round, new_round) => {
+      if old_round is some(round) { return new_round?.follows == round.follows }
+      earlier = new_round?.follows else return true
+      before.rounds.get(earlier)?.stage is some(:matched(_))
+    })
+
+    kept_follows = tx.keeps_rule("a follow-up stays linked to a matched round", follows_matched)
+    proved require kept_follows
+
     // Its stage may still be `open` then, so a later deadline would open the round again.
     stays_closed = rounds.all_changes(before.rounds, (_, old_round, new_round) => {
       deadline = old_round?.closes_at else return true
@@ -262,7 +286,7 @@ pub State is saved_state.Stored {
         return true
       }
 
-      before.rounds.get(key.0) is some(round) and round.stage is :open and tx.now < round.closes_at
+      was_open(before, after, key.0, tx.now)
     })
 
     kept_roster = tx.keeps_rule("the roster doesn't change after closing", roster_is_fixed)

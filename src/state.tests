@@ -97,6 +97,39 @@ test "a submission is only changed by its owner" {
   expect broken_rule(before, "ann", now, state => submit(edit state, "ann", other)) == rule
 }
 
+fn follow_up(edit state: State) {
+  state.rounds.put("fall", Round { name: "Fall", closes_at: closing + 24h, follows: "spring" })
+}
+
+test "the agency can only copy a submission exactly, to its owner, as a follow-up opens" {
+  var before = open_round()
+  submit(edit before, "ann", "ann")
+  set_stage(edit before, :matched(true))
+  (sent, changed) = (samples.family(), samples.family(["nina"]))
+  (rule, slip) = ("a submission is only changed by its owner", each("", "changed", "bo", "late"))
+  if slip == "late" { follow_up(edit before) }
+  expect broken_rule(before, "agency", closing, state => {
+    follow_up(edit state)
+    state.submissions.put(
+      ("fall", if slip == "bo" { "bo" } else { "ann" }),
+      Private("ann", Submission.family(if slip == "changed" { changed } else { sent })),
+    )
+  }) == if slip == "" { "" } else { rule }
+}
+
+test "a follow-up is of a matched round, and stays so" {
+  rule = "a follow-up stays linked to a matched round"
+  var before = open_round()
+  set_stage(edit before, each(Stage.open, Stage.matching))
+  expect broken_rule(before, "agency", closing, follow_up) == rule
+
+  set_stage(edit before, :matched(true))
+  follow_up(edit before)
+  expect broken_rule(before, "agency", closing, state => {
+    _ = state.rounds.update("fall", round => { round.follows = none })
+  }) == rule
+}
+
 test "submissions don't change from the moment of closing" {
   var before = open_round()
   enroll(edit before, "ann")
