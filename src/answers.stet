@@ -70,7 +70,7 @@ fn decline(caller: SignedIn<Text>, request: Request, round: Str) -> Response {
 
 pub fn decline_own(edit state: State, writer: Viewer, round: Str) -> Outcome {
   _ = proposal_to_answer(state, writer, round)
-  state.dissolve_trio_of(round, writer.id())
+  state.decline(round, writer.id())
   proposals.outcome_for(state, writer, round)
 }
 

@@ -9,6 +9,7 @@ import server/saved_state { Tx }
 import ./access
 import ./fairness { Roster }
 import ./matching { Matching }
+import ./pool { Trio }
 import ./state { database, State }
 import ./submission { Submission }
 
@@ -40,14 +41,15 @@ pub fn close(edit state: State, edit tx: Tx, id: Str) {
 }
 
 // All that a round's matching depends on. The roster decides who counts toward regret.
-data Entries { submissions: Map<Text, Submission>, roster: Roster }
+data Entries { submissions: Map<Text, Submission>, roster: Roster, barred: Set<Trio> }
 
 // A matching, with the entries that it was made from.
 type Attempt { entries: Entries, found: Matching }
-  claim @found.is_for(@entries.submissions)
+  claim @found.is_for(@entries.submissions, @entries.barred)
 
 fn Attempt.new(take entries: Entries) -> Attempt {
-  Attempt { found: matching.match_submissions(entries.submissions, entries.roster), entries }
+  found = matching.match_submissions(entries.submissions, entries.roster, entries.barred)
+  Attempt { found, entries }
 }
 
 fn match_round(job: jobs.Job<Text>) -> Attempt {
@@ -67,7 +69,15 @@ fn entries_of(state: State, round_id: Str) -> Entries {
     }
   }
 
-  Entries { submissions: access.unseal(state, round_id), roster }
+  submissions = access.unseal(state, round_id)
+  Entries { barred: barred_trios(state, round_id, submissions), submissions, roster }
+}
+
+// A trio that couldn't be formed anyway is left out, so that declining it doesn't restart the job.
+fn barred_trios(state: State, round_id: Str, submissions: Map<Text, Submission>) -> Set<Trio> {
+  declined =
+    state.declined_before(round_id).filter(trio => trio.members().all(id => submissions.has(id)))
+  Set.of(declined.flat_map(trio => trio.seatings()))
 }
 
 fn save(edit state: State, edit _tx: Tx, id: Text, attempt: Attempt) {
@@ -75,11 +85,12 @@ fn save(edit state: State, edit _tx: Tx, id: Text, attempt: Attempt) {
     state.rounds.row(id)?.stage == :matched(attempt.found.is_fairest)
   }
 
-  // After closing, entries can only be lost, with a deleted account. Failing starts the job again.
+  // After closing, entries only change with a deleted account, or with a decline in an earlier
+  // round. Failing starts the job again.
   Attempt { entries, found } = attempt
   if entries_of(state, id) != entries {
-    fail error.other("someone left while the round was being matched")
+    fail error.other("someone left or declined while the round was being matched")
   }
 
-  state.save_matching(id, found, proof_only(entries.submissions))
+  state.save_matching(id, found, proof_only(entries.submissions), proof_only(entries.barred))
 }

@@ -2,7 +2,7 @@ import server/private_rows { Private }
 import ./proposals
 import ./submission { Role }
 import ./samples { family, nanny }
-import ./state { Party, Round }
+import ./state { Link, Party, Round }
 
 fn submit(edit state: State, id: Str, submission: Submission) {
   state.submissions.put(("spring", id), Private(id, submission))
@@ -89,6 +89,38 @@ test "whoever leaves during matching, the trios are those of a round that they h
   }
 
   expect trios_if_they_leave(state, leavers) == trios_if_they_leave(without, [])
+}
+
+// Makes the round a follow-up of one whose trio has just been declined.
+fn decline_earlier(edit state: State, trio: Trio) {
+  state.rounds.put("winter", Round {
+    name: "Winter",
+    closes_at: Moment.epoch(),
+    stage: :matched(true),
+  })
+
+  link = Link { follows: "winter", first: "winter", depth: 1 }
+  _ = state.rounds.update("spring", round => { round.link = link })
+  state.declines.put(("winter", trio.nanny), trio)
+}
+
+test "a trio that's declined during matching isn't proposed, whatever seats the three had" {
+  var state = contested_round(), tx = saved_state.fake_tx("", Moment.epoch())
+  attempt = attempt_on(state)
+  (carer, host, guest) =
+    (each("ann", "cy", "nina"), each("ann", "cy", "nina"), each("ann", "cy", "nina"))
+  if carer == host or carer == guest or host == guest { return }
+  decline_earlier(edit state, Trio { nanny: carer, host, guest })
+  expect save(edit state, edit tx, "spring", attempt) fails error.Error { .. }
+  expect trios_if_they_leave(state, []) == ["nina ann bo"]
+}
+
+test "a decline by three who aren't all in the follow-up doesn't hold up its matching" {
+  var state = contested_round(), tx = saved_state.fake_tx("", Moment.epoch())
+  attempt = attempt_on(state)
+  decline_earlier(edit state, Trio { nanny: "nina", host: "ann", guest: "di" })
+  save(edit state, edit tx, "spring", attempt)
+  expect state.proposal_of("spring", "cy") is not none
 }
 
 // The ids of those in this role who live within 9 numbers of this one, lowest number first.

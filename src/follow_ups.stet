@@ -4,7 +4,7 @@ import server/http { Created, Reply, Request, Response, Staff }
 import server/verbs { Verbs }
 import ./proposals
 import ./rounds { NewRound, RoundView }
-import ./state { database, Party, State }
+import ./state { database, Link, Party, State }
 
 pub fn add_routes(edit router: http.Router<Text>) {
   router.write("POST /rounds/:round/follow-up", open)
@@ -29,7 +29,9 @@ pub fn follow_up(
     fail error.conflict("The round already has a follow-up.", code: "followed_up")
   }
 
-  view = rounds.add(edit state, now, id, new, follows: earlier)
+  round = state.rounds.get(earlier) else panic("it has a report")
+  link = Link { follows: earlier, first: round.chain(earlier), depth: round.depth() + 1 }
+  view = rounds.add(edit state, now, id, new, link)
   for party in unplaced { carry_over(edit state, earlier, id, party.id) }
   view
 }

@@ -952,6 +952,111 @@ test "whatever fails, a follow-up is opened in full or not at all" with scenario
   })
 }
 
+// Matches a round of Ann, Bo, Cy and Nina, who are returned in that order.
+fn round_with_one_left_over() -> (TestRound, List<Person>) {
+  round = open_round()
+  people = ["ann", "bo", "cy"].map(it => round.add(it, "family")) + [round.add("nina", "nanny")]
+  round.submit_all(people[..3], people[3..])
+  round.close()
+  expect round.trios() == "nina ann bo"
+  (round, people)
+}
+
+test "no follow-up proposes a trio that was declined in its chain, but other rounds do"
+    with scenarios {
+  with_server(() => {
+    (first, people) = round_with_one_left_over()
+    var round = copy first
+    for (decliner, expected) in [(1, "nina ann cy"), (2, "nina bo cy"), (3, "")] {
+      expect round.decline(people[decliner]).status() == 200
+      round = round.follow_up()
+      restart()
+      expect round.roster() == "ann family, bo family, cy family, nina nanny"
+      for person in people {
+        expect round.submission(person).body == first.submission(person).body
+      }
+
+      round.close()
+      expect round.trios() == expected and round.report().json_at("is_fairest") == "true"
+    }
+
+    ordinary = round_with(people[..3], people[3..])
+    ordinary.submit_all(people[..3], people[3..])
+    ordinary.close()
+    expect ordinary.trios() == "nina ann bo"
+  })
+}
+
+test "a decline counts if it comes after the follow-up opens, but not after it's matched"
+    with scenarios {
+  is_in_time = each(true, false)
+  with_server(() => {
+    (first, people) = round_with_one_left_over()
+    second = first.follow_up()
+    if is_in_time { expect first.decline(people[0]).status() == 200 }
+    expect second.roster() == "cy family"
+    for (name, role) in [("ann", "family"), ("bo", "family"), ("nina", "nanny")] {
+      expect second.enroll(name, role).status() == 201
+    }
+
+    second.submit_all([people[0], people[1], people[2]], people[3..])
+    second.close()
+    if not is_in_time { expect first.decline(people[0]).status() == 200 }
+    expect second.trios() == if is_in_time { "nina ann cy" } else { "nina ann bo" }
+  })
+}
+
+test "a decline that's answered before the follow-up is matched always counts" with scenarios {
+  with_server(() => {
+    first = open_round()
+    (ann, bo, nina) = first.add_usual_trio()
+    first.close()
+    second = first.follow_up()
+    for (name, role) in [("ann", "family"), ("bo", "family"), ("nina", "nanny")] {
+      expect second.enroll(name, role).status() == 201
+    }
+
+    second.submit_all([ann, bo], [nina])
+    seen = simulate(only: [], () => tasks.map_index(2, at => {
+      if at == 0 {
+        return "{second.agency.post("{second.path}/close", "").status()}"
+      }
+
+      expect first.decline(bo).status() == 200
+      second.agency.get(second.path).text_at("status")
+    }))
+
+    second.wait_for_matching()
+    expect seen[0] == "202" and (seen[1] == "matched" or second.trios() == "")
+  })
+}
+
+test "three who declined are kept apart if the other would host, or their roles change"
+    with scenarios {
+  swaps_roles = each(false, true)
+  with_server(() => {
+    first = open_round()
+    (ann, bo, nina) = first.add_usual_trio()
+    first.close()
+    expect first.decline(nina).status() == 200
+    second = first.follow_up()
+    if swaps_roles {
+      for (person, role) in [(ann, "nanny"), (nina, "family")] {
+        second.take_out(person)
+        expect second.enroll(person.name, role).status() == 201
+      }
+
+      second.submit_all([bo, nina], [ann])
+    } else {
+      visiting = Family { ..usual_family([nina.id], [bo.id], monday()), hosting: :guest_only }
+      expect second.submit(ann, :family(visiting)).status() == 204
+    }
+
+    second.close()
+    expect second.trios() == ""
+  })
+}
+
 // A customer here is a trio with rounds of its own, of which one has been matched and one is open.
 fn set_up_customer(name: Str) -> Customer {
   past = open_round("{name} past")

@@ -26,11 +26,13 @@ pub spec fn terms_of(trio: Trio, submissions: Map<Text, Submission>) -> (Family,
   )
 }
 
-// Every proposal is sound, nobody is in two, and no three who could share are all left out.
-pub spec fn Matching.is_for(self, submissions: Map<Text, Submission>) -> Bool {
+// Every proposal is sound, nobody is in two, and no three who could share are all left out. A trio
+// that's barred can't share.
+pub spec fn Matching.is_for(self, submissions: Map<Text, Submission>, barred: Set<Trio>) -> Bool {
   every proposal in @proposals {
     terms_of(proposal.offer.trio, submissions) is some((host, guest, nanny))
       and proposal.is_sound_for(host, guest, nanny)
+      and not barred.has(proposal.offer.trio)
   }
     and every i, proposal in @proposals {
       every j in 0..i {
@@ -39,16 +41,21 @@ pub spec fn Matching.is_for(self, submissions: Map<Text, Submission>) -> Bool {
     }
     and every offer: Offer {
       if terms_of(offer.trio, submissions) is some((host, guest, nanny))
-          and offer.is_workable_for(host, guest, nanny) {
+          and offer.is_workable_for(host, guest, nanny)
+          and not barred.has(offer.trio) {
         any proposal in @proposals { proposal.offer.trio.shares_a_member(offer.trio) }
       }
     }
 }
 
-pub fn match_submissions(submissions: Map<Text, Submission>, roster: Roster) -> Matching {
-  claim result.is_for(submissions)
+pub fn match_submissions(
+  submissions: Map<Text, Submission>,
+  roster: Roster,
+  barred: Set<Trio> = Set(),
+) -> Matching {
+  claim result.is_for(submissions, barred)
 
-  match_pool(Pool(submissions, roster))
+  match_pool(Pool(submissions, roster, barred))
 }
 
 spec fn is_sound(proposal: Proposal, pool: Pool) -> Bool {
@@ -56,6 +63,7 @@ spec fn is_sound(proposal: Proposal, pool: Pool) -> Bool {
   guest = pool.families.get(proposal.offer.trio.guest) else return false
   carer = pool.nannies.get(proposal.offer.trio.nanny) else return false
   proposal.is_sound_for(host.family, guest.family, carer.nanny)
+    and not pool.barred.has(proposal.offer.trio)
 }
 
 pub fn match_pool(pool: Pool, max_steps: Int = max_search_steps) -> Matching {

@@ -189,3 +189,32 @@ test "a daily limit of 24 doesn't limit a stretch" {
   weekend = [span(:saturday, "00:00", "24:00"), span(:sunday, "00:00", "24:00")]
   expect payments_if_both_need(weekend, 24) == ["768.00 + 768.00 = 1536.00"]
 }
+
+test "as trios are declined, random rounds are matched as the plain model says" {
+  set_time_limit(120s)
+  var declines = 0
+  for seed in 0..100 {
+    world = model.random_world(seed)
+    var submissions = Map<Text, Submission>(), barred = Set<Trio>(), declined = List<List<Int>>()
+    for at, entry in world.families { submissions["{at}"] = :family(entry) }
+    for at, entry in world.nannies { submissions["{world.families.size + at}"] = :nanny(entry) }
+    for _ in 0..4 {
+      found = match_submissions(submissions, Roster {}, barred)
+      trios = found.proposals.map(it => it.offer.trio.members().filter_map(id => id.to_int()))
+      var levels = List.filled(submissions.size, model.unplaced)
+      for trio in trios {
+        expect not declined.has(trio.sorted())
+        regrets = world.regrets(trio[0], trio[1], trio[2]) else panic("they didn't list each other")
+        for (party, regret) in regrets { levels[party] = regret }
+      }
+
+      expect found.is_fairest and levels.sorted().reversed() == world.fairest(declined)
+      if trios.is_empty() { break }
+      barred.extend(found.proposals[0].offer.trio.seatings())
+      declined.push(trios[0].sorted())
+      declines += 1
+    }
+  }
+
+  expect declines >= 100  // Otherwise the worlds are too sparse to show much.
+}

@@ -145,12 +145,14 @@ pub fn World.regrets(self, nanny: Int, a: Int, b: Int) -> List<(Int, Int)>? {
 
 pub const unplaced = 1000
 
-// Everyone's regret from the worst down, in the fairest of all selections.
-pub fn World.fairest(self) -> List<Int> {
+// Everyone's regret from the worst down, in the fairest of all selections. Each of `declined` is
+// three parties, in ascending order, who aren't to be a trio.
+pub fn World.fairest(self, declined: [List<Int>] = []) -> List<Int> {
   var trios = List<List<(Int, Int)>>()
   for at, nanny in @nannies {
     for a, first in @families {
       for b, second in @families[..a] {
+        if declined.has([b, a, @families.size + at]) { continue }
         regrets = @regrets(@families.size + at, a, b) else continue
         (host, guest) = if may_host(second, first, nanny) {
           (second, first)

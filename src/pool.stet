@@ -9,6 +9,7 @@ pub data Pool {
   families: Map<Text, Household> = Map(),
   nannies: Map<Text, Carer> = Map(),
   roster: Roster = Roster {},  // those above, and the parties who submitted nothing
+  barred: Set<Trio> = Set(),   // trios that aren't workable, whatever their members submitted
 }
 
 // Whether the pool has all of these submissions as they are, and no others.
@@ -19,10 +20,10 @@ pub spec fn Pool.holds(self, submissions: Map<Text, Submission>) -> Bool {
   }
 }
 
-pub fn Pool.new(submissions: Map<Text, Submission>, roster: Roster) -> Pool {
-  claim result.holds(submissions)
+pub fn Pool.new(submissions: Map<Text, Submission>, roster: Roster, barred: Set<Trio>) -> Pool {
+  claim result.holds(submissions) and identical(result.barred, barred)
 
-  var pool = Pool { roster }
+  var pool = Pool { roster, barred }
   for id, submission in submissions {
     invariant every other: Text {
       added = if _rest.has(other) { none } else { submissions.get(other) }
@@ -56,11 +57,28 @@ pub fn Trio.members(self) -> List<Text> { [@nanny, @host, @guest] }
 
 pub fn Trio.has(self, id: Str) -> Bool { id == @nanny or id == @host or id == @guest }
 
-// Claims use these two, so that they don't rest on `has` and `overlaps`.
+// The same three people, in every order.
+pub fn Trio.seatings(self) -> List<Trio> {
+  Trio { nanny, host, guest } = self
+  [
+    Trio { nanny, host, guest },
+    Trio { nanny, host: guest, guest: host },
+    Trio { nanny: host, host: nanny, guest },
+    Trio { nanny: host, host: guest, guest: nanny },
+    Trio { nanny: guest, host: nanny, guest: host },
+    Trio { nanny: guest, host, guest: nanny },
+  ]
+}
+
+// Claims use these three, so that they don't rest on `has` and `overlaps`.
 pub spec fn Trio.includes(self, id: Str) -> Bool { @nanny == id or @host == id or @guest == id }
 
 pub spec fn Trio.shares_a_member(self, other: Trio) -> Bool {
   @includes(other.nanny) or @includes(other.host) or @includes(other.guest)
+}
+
+pub spec fn Trio.has_members_of(self, other: Trio) -> Bool {
+  @includes(other.nanny) and @includes(other.host) and @includes(other.guest)
 }
 
 pub fn Trio.overlaps(self, other: Trio) -> Bool {
@@ -84,7 +102,7 @@ pub spec fn Pool.is_workable(self, offer: Offer) -> Bool {
   host = @families.get(offer.trio.host)?.family else return false
   guest = @families.get(offer.trio.guest)?.family else return false
   nanny = @nannies.get(offer.trio.nanny)?.nanny else return false
-  offer.is_workable_for(host, guest, nanny)
+  offer.is_workable_for(host, guest, nanny) and not @barred.has(offer.trio)
 }
 
 // Returns every workable trio.
@@ -157,7 +175,7 @@ fn Pool.offer_for(self, take trio: Trio) -> Offer? {
     and host.family.has_listed(trio.nanny, trio.guest)
     and guest.family.has_listed(trio.nanny, trio.host)
     and carer.nanny.has_listed(trio.host, trio.guest)
-  if not is_mutual { return none }
+  if not is_mutual or @barred.has(trio) { return none }
   if trio.guest < trio.host and quotes.can_host(guest.family, host.family, carer.nanny) {
     return none
   }

@@ -6,7 +6,7 @@ import server/http { Created, Reply, Request, Response, SignedIn, Staff }
 import server/verbs { Verbs }
 import ./access { Viewer }
 import ./closing
-import ./state { database, Round, RoundName, State }
+import ./state { database, Link, Round, RoundName, State }
 
 pub fn add_routes(edit router: http.Router<Text>) {
   router.write("POST /rounds", open)
@@ -37,7 +37,13 @@ fn view_of(id: Str, round: Round) -> RoundView {
     :matched(_) => :matched
   }
 
-  RoundView { id, name: round.name, closes_at: round.closes_at, status, follows: round.follows }
+  RoundView {
+    id,
+    name: round.name,
+    closes_at: round.closes_at,
+    status,
+    follows: round.link?.follows,
+  }
 }
 
 const start_of_year_10000 = Moment.from_seconds(253_402_300_800)
@@ -51,16 +57,16 @@ pub data NewRound is Json { name: RoundName, closes_at: Deadline }
 fn open(agency: Staff<Text>, request: Request, new: NewRound) -> Response {
   id = new_id()
   database.write(request, agency, (state, tx) => {
-    Created(add(edit state, tx.now, id, new, follows: none)).respond()
+    Created(add(edit state, tx.now, id, new, link: none)).respond()
   })
 }
 
 // An id from `tx.new_id()` would show how many changes have been saved, sealed ones included.
 pub fn new_id() -> Text { codec.hex(Random.bytes(16)) }
 
-pub fn add(edit state: State, now: Moment, id: Str, new: NewRound, follows: Text?) -> RoundView {
+pub fn add(edit state: State, now: Moment, id: Str, new: NewRound, link: Link?) -> RoundView {
   error.check(now < new.closes_at, "closes_at must be in the future")
-  round = Round { name: new.name, closes_at: new.closes_at, follows }
+  round = Round { name: new.name, closes_at: new.closes_at, link }
   state.rounds.insert(id, round)
   view_of(id, round)
 }

@@ -18,23 +18,31 @@ pub type RoundName = Text where 1 <= it.char_count() <= 200
 // A round is `matching` from when it closes until its proposals are saved.
 pub type Stage = open | matching | matched(is_fairest: Bool)
 
-// One pool of families and nannies, who are matched together when it closes.
-pub data Round {
-  name: RoundName,
-  closes_at: Moment,
-  stage: Stage = :open,
-  follows: Text? = none,  // the id of the round that it's a follow-up of
+// A follow-up's place in its chain.
+pub data Link {
+  follows: Text,  // the id of the round just before it
+  first: Text,    // the id of the ordinary round that began the chain
+  depth: Int,     // how many rounds come before it
 }
+
+// One pool of families and nannies, who are matched together when it closes.
+pub data Round { name: RoundName, closes_at: Moment, stage: Stage = :open, link: Link? = none }
 
 // The step that closes a round may run late, so this goes by the time as well as the stage.
 pub fn Round.is_open(self, now: Moment) -> Bool { @stage is :open and now < @closes_at }
 
-pub data RoundIndexes { closing: store.Due, follows: store.Index<Text> }
+// A chain is known by its first round's id. `id` is this round's.
+pub fn Round.chain(self, id: Str) -> Text { @link?.first else id }
+
+pub fn Round.depth(self) -> Int { @link?.depth else 0 }
+
+pub data RoundIndexes { closing: store.Due, follows: store.Index<Text>, chain: store.Index<Text> }
 
 pub RoundIndexes is store.Indexes<Text, Round> {
-  fn add_keys(edit self, _id: Text, round: Round) {
+  fn add_keys(edit self, id: Text, round: Round) {
     if round.stage is :open { @closing.add(round.closes_at) }
-    if round.follows is some(earlier) { @follows.add_unique(earlier) }
+    if round.link is some(link) { @follows.add_unique(link.follows) }
+    @chain.add(round.chain(id))
   }
 }
 
@@ -66,6 +74,16 @@ pub ProposalIndexes is store.Indexes<PartyKey, Proposal> {
   }
 }
 
+pub data DeclineIndexes { member: store.Index<Text> }
+
+pub DeclineIndexes is store.Indexes<PartyKey, Trio> {
+  fn add_keys(edit self, _key: PartyKey, trio: Trio) {
+    @member.add(trio.nanny)
+    @member.add(trio.host)
+    @member.add(trio.guest)
+  }
+}
+
 pub type State {
   pub rounds: store.Table<Text, Round, store.InMemory, RoundIndexes> = store.Table(),
   pub parties: store.Table<PartyKey, Party, store.InMemory, PartyIndexes> = store.Table(),
@@ -73,6 +91,9 @@ pub type State {
 
   // A proposal's key is its nanny's.
   pub proposals: store.Table<PartyKey, Proposal, store.InMemory, ProposalIndexes> = store.Table(),
+
+  // The trios that were declined, under their proposals' keys. Who declined isn't saved.
+  pub declines: store.Table<PartyKey, Trio, store.InMemory, DeclineIndexes> = store.Table(),
 }
 
 pub State is store.Tables
@@ -90,6 +111,16 @@ pub fn State.proposal_of(self, round: Str, id: Str) -> Proposal? {
   proposal
 }
 
+// The trios that have been declined in the earlier rounds of this one's chain.
+pub fn State.declined_before(self, round: Str) -> List<Trio> {
+  link = @rounds.get(round)?.link else return []
+  @rounds
+    .all_with_key(it => it.chain, link.first)
+    .to_list()
+    .filter(((_, other)) => other.depth() < link.depth)
+    .flat_map(((id, _)) => @declines.all().under(id).values())
+}
+
 // Deletes a removed member's rows, and any proposal that has them, since it shows their hours and
 // pay. It's called in a change that's made for that member.
 pub fn State.remove_member(edit self, edit tx: Tx, _member_id: Str) {
@@ -103,7 +134,7 @@ pub fn State.remove_member(edit self, edit tx: Tx, _member_id: Str) {
   }
 
   // A new table won't compile until it's listed here.
-  State { rounds: _, parties: _, submissions: _, proposals: _ } = self
+  State { rounds: _, parties: _, submissions: _, proposals: _, declines: _ } = self
 
   keys = @parties.all_with_key(it => it.member, tx.user_id).keys()
   for done, (round, _) in keys {
@@ -119,9 +150,18 @@ pub fn State.remove_member(edit self, edit tx: Tx, _member_id: Str) {
     @dissolve_trio_of(round, tx.user_id)
     @remove_party(round, tx.user_id)
   }
+
+  for key in @declines.all_with_key(it => it.member, tx.user_id).keys() { @declines.remove(key) }
 }
 
-pub fn State.dissolve_trio_of(edit self, round: Str, id: Str) {
+// Dissolves this member's trio, and records it for the round's follow-ups.
+pub fn State.decline(edit self, round: Str, id: Str) {
+  trio = @proposal_of(round, id)?.offer.trio else panic("only a proposal is declined")
+  @declines.insert((round, trio.nanny), trio)
+  @dissolve_trio_of(round, id)
+}
+
+fn State.dissolve_trio_of(edit self, round: Str, id: Str) {
   claim if (old self).is_valid() { @is_valid() and not @has_trio(round, id) }
   claim every other: Text, member: Text {
     (@parties.row((other, member)) is none) == ((old self).parties.row((other, member)) is none)
@@ -154,16 +194,23 @@ pub fn State.remove_party(edit self, round: Str, id: Str) {
   @submissions.remove((round, id))
 }
 
-// Whether the round is waiting for a matching, and this one is for the submissions that it has.
+// Whether the round is waiting for a matching, and this one is for the submissions and the
+// declines that it has.
 pub spec fn State.is_ready_for(
   self,
   round: Str,
   found: Matching,
   submissions: Map<Text, Submission>,
+  barred: Set<Trio>,
 ) -> Bool {
   @rounds.row(round)?.stage == :matching
-    and found.is_for(submissions)
+    and found.is_for(submissions, barred)
     and every id: Text { submissions.get(id) == @submitted(round, id) }
+    and every trio: Trio {
+      if @terms_of(round, trio) is not none and trio.host != trio.guest {
+        barred.has(trio) == @is_barred(round, trio)
+      }
+    }
 }
 
 pub fn State.save_matching(
@@ -171,8 +218,9 @@ pub fn State.save_matching(
   round_id: Str,
   found: Matching,
   submissions: ProofOnly<Map<Text, Submission>>,
+  barred: ProofOnly<Set<Trio>>,
 ) {
-  proved require @is_ready_for(round_id, found, submissions)
+  proved require @is_ready_for(round_id, found, submissions, barred)
   claim if (old self).is_valid() { @is_valid() }
   claim @rounds.row(round_id)?.stage == :matched(found.is_fairest)
 
@@ -186,7 +234,7 @@ pub fn State.save_matching(
   }
 
   proof if (old self).is_valid() {
-    matching_keeps_valid(old self, self, round_id, found, submissions)
+    matching_keeps_valid(old self, self, round_id, found, submissions, barred)
   }
 }
 
@@ -205,7 +253,7 @@ pub State is saved_state.Stored {
 
   fn rules(before: State, after: State, edit tx: Tx) {
     // A new table won't compile until it's listed here.
-    State { rounds, parties, submissions, proposals } = after
+    State { rounds, parties, submissions, proposals, declines } = after
     is_agency = tx.role >= agency_role
 
     // Only the agency can remove or demote its accounts. The list is only read if the caller's own
@@ -233,8 +281,8 @@ pub State is saved_state.Stored {
     only_own = submissions.all_changes(before.submissions, (key, _, new) => match new {
       some(stored) => (key.1 == tx.user_id and stored.owner == tx.user_id)
         or (not before.rounds.has(key.0)
-          and rounds.get(key.0)?.follows is some(earlier)
-          and before.submissions.get((earlier, key.1)) == stored)
+          and rounds.get(key.0)?.link is some(link)
+          and before.submissions.get((link.follows, key.1)) == stored)
       none => key.1 == tx.user_id or (is_agency and not parties.has(key))
     })
 
@@ -263,8 +311,8 @@ pub State is saved_state.Stored {
     proved require kept_in_order
 
     follows_matched = rounds.all_changes(before.rounds, (_, old_round, new_round) => {
-      if old_round is some(round) { return new_round?.follows == round.follows }
-      earlier = new_round?.follows else return true
+      if old_round is some(round) { return new_round?.link == round.link }
+      earlier = new_round?.link?.follows else return true
       before.rounds.get(earlier)?.stage is some(:matched(_))
     })
 
@@ -294,10 +342,11 @@ pub State is saved_state.Stored {
 
     made_at_matching = proposals.all_changes(
       before.proposals,
-      ((round, _), old_proposal, new_proposal) => {
+      ((round, nanny), old_proposal, new_proposal) => {
         if old_proposal is some(proposal) and new_proposal is none {
-          return proposal.offer.trio.has(tx.user_id)
-            and parties.get((round, tx.user_id))?.has_lost_trio != false
+          trio = proposal.offer.trio
+          return trio.has(tx.user_id)
+            and (declines.get((round, nanny)) == trio or not parties.has((round, tx.user_id)))
         }
 
         before.rounds.get(round)?.stage == :matching
@@ -310,6 +359,20 @@ pub State is saved_state.Stored {
       made_at_matching,
     )
     proved require kept_proposals
+
+    // A decline keeps three people apart, so it mustn't be made up or forgotten.
+    was_declined = declines.all_changes(before.declines, (key, old_trio, new_trio) => {
+      match (old_trio, new_trio) {
+        (none, some(trio)) =>
+          before.proposals.get(key)?.offer.trio == trio and not proposals.has(key)
+        (some(trio), none) => trio.has(tx.user_id) and not parties.has((key.0, tx.user_id))
+        else => old_trio == new_trio
+      }
+    })
+
+    kept_declines =
+      tx.keeps_rule("a decline ends a proposal, and stays until a member leaves", was_declined)
+    proved require kept_declines
 
     // A lost trio counts as a placement in `is_valid`, so it mustn't be made up.
     had_trio = parties.all_changes(before.parties, (key, old_party, new_party) => {

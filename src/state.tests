@@ -98,7 +98,8 @@ test "a submission is only changed by its owner" {
 }
 
 fn follow_up(edit state: State) {
-  state.rounds.put("fall", Round { name: "Fall", closes_at: closing + 24h, follows: "spring" })
+  link = Link { follows: "spring", first: "spring", depth: 1 }
+  state.rounds.put("fall", Round { name: "Fall", closes_at: closing + 24h, link })
 }
 
 test "the agency can only copy a submission exactly, to its owner, as a follow-up opens" {
@@ -126,7 +127,7 @@ test "a follow-up is of a matched round, and stays so" {
   set_stage(edit before, :matched(true))
   follow_up(edit before)
   expect broken_rule(before, "agency", closing, state => {
-    _ = state.rounds.update("fall", round => { round.follows = none })
+    _ = state.rounds.update("fall", round => { round.link = none })
   }) == rule
 }
 
@@ -209,8 +210,29 @@ test "only one of its members dissolves a trio" {
   set_stage(edit before, :matched(true))
   propose(edit before)
   (sender, rule) = each(("bo", ""), ("cy", proposal_rule), ("agency", proposal_rule))
-  expect broken_rule(before, sender, closing, state => state.dissolve_trio_of("spring", "bo"))
+  expect broken_rule(before, sender, closing, state => state.decline("spring", "bo")) == rule
+}
+
+test "a decline is recorded, isn't made up, and only goes with a member's account" {
+  var before = open_round()
+  for id in ["ann", "bo", "nina"] { enroll(edit before, id) }
+  set_stage(edit before, :matched(true))
+  propose(edit before)
+  key: PartyKey = ("spring", "nina")
+  trio = Trio { nanny: "nina", host: "ann", guest: "bo" }
+  rule = "a decline ends a proposal, and stays until a member leaves"
+  expect broken_rule(before, "bo", closing, state => state.dissolve_trio_of("spring", "bo"))
+    == proposal_rule
+  expect broken_rule(before, "bo", closing, state => state.declines.put(key, trio)) == rule
+
+  before.decline("spring", "bo")
+  expect broken_rule(before, each("bo", "agency"), closing, state => state.declines.remove(key))
     == rule
+
+  var after = copy before, tx = saved_state.fake_tx(each("ann", "bo", "nina"), closing)
+  after.remove_member(edit tx, "")
+  saved_state.run_rules(before, after, edit tx)
+  expect tx.broken_rule is none and after.declines.size() == 0
 }
 
 test "after closing, a submission only goes as its owner leaves, and a proposal as it dissolves" {

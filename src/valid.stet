@@ -61,13 +61,34 @@ pub spec fn State.nobody_has_two_trios(self) -> Bool {
   }
 }
 
+// Whether the two rounds are in one chain, in this order.
+pub spec fn State.is_earlier(self, earlier: Str, later: Str) -> Bool {
+  link = @rounds.row(later)?.link else return false
+  round = @rounds.row(earlier) else return false
+  match round.link {
+    some(own) => own.first == link.first and own.depth < link.depth
+    none => earlier == link.first and 0 < link.depth
+  }
+}
+
+// Whether these three people, in any roles, have had their trio declined earlier in the chain.
+pub spec fn State.is_barred(self, round: Str, trio: Trio) -> Bool {
+  any earlier: Text, nanny: Text {
+    @is_earlier(earlier, round)
+      and @declines.row((earlier, nanny)) is some(declined)
+      and declined.has_members_of(trio)
+      and trio.has_members_of(declined)
+  }
+}
+
 // The second half. A round isn't matched again, so a trio that has dissolved still counts.
 pub spec fn State.no_trio_is_left_out(self) -> Bool {
   every round: Text, offer: Offer {
     trio = offer.trio
     if @is_matched(round)
         and @terms_of(round, trio) is some((host, guest, nanny))
-        and offer.is_workable_for(host, guest, nanny) {
+        and offer.is_workable_for(host, guest, nanny)
+        and not @is_barred(round, trio) {
       @was_placed(round, trio.host)
         or @was_placed(round, trio.guest)
         or @was_placed(round, trio.nanny)

@@ -27,8 +27,9 @@ proof fn matching_keeps_valid(
   round: Str,
   found: Matching,
   submissions: Map<Text, Submission>,
+  barred: Set<Trio>,
 ) {
-  require before.is_valid(), before.is_ready_for(round, found, submissions)
+  require before.is_valid(), before.is_ready_for(round, found, submissions, barred)
   require is_after_matching(before, after, round, found)
   claim after.is_valid()
 
