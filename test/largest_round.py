@@ -1,6 +1,7 @@
 #!/usr/bin/env python3
 """Runs the largest round that the limits allow through the built server, and kills the server as
-it matches. Behavior, races and other failures are tested in src/main.tests."""
+it matches. Then every trio accepts and declines, and all 500 are followed up. Behavior, races and
+other failures are tested in src/main.tests."""
 import json
 import os
 import random
@@ -75,6 +76,19 @@ def submit_all(round_path, tokens, families, nannies):
         }, 204)
 
 
+def wait_for_report(agency, round_path):
+    began = time.monotonic()
+    while call(agency, "GET", round_path)["status"] != "matched":
+        assert time.monotonic() - began < 120, "the round wasn't matched"
+        time.sleep(0.1)
+    print(f"matched in {time.monotonic() - began:.1f} s")
+    return call(agency, "GET", round_path + "/proposals")
+
+
+def trios_in(report):
+    return [[trio[seat]["id"] for seat in ["nanny", "host", "guest"]] for trio in report["proposals"]]
+
+
 server = start()
 try:
     agency = call(None, "POST", "/login", {"name": "agency", "password": PASSWORD})["token"]
@@ -93,13 +107,7 @@ try:
     server.kill()
     server.wait()
     server = start()
-    began = time.monotonic()
-    while call(agency, "GET", path)["status"] != "matched":
-        assert time.monotonic() - began < 120, "the round wasn't matched"
-        time.sleep(0.1)
-    print(f"matched in {time.monotonic() - began:.1f} s")
-
-    report = call(agency, "GET", path + "/proposals")
+    report = wait_for_report(agency, path)
     placed = {trio[seat]["id"]: trio for trio in report["proposals"] for seat in ["nanny", "host", "guest"]}
     assert len(placed) == 3 * len(report["proposals"]) == len(ids) - len(report["unplaced"])
     assert len(report["proposals"]) == EACH_ROLE // 2, "a family was left out"
@@ -113,6 +121,25 @@ try:
     assert server.wait(30) == 0, "the server didn't stop cleanly"
     server = start()
     assert call(agency, "GET", path + "/proposals") == report, "a restart changed the report"
+
+    token_of = dict(zip(ids, tokens))
+    for trio in trios_in(report):
+        replies = [call(token_of[party], "POST", path + "/proposal/accept") for party in trio]
+        assert [reply["status"] for reply in replies] == ["proposed", "proposed", "confirmed"]
+        assert call(token_of[rng.choice(trio)], "POST", path + "/proposal/decline") == {"status": "dissolved"}
+
+    began = time.monotonic()
+    next_path = "/rounds/" + call(agency, "POST", path + "/follow-up", new_round, 201)["id"]
+    print(f"followed up in {time.monotonic() - began:.2f} s")
+    server.kill()
+    server.wait()
+    server = start()
+    for token in tokens:
+        assert call(token, "GET", next_path + "/submission") == call(token, "GET", path + "/submission")
+    call(agency, "POST", next_path + "/close", status=202)
+    next_trios = trios_in(wait_for_report(agency, next_path))
+    assert len(next_trios) == EACH_ROLE // 2, "a family was left out of the follow-up"
+    assert not set(map(frozenset, next_trios)) & set(map(frozenset, trios_in(report))), "a declined trio is back"
 finally:
     server.kill()
     server.wait()
