@@ -69,9 +69,15 @@ fn decline(caller: SignedIn<Text>, request: Request, round: Str) -> Response {
 }
 
 pub fn decline_own(edit state: State, writer: Viewer, round: Str) -> Outcome {
+  spec id = writer.id()
+  claim if (old state).is_valid() { succeeds == (old state).has_trio(round, id) }
+  claim if succeeds and (old state).is_valid() {
+    result.status == proposals.status_of(state, round, id)
+  }
+
   _ = proposal_to_answer(state, writer, round)
   state.decline(round, writer.id())
-  proposals.outcome_for(state, writer, round)
+  Outcome { status: :dissolved }
 }
 
 fn proposal_to_answer(state: State, writer: Viewer, round: Str) -> Proposal {

@@ -75,9 +75,27 @@ fn entries_of(state: State, round_id: Str) -> Entries {
 
 // A trio that couldn't be formed anyway is left out, so that declining it doesn't restart the job.
 fn barred_trios(state: State, round_id: Str, submissions: Map<Text, Submission>) -> Set<Trio> {
-  declined =
-    state.declined_before(round_id).filter(trio => trio.members().all(id => submissions.has(id)))
-  Set.of(declined.flat_map(trio => trio.seatings()))
+  claim every trio: Trio {
+    if matching.terms_of(trio, submissions) is not none and trio.host != trio.guest {
+      result.has(trio) == state.is_barred(round_id, trio)
+    }
+  }
+
+  var barred = Set<Trio>()
+  all_declined = state.declined_before(round_id)
+  for done, declined in all_declined {
+    invariant every trio: Trio {
+      if matching.terms_of(trio, submissions) is not none and trio.host != trio.guest {
+        barred.has(trio) == any other in all_declined[..done] {
+          other.has_members_of(trio) and trio.has_members_of(other)
+        }
+      }
+    }
+
+    if declined.members().all(id => submissions.has(id)) { barred.extend(declined.seatings()) }
+  }
+
+  barred
 }
 
 fn save(edit state: State, edit _tx: Tx, id: Text, attempt: Attempt) {
@@ -90,6 +108,10 @@ fn save(edit state: State, edit _tx: Tx, id: Text, attempt: Attempt) {
   Attempt { entries, found } = attempt
   if entries_of(state, id) != entries {
     fail error.other("someone left or declined while the round was being matched")
+  }
+
+  prove every trio: Trio {
+    state.terms_of(id, trio) == matching.terms_of(trio, entries.submissions)
   }
 
   state.save_matching(id, found, proof_only(entries.submissions), proof_only(entries.barred))

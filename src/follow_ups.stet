@@ -4,7 +4,7 @@ import server/http { Created, Reply, Request, Response, Staff }
 import server/verbs { Verbs }
 import ./proposals
 import ./rounds { NewRound, RoundView }
-import ./state { database, Link, Party, State }
+import ./state { database, Link, State }
 
 pub fn add_routes(edit router: http.Router<Text>) {
   router.write("POST /rounds/:round/follow-up", open)
@@ -32,15 +32,6 @@ pub fn follow_up(
   round = state.rounds.get(earlier) else panic("it has a report")
   link = Link { follows: earlier, first: round.chain(earlier), depth: round.depth() + 1 }
   view = rounds.add(edit state, now, id, new, link)
-  for party in unplaced { carry_over(edit state, earlier, id, party.id) }
+  state.carry_over(earlier, id, unplaced.map(party => party.id))
   view
-}
-
-// The submission is copied without being opened.
-fn carry_over(edit state: State, from: Str, to: Str, id: Str) {
-  party = state.parties.get((from, id)) else panic("a report only lists its round's parties")
-  state.parties.insert((to, id), Party { name: party.name, role: party.role, has_accepted: false })
-  if state.submissions.get((from, id)) is some(sealed) {
-    state.submissions.insert((to, id), sealed)
-  }
 }

@@ -59,6 +59,12 @@ pub fn Trio.has(self, id: Str) -> Bool { id == @nanny or id == @host or id == @g
 
 // The same three people, in every order.
 pub fn Trio.seatings(self) -> List<Trio> {
+  claim every trio: Trio {
+    if trio.nanny != trio.host and trio.nanny != trio.guest and trio.host != trio.guest {
+      result.has(trio) == (@has_members_of(trio) and trio.has_members_of(self))
+    }
+  }
+
   Trio { nanny, host, guest } = self
   [
     Trio { nanny, host, guest },

@@ -67,7 +67,7 @@ pub fn new_id() -> Text { codec.hex(Random.bytes(16)) }
 pub fn add(edit state: State, now: Moment, id: Str, new: NewRound, link: Link?) -> RoundView {
   error.check(now < new.closes_at, "closes_at must be in the future")
   round = Round { name: new.name, closes_at: new.closes_at, link }
-  state.rounds.insert(id, round)
+  state.add_round(id, round)
   view_of(id, round)
 }
 

@@ -2,7 +2,7 @@
 // it runs.
 part of proposals
 
-spec fn status_of(state: State, round: Str, id: Str) -> Status {
+pub spec fn status_of(state: State, round: Str, id: Str) -> Status {
   if not state.is_matched(round) { return :pending }
   if is_confirmed(state, round, id) { return :confirmed }
   if state.has_trio(round, id) { return :proposed }

@@ -113,12 +113,35 @@ pub fn State.proposal_of(self, round: Str, id: Str) -> Proposal? {
 
 // The trios that have been declined in the earlier rounds of this one's chain.
 pub fn State.declined_before(self, round: Str) -> List<Trio> {
+  claim every trio: Trio { result.has(trio) == @was_declined_before(round, trio) }
+
   link = @rounds.get(round)?.link else return []
-  @rounds
+  earlier = @rounds
     .all_with_key(it => it.chain, link.first)
     .to_list()
     .filter(((_, other)) => other.depth() < link.depth)
-    .flat_map(((id, _)) => @declines.all().under(id).values())
+    .map(((id, _)) => id)
+  prove every id: Text { earlier.has(id) == @is_earlier(id, round) }
+
+  var trios = List<Trio>()
+  for done, id in earlier {
+    invariant every trio: Trio {
+      trios.has(trio) == any other in earlier[..done] { @was_declined_in(other, trio) }
+    }
+
+    trios.append(@declined_in(id))
+  }
+
+  trios
+}
+
+fn State.declined_in(self, round: Str) -> List<Trio> {
+  claim every trio: Trio { result.has(trio) == @was_declined_in(round, trio) }
+
+  rows = @declines.all().under(round).to_list()
+  prove every (key, trio) in rows { key.0 == round and @declines.row((round, key.1)) == trio }
+
+  rows.map(((_, trio)) => trio)
 }
 
 // Deletes a removed member's rows, and any proposal that has them, since it shows their hours and
@@ -130,8 +153,11 @@ pub fn State.remove_member(edit self, edit tx: Tx, _member_id: Str) {
       @parties.row((round, tx.user_id)) is none
         and @submissions.row((round, tx.user_id)) is none
         and not @has_trio(round, tx.user_id)
+        and not @has_declined_trio(round, tx.user_id)
     }
   }
+
+  claim only_loses_rows_of(old self, self, tx.user_id)
 
   // A new table won't compile until it's listed here.
   State { rounds: _, parties: _, submissions: _, proposals: _, declines: _ } = self
@@ -142,6 +168,7 @@ pub fn State.remove_member(edit self, edit tx: Tx, _member_id: Str) {
       if @parties.row((other, tx.user_id)) is not none { keys[done..].has((other, tx.user_id)) }
     }
 
+    invariant only_loses_rows_of(old self, self, tx.user_id)
     invariant every other: Text, id: Text {
       (not @has_trio(other, id) or (old self).has_trio(other, id))
         and (not @has_lost_trio(other, id) or (old self).was_placed(other, id))
@@ -151,20 +178,50 @@ pub fn State.remove_member(edit self, edit tx: Tx, _member_id: Str) {
     @remove_party(round, tx.user_id)
   }
 
-  for key in @declines.all_with_key(it => it.member, tx.user_id).keys() { @declines.remove(key) }
+  prove every round: Text { @parties.row((round, tx.user_id)) is none }
+  @forget_declines_of(tx.user_id)
+}
+
+fn State.forget_declines_of(edit self, id: Str) {
+  claim is_after_forgetting(old self, self, id)
+  claim if (old self).is_valid()
+      and every round: Text { (old self).parties.row((round, id)) is none } {
+    @is_valid()
+  }
+
+  keys = @declines.all_with_key(it => it.member, id).keys()
+  for done, key in keys {
+    invariant every other: PartyKey {
+      @declines.row(other)
+        == if keys[..done].has(other) { none } else { (old self).declines.row(other) }
+    }
+
+    @declines.remove(key)
+  }
+
+  proof if (old self).is_valid()
+      and every round: Text { (old self).parties.row((round, id)) is none } {
+    forgetting_keeps_valid(old self, self, id)
+  }
 }
 
 // Dissolves this member's trio, and records it for the round's follow-ups.
 pub fn State.decline(edit self, round: Str, id: Str) {
-  trio = @proposal_of(round, id)?.offer.trio else panic("only a proposal is declined")
-  @declines.insert((round, trio.nanny), trio)
+  claim if (old self).is_valid() { @is_valid() and @has_lost_trio(round, id) }
+
+  (key, proposal) =
+    @proposals.find(it => it.party, (round, id)) else panic("only a proposal is declined")
+  @declines.insert(key, proposal.offer.trio)
+  proof if (old self).is_valid() { recording_keeps_valid(old self, self) }
   @dissolve_trio_of(round, id)
 }
 
 fn State.dissolve_trio_of(edit self, round: Str, id: Str) {
   claim if (old self).is_valid() { @is_valid() and not @has_trio(round, id) }
+  claim if (old self).is_valid() and (old self).has_trio(round, id) { @has_lost_trio(round, id) }
   claim every other: Text, member: Text {
     (@parties.row((other, member)) is none) == ((old self).parties.row((other, member)) is none)
+      and @parties.row((other, member))?.role == (old self).parties.row((other, member))?.role
       and (not @has_trio(other, member) or (old self).has_trio(other, member))
       and (not @has_lost_trio(other, member) or (old self).was_placed(other, member))
   }
@@ -192,6 +249,31 @@ pub fn State.remove_party(edit self, round: Str, id: Str) {
 
   @parties.remove((round, id))
   @submissions.remove((round, id))
+}
+
+pub fn State.add_round(edit self, id: Str, round: Round) {
+  require round.stage is :open
+  claim if (old self).is_valid() { @is_valid() }
+
+  @rounds.insert(id, round)
+  proof if (old self).is_valid() { opening_keeps_valid(old self, self, id) }
+}
+
+// Enrolls these parties of one round in another. Their submissions are copied without being opened.
+pub fn State.carry_over(edit self, from: Str, to: Str, ids: [Text]) {
+  require from != to and @rounds.get(to)?.stage == :open
+  claim has_carried(old self, self, from, to, ids)
+  claim if (old self).is_valid() { @is_valid() }
+
+  for done, id in ids {
+    invariant has_carried(old self, self, from, to, ids[..done])
+
+    party = @parties.get((from, id)) else panic("only a round's own parties are carried over")
+    @parties.insert((to, id), Party { name: party.name, role: party.role, has_accepted: false })
+    if @submissions.get((from, id)) is some(sealed) { @submissions.insert((to, id), sealed) }
+  }
+
+  proof if (old self).is_valid() { carrying_keeps_valid(old self, self, from, to, ids) }
 }
 
 // Whether the round is waiting for a matching, and this one is for the submissions and the

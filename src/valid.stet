@@ -71,13 +71,28 @@ pub spec fn State.is_earlier(self, earlier: Str, later: Str) -> Bool {
   }
 }
 
+pub spec fn State.was_declined_in(self, round: Str, trio: Trio) -> Bool {
+  any nanny: Text { @declines.row((round, nanny)) == trio }
+}
+
+pub spec fn State.was_declined_before(self, round: Str, trio: Trio) -> Bool {
+  any earlier: Text {
+    @is_earlier(earlier, round) and @was_declined_in(earlier, trio)
+  }
+}
+
 // Whether these three people, in any roles, have had their trio declined earlier in the chain.
 pub spec fn State.is_barred(self, round: Str, trio: Trio) -> Bool {
-  any earlier: Text, nanny: Text {
-    @is_earlier(earlier, round)
-      and @declines.row((earlier, nanny)) is some(declined)
+  any declined: Trio {
+    @was_declined_before(round, declined)
       and declined.has_members_of(trio)
       and trio.has_members_of(declined)
+  }
+}
+
+pub spec fn State.has_declined_trio(self, round: Str, id: Str) -> Bool {
+  any nanny: Text {
+    @declines.row((round, nanny)) is some(trio) and trio.includes(id)
   }
 }
 
@@ -115,6 +130,12 @@ pub spec fn State.submitters_are_enrolled(self) -> Bool {
   }
 }
 
+pub spec fn State.parties_have_rounds(self) -> Bool {
+  every round: Text, id: Text {
+    if @parties.row((round, id)) is not none { @rounds.row(round) is not none }
+  }
+}
+
 pub spec fn State.is_valid(self) -> Bool {
   opaque
   @proposals_are_sound()
@@ -122,6 +143,7 @@ pub spec fn State.is_valid(self) -> Bool {
     and @no_trio_is_left_out()
     and @lost_trios_are_gone()
     and @submitters_are_enrolled()
+    and @parties_have_rounds()
 }
 
 pub proof fn new_state_is_valid() { claim State {}.is_valid() }

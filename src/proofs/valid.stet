@@ -1,12 +1,156 @@
-// Why the two changes that touch proposals keep the State valid. The others need no help.
+// Why the changes that touch proposals or declines keep the State valid. The others need no help.
 part of state
+
+spec fn keeps_links(before: State, after: State) -> Bool {
+  every id: Text {
+    if before.rounds.row(id) is some(round) {
+      after.rounds.row(id) is some(kept) and kept.link == round.link
+    }
+  }
+}
+
+spec fn keeps_declines(before: State, after: State) -> Bool {
+  every round: Text, nanny: Text {
+    if before.declines.row((round, nanny)) is some(trio) {
+      after.declines.row((round, nanny)) == trio
+    }
+  }
+}
+
+proof fn stays_barred(before: State, after: State) {
+  require keeps_links(before, after), keeps_declines(before, after)
+  claim every round: Text, trio: Trio {
+    if before.is_barred(round, trio) { after.is_barred(round, trio) }
+  }
+
+  prove every earlier: Text, later: Text {
+    if before.is_earlier(earlier, later) { after.is_earlier(earlier, later) }
+  }
+
+  prove every round: Text, trio: Trio {
+    if before.was_declined_before(round, trio) { after.was_declined_before(round, trio) }
+  }
+}
+
+spec fn only_declines_differ(before: State, after: State) -> Bool {
+  identical(after.rounds, before.rounds)
+    and identical(after.parties, before.parties)
+    and identical(after.submissions, before.submissions)
+    and identical(after.proposals, before.proposals)
+}
+
+proof fn recording_keeps_valid(before: State, after: State) {
+  require before.is_valid(), only_declines_differ(before, after), keeps_declines(before, after)
+  claim after.is_valid()
+
+  stays_barred(before, after)
+  prove after.no_trio_is_left_out()
+}
+
+// What forgetting a member's declined trios does.
+spec fn is_after_forgetting(before: State, after: State, id: Str) -> Bool {
+  only_declines_differ(before, after) and every round: Text, nanny: Text {
+    saved = before.declines.row((round, nanny))
+    after.declines.row((round, nanny))
+      == if saved is some(trio) and trio.includes(id) { none } else { saved }
+  }
+}
+
+proof fn forgetting_keeps_valid(before: State, after: State, id: Str) {
+  require before.is_valid(), is_after_forgetting(before, after, id)
+  require every round: Text { before.parties.row((round, id)) is none }
+  claim after.is_valid()
+
+  prove every round: Text, trio: Trio {
+    if before.was_declined_before(round, trio) and not trio.includes(id) {
+      after.was_declined_before(round, trio)
+    }
+  }
+
+  prove every round: Text, trio: Trio {
+    if before.is_barred(round, trio) and not trio.includes(id) { after.is_barred(round, trio) }
+  }
+
+  prove every round: Text { before.submitted(round, id) is none }
+  prove after.no_trio_is_left_out()
+}
+
+// Nobody else's place or submission is touched, and this member's can only go, and go together.
+pub spec fn only_loses_rows_of(before: State, after: State, member: Str) -> Bool {
+  every round: Text, id: Text {
+    (after.parties.row((round, id))?.role == before.parties.row((round, id))?.role
+        and identical(after.submissions.row((round, id)), before.submissions.row((round, id))))
+      or (id == member
+        and after.parties.row((round, id)) is none
+        and after.submissions.row((round, id)) is none)
+  }
+}
+
+proof fn opening_keeps_valid(before: State, after: State, id: Str) {
+  require before.is_valid(), before.rounds.row(id) is none, after.rounds.row(id)?.stage == :open
+  require every other: Text {
+    other == id or after.rounds.row(other) == before.rounds.row(other)
+  }
+
+  require identical(after.parties, before.parties), identical(after.submissions, before.submissions)
+  require identical(after.proposals, before.proposals), identical(after.declines, before.declines)
+  claim after.is_valid()
+
+  prove every round: Text { after.is_matched(round) == before.is_matched(round) }
+
+  stays_barred(before, after)
+  prove after.proposals_are_sound()
+  prove after.no_trio_is_left_out()
+  prove after.lost_trios_are_gone()
+}
+
+// What opening a follow-up does to the parties and their submissions.
+pub spec fn has_carried(before: State, after: State, from: Str, to: Str, ids: [Text]) -> Bool {
+  every round: Text, id: Text {
+    if round == to and ids.has(id) {
+      before.parties.row((from, id)) is some(party)
+        and before.parties.row((to, id)) is none
+        and after.parties.row((to, id))
+          == Party { name: party.name, role: party.role, has_accepted: false }
+        and identical(
+          after.submissions.row((to, id)),
+          before.submissions.row((from, id)) else before.submissions.row((to, id)),
+        )
+    } else {
+      after.parties.row((round, id)) == before.parties.row((round, id))
+        and identical(after.submissions.row((round, id)), before.submissions.row((round, id)))
+    }
+  }
+}
+
+proof fn carrying_keeps_valid(before: State, after: State, from: Str, to: Str, ids: [Text]) {
+  require before.is_valid(), before.rounds.row(to)?.stage == :open
+  require identical(after.rounds, before.rounds),
+    identical(after.proposals, before.proposals),
+    identical(after.declines, before.declines)
+  require has_carried(before, after, from, to, ids)
+  claim after.is_valid()
+
+  prove every round: Text, trio: Trio {
+    if round != to { after.terms_of(round, trio) == before.terms_of(round, trio) }
+  }
+
+  stays_barred(before, after)
+  prove after.proposals_are_sound()
+  prove after.no_trio_is_left_out()
+  prove after.lost_trios_are_gone()
+  prove after.submitters_are_enrolled()
+}
 
 // What saving a round's matching does.
 spec fn is_after_matching(before: State, after: State, round: Str, found: Matching) -> Bool {
   identical(after.parties, before.parties)
     and identical(after.submissions, before.submissions)
+    and identical(after.declines, before.declines)
     and every other: Text {
       after.is_matched(other) == (other == round or before.is_matched(other))
+        and (after.rounds.row(other) is none) == (before.rounds.row(other) is none)
+        and after.rounds.row(other)?.link == before.rounds.row(other)?.link
     }
     and has_added(before, after, round, found.proposals)
 }
@@ -58,6 +202,7 @@ proof fn matching_keeps_valid(
     }
   }
 
+  stays_barred(before, after)
   prove after.proposals_are_sound()
   prove after.nobody_has_two_trios()
   prove after.no_trio_is_left_out()
@@ -69,6 +214,7 @@ proof fn matching_keeps_valid(
 spec fn is_after_dissolving(before: State, after: State, round: Str, trio: Trio) -> Bool {
   identical(after.rounds, before.rounds)
     and identical(after.submissions, before.submissions)
+    and identical(after.declines, before.declines)
     and every other: Text, nanny: Text {
       after.proposals.row((other, nanny))
         == if other == round and nanny == trio.nanny {
@@ -94,7 +240,7 @@ proof fn dissolving_keeps_valid(before: State, after: State, round: Str, trio: T
   require is_after_dissolving(before, after, round, trio)
   claim after.is_valid()
   claim every id: Text {
-    if trio.includes(id) { not after.has_trio(round, id) }
+    if trio.includes(id) { after.has_lost_trio(round, id) and not after.has_trio(round, id) }
   }
 
   prove every other: Text, three: Trio {
@@ -119,6 +265,7 @@ proof fn dissolving_keeps_valid(before: State, after: State, round: Str, trio: T
     if before.was_placed(other, id) { after.was_placed(other, id) }
   }
 
+  stays_barred(before, after)
   prove after.proposals_are_sound()
   prove after.nobody_has_two_trios()
   prove after.no_trio_is_left_out()
