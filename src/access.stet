@@ -51,11 +51,19 @@ pub fn own_proposal(state: State, viewer: Viewer, round_id: Str) -> Proposal? {
 
 // The ids of the rounds whose proposals the viewer has accepted in this role.
 pub fn accepted_rounds(state: State, viewer: Viewer, role: Role) -> List<Text> {
-  state.parties
-    .all_with_key(it => it.member, viewer.reader.owner)
-    .to_list()
-    .filter(((_, party)) => party.has_accepted and party.role == role)
-    .map(((key, _)) => key.0)
+  claim every id: Text {
+    result.has(id) == state.has_accepted_as(id, viewer.id(), role)
+  }
+
+  rows = state.parties.all_with_key(it => it.member, viewer.reader.owner).to_list()
+  prove every (key, party) in rows { state.parties.row((key.0, viewer.id())) == party }
+  prove every id: Text {
+    if state.parties.row((id, viewer.id())) is not none {
+      any (key, _) in rows { key.0 == id }
+    }
+  }
+
+  rows.filter(((_, party)) => party.has_accepted and party.role == role).map(((key, _)) => key.0)
 }
 
 // The viewer's own submission. Being the agency makes no difference here.

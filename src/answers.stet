@@ -7,8 +7,9 @@ import ./access { Viewer }
 import ./clashes
 import ./matching { Proposal }
 import ./proposals { Outcome }
-import ./state { database, Party, State }
-import ./submission { Nanny, Role }
+import ./state { database, State }
+import ./submission { Nanny }
+import ./workable { nanny_in }
 
 pub fn add_routes(edit router: http.Router<Text>) {
   router.write("POST /rounds/:round/proposal/accept", accept)
@@ -23,40 +24,86 @@ fn accept(caller: SignedIn<Text>, request: Request, round: Str) -> Response {
 }
 
 pub fn accept_own(edit state: State, writer: Viewer, round: Str) -> Outcome {
-  proposal = proposal_to_answer(state, writer, round)
-  party = access.own_party(state, writer, round)
-  if not party.has_accepted {
-    if not fits_with_accepted(state, writer, round, party.role, proposal) {
+  spec id = writer.id()
+  claim if (old state).is_valid() {
+    succeeds
+      == ((old state).has_trio(round, id)
+        and ((old state).has_accepted(round, id) or (old state).has_room_for(round, id)))
+  }
+
+  claim if succeeds { state.has_accepted(round, id) }
+  claim if (old state).is_valid() and (fails or (old state).has_accepted(round, id)) {
+    identical(state, old state)
+  }
+
+  check_has_proposal(state, writer, round)
+  if not access.own_party(state, writer, round).has_accepted {
+    if not fits_with_accepted(state, writer, round) {
       fail error.conflict("It doesn't fit with your other shares, or your limits.", code: "clash")
     }
 
-    state.parties.put((round, writer.id()), Party { ..party, has_accepted: true })
+    state.accept(round, writer.id())
   }
 
   proposals.outcome_for(state, writer, round)
 }
 
-fn fits_with_accepted(
-  state: State,
-  writer: Viewer,
-  round: Str,
-  role: Role,
-  wanted: Proposal,
-) -> Bool {
-  others = access.accepted_rounds(state, writer, role)
-  accepted = others.map(other => {
-    access.own_proposal(state, writer, other) else panic("an acceptance goes with its trio")
-  })
+fn fits_with_accepted(state: State, writer: Viewer, round: Str) -> Bool {
+  spec id = writer.id()
+  claim result == state.has_room_for(round, id)
 
+  role = state.parties.get((round, writer.id()))?.role else panic("they have a proposal")
+  others = access.accepted_rounds(state, writer, role)
+  wanted = standing_proposal(state, writer, round)
+  accepted = others.map(other => standing_proposal(state, writer, other))
   limits = match role {
     :family => List<Nanny>()
     :nanny => (others + [round]).map(it => own_limits(state, writer, it))
   }
 
+  prove every slot in 0..672 {
+    clashes.books(wanted, id, slot) == state.is_booked(round, id, slot)
+  }
+
+  prove every slot in 0..672 {
+    clashes.any_books(accepted, id, slot) == state.is_committed(id, role, slot)
+  }
+
+  prove if role is :nanny {
+    clashes.week_with(id, wanted, accepted) == state.week_with(round, id)
+  }
+
+  prove if role is :nanny {
+    every nanny in limits {
+      any other: Text {
+        (other == round or state.has_accepted_as(other, id, :nanny))
+          and nanny_in(state.submitted(other, id)) == nanny
+      }
+    }
+  }
+
+  prove if role is :nanny {
+    every other: Text {
+      if other == round or state.has_accepted_as(other, id, :nanny) {
+        nanny_in(state.submitted(other, id)) is some(nanny) and limits.has(nanny)
+      }
+    }
+  }
+
   clashes.fits(writer.id(), wanted, accepted, limits)
 }
 
+fn standing_proposal(state: State, writer: Viewer, round: Str) -> Proposal {
+  claim every slot: Int {
+    clashes.books(result, writer.id(), slot) == state.is_booked(round, writer.id(), slot)
+  }
+
+  access.own_proposal(state, writer, round) else panic("an acceptance goes with its trio")
+}
+
 fn own_limits(state: State, writer: Viewer, round: Str) -> Nanny {
+  claim nanny_in(state.submitted(round, writer.id())) == result
+
   some(:nanny(nanny)) =
     access.own_submission(state, writer, round) else panic("a proposal's nanny has submitted")
   nanny
@@ -75,13 +122,14 @@ pub fn decline_own(edit state: State, writer: Viewer, round: Str) -> Outcome {
     result.status == proposals.status_of(state, round, id)
   }
 
-  _ = proposal_to_answer(state, writer, round)
+  check_has_proposal(state, writer, round)
   state.decline(round, writer.id())
   Outcome { status: :dissolved }
 }
 
-fn proposal_to_answer(state: State, writer: Viewer, round: Str) -> Proposal {
+fn check_has_proposal(state: State, writer: Viewer, round: Str) {
   _ = access.own_party(state, writer, round)
-  access.own_proposal(state, writer, round)
-    else fail error.conflict("You have no proposal in this round.", code: "no_proposal")
+  if access.own_proposal(state, writer, round) is none {
+    fail error.conflict("You have no proposal in this round.", code: "no_proposal")
+  }
 }

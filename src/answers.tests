@@ -5,7 +5,7 @@ import ./fairness { Roster }
 import ./matching
 import ./model
 import ./samples { every_day, family, nanny, span }
-import ./state { Round }
+import ./state { Party, Round }
 import ./submission { Child, Family, Submission }
 import ./week { Day, Hours, Span }
 

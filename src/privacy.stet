@@ -8,7 +8,7 @@ import ./follow_ups
 import ./parties { RosterView }
 import ./proposals { Outcome, Report }
 import ./rounds { NewRound, RoundsView, RoundView, Wanted }
-import ./state { State }
+import ./state { room_is_by_own_submissions, State }
 import ./submission { Submission }
 import ./submissions
 
@@ -72,6 +72,7 @@ pub fn sealed_submission_changes_no_reply(
 
   if owner == viewer.id() { return proof_only(true) }
   var first = copy state
+  spec original = state
 
   // allow(lost-edit): only the reply matters here.
   before = reply_to(call, edit first, viewer, round, now) catch refusal { :refused(refusal) }
@@ -80,6 +81,12 @@ pub fn sealed_submission_changes_no_reply(
     none => state.submissions.remove((sealed_round, owner))
   }
 
+  proof room_is_by_own_submissions(original, state, round, viewer.id())
   after = reply_to(call, edit state, viewer, round, now) catch refusal { :refused(refusal) }
+  prove if call is not :accept { identical(before, after) }
+  prove if call is :accept { (before is :refused(_)) == (after is :refused(_)) }
+  prove if call is :accept and before is :refused(_) { identical(before, after) }
+  prove if call is :accept and before is :outcome(_) { identical(first.parties, state.parties) }
+  prove if call is :accept and before is :outcome(_) { identical(before, after) }
   proof_only(identical(before, after))
 }

@@ -1,14 +1,16 @@
 // The stored data, and the rules that every change to it has to pass.
-part valid, proofs/valid
+part valid, commitments, proofs/valid
 
 import server/members { Member }
 import server/private_rows { Private }
 import server/saved_state { Tx }
 import server/store
+import ./clashes
 import ./matching { Matching, Proposal }
 import ./pool { Offer, Trio }
 import ./submission { Family, Nanny, Role, Submission }
 import ./workable { family_in, nanny_in }
+import ./workload
 
 // The role of the agency's accounts. Families and nannies have role 0.
 pub const agency_role = 1
@@ -107,6 +109,12 @@ pub fn State.proposal_of(self, round: Str, id: Str) -> Proposal? {
     @proposals.row((round, proposal.offer.trio.nanny)) == proposal
   }
 
+  claim every nanny: Text {
+    if @proposals.row((round, nanny)) is some(saved) and saved.offer.trio.includes(id) {
+      result == saved
+    }
+  }
+
   (_, proposal) = try @proposals.find(it => it.party, (round, id))
   proposal
 }
@@ -158,6 +166,7 @@ pub fn State.remove_member(edit self, edit tx: Tx, _member_id: Str) {
   }
 
   claim only_loses_rows_of(old self, self, tx.user_id)
+  claim adds_no_answer_or_proposal(old self, self)
 
   // A new table won't compile until it's listed here.
   State { rounds: _, parties: _, submissions: _, proposals: _, declines: _ } = self
@@ -169,6 +178,7 @@ pub fn State.remove_member(edit self, edit tx: Tx, _member_id: Str) {
     }
 
     invariant only_loses_rows_of(old self, self, tx.user_id)
+    invariant adds_no_answer_or_proposal(old self, self)
     invariant every other: Text, id: Text {
       (not @has_trio(other, id) or (old self).has_trio(other, id))
         and (not @has_lost_trio(other, id) or (old self).was_placed(other, id))
@@ -205,6 +215,15 @@ fn State.forget_declines_of(edit self, id: Str) {
   }
 }
 
+pub fn State.accept(edit self, round: Str, id: Str) {
+  claim if (old self).is_valid() and (old self).has_trio(round, id) { @is_valid() }
+
+  _ = @parties.update((round, id), party => { party.has_accepted = true })
+  proof if (old self).is_valid() and (old self).has_trio(round, id) {
+    accepting_keeps_valid(old self, self, round, id)
+  }
+}
+
 // Dissolves this member's trio, and records it for the round's follow-ups.
 pub fn State.decline(edit self, round: Str, id: Str) {
   claim if (old self).is_valid() { @is_valid() and @has_lost_trio(round, id) }
@@ -219,6 +238,7 @@ pub fn State.decline(edit self, round: Str, id: Str) {
 fn State.dissolve_trio_of(edit self, round: Str, id: Str) {
   claim if (old self).is_valid() { @is_valid() and not @has_trio(round, id) }
   claim if (old self).is_valid() and (old self).has_trio(round, id) { @has_lost_trio(round, id) }
+  claim adds_no_answer_or_proposal(old self, self)
   claim every other: Text, member: Text {
     (@parties.row((other, member)) is none) == ((old self).parties.row((other, member)) is none)
       and @parties.row((other, member))?.role == (old self).parties.row((other, member))?.role
@@ -475,6 +495,7 @@ pub State is saved_state.Stored {
 
     if not tx.skips_proof {
       proved require if before.is_valid() { after.is_valid() }
+      proved require if before.is_valid() { only_accepts_what_fits(before, after) }
     }
   }
 }

@@ -118,6 +118,13 @@ pub spec fn State.lost_trios_are_gone(self) -> Bool {
   }
 }
 
+// An acceptance ends with its trio.
+pub spec fn State.acceptances_have_trios(self) -> Bool {
+  every round: Text, id: Text {
+    if @has_accepted(round, id) { @has_trio(round, id) }
+  }
+}
+
 // Whoever has a submission is in its round, in the role that it's for.
 pub spec fn State.submitters_are_enrolled(self) -> Bool {
   every round: Text, id: Text {
@@ -142,6 +149,7 @@ pub spec fn State.is_valid(self) -> Bool {
     and @nobody_has_two_trios()
     and @no_trio_is_left_out()
     and @lost_trios_are_gone()
+    and @acceptances_have_trios()
     and @submitters_are_enrolled()
     and @parties_have_rounds()
 }

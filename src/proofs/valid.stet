@@ -86,6 +86,30 @@ pub spec fn only_loses_rows_of(before: State, after: State, member: Str) -> Bool
   }
 }
 
+pub spec fn adds_no_answer_or_proposal(before: State, after: State) -> Bool {
+  every round: Text, id: Text {
+    (not after.has_accepted(round, id) or before.has_accepted(round, id))
+      and (after.proposals.row((round, id)) is none
+        or after.proposals.row((round, id)) == before.proposals.row((round, id)))
+  }
+}
+
+proof fn accepting_keeps_valid(before: State, after: State, round: Str, id: Str) {
+  require before.is_valid(), before.has_trio(round, id)
+  require identical(after, State { ..before, parties: after.parties })
+  require every other: Text, member: Text {
+    after.parties.row((other, member))?.role == before.parties.row((other, member))?.role
+      and after.has_lost_trio(other, member) == before.has_lost_trio(other, member)
+      and (after.has_accepted(other, member) == before.has_accepted(other, member)
+        or (other == round and member == id))
+  }
+
+  claim after.is_valid()
+
+  stays_barred(before, after)
+  prove after.no_trio_is_left_out()
+}
+
 proof fn opening_keeps_valid(before: State, after: State, id: Str) {
   require before.is_valid(), before.rounds.row(id) is none, after.rounds.row(id)?.stage == :open
   require every other: Text {
@@ -139,6 +163,7 @@ proof fn carrying_keeps_valid(before: State, after: State, from: Str, to: Str, i
   prove after.proposals_are_sound()
   prove after.no_trio_is_left_out()
   prove after.lost_trios_are_gone()
+  prove after.acceptances_have_trios()
   prove after.submitters_are_enrolled()
 }
 
@@ -207,6 +232,7 @@ proof fn matching_keeps_valid(
   prove after.nobody_has_two_trios()
   prove after.no_trio_is_left_out()
   prove after.lost_trios_are_gone()
+  prove after.acceptances_have_trios()
   prove after.submitters_are_enrolled()
 }
 
@@ -229,6 +255,8 @@ spec fn is_after_dissolving(before: State, after: State, round: Str, trio: Trio)
 spec fn has_marked(before: State, after: State, round: Str, ids: [Text]) -> Bool {
   every other: Text, id: Text {
     after.parties.row((other, id))?.role == before.parties.row((other, id))?.role
+      and after.has_accepted(other, id)
+        == (before.has_accepted(other, id) and not (other == round and ids.has(id)))
       and after.has_lost_trio(other, id)
         == (before.has_lost_trio(other, id)
           or (other == round and ids.has(id) and before.parties.row((other, id)) is not none))
@@ -240,7 +268,9 @@ proof fn dissolving_keeps_valid(before: State, after: State, round: Str, trio: T
   require is_after_dissolving(before, after, round, trio)
   claim after.is_valid()
   claim every id: Text {
-    if trio.includes(id) { after.has_lost_trio(round, id) and not after.has_trio(round, id) }
+    if trio.includes(id) {
+      after.has_lost_trio(round, id) and not after.has_trio(round, id)
+    }
   }
 
   prove every other: Text, three: Trio {
@@ -270,5 +300,6 @@ proof fn dissolving_keeps_valid(before: State, after: State, round: Str, trio: T
   prove after.nobody_has_two_trios()
   prove after.no_trio_is_left_out()
   prove after.lost_trios_are_gone()
+  prove after.acceptances_have_trios()
   prove after.submitters_are_enrolled()
 }
