@@ -24,7 +24,7 @@ pub type Stage = open | matching | matched(is_fairest: Bool)
 pub data Link {
   follows: Text,  // the id of the round just before it
   first: Text,    // the id of the ordinary round that began the chain
-  depth: Int,     // how many rounds come before it
+  depth: Size,    // how many rounds come before it
 }
 
 // One pool of families and nannies, who are matched together when it closes.
@@ -325,6 +325,7 @@ pub fn State.save_matching(
   proved require @is_ready_for(round_id, found, submissions, barred)
   claim if (old self).is_valid() { @is_valid() }
   claim @rounds.row(round_id)?.stage == :matched(found.is_fairest)
+  claim proposes_nothing_barred(old self, self)
 
   var round = @rounds.get(round_id) else panic("a round is never removed")
   round.stage = :matched(found.is_fairest)
@@ -496,6 +497,7 @@ pub State is saved_state.Stored {
     if not tx.skips_proof {
       proved require if before.is_valid() { after.is_valid() }
       proved require if before.is_valid() { only_accepts_what_fits(before, after) }
+      proved require if before.is_valid() { proposes_nothing_barred(before, after) }
     }
   }
 }

@@ -90,6 +90,16 @@ pub spec fn State.is_barred(self, round: Str, trio: Trio) -> Bool {
   }
 }
 
+// Rule 10. It's about each change, since a later decline leaves a saved proposal as it is.
+pub spec fn proposes_nothing_barred(before: State, after: State) -> Bool {
+  every round: Text, nanny: Text {
+    if after.proposals.row((round, nanny)) is some(proposal)
+        and before.proposals.row((round, nanny)) != proposal {
+      not before.is_barred(round, proposal.offer.trio)
+    }
+  }
+}
+
 pub spec fn State.has_declined_trio(self, round: Str, id: Str) -> Bool {
   any nanny: Text {
     @declines.row((round, nanny)) is some(trio) and trio.includes(id)
