@@ -158,15 +158,15 @@ pub fn State.remove_member(edit self, edit tx: Tx, _member_id: Str) {
   claim if (old self).is_valid() { @is_valid() }
   claim if (old self).is_valid() {
     every round: Text {
-      @parties.row((round, tx.user_id)) is none
-        and @submissions.row((round, tx.user_id)) is none
+      @submissions.row((round, tx.user_id)) is none
         and not @has_trio(round, tx.user_id)
         and not @has_declined_trio(round, tx.user_id)
     }
   }
 
+  claim every round: Text { @parties.row((round, tx.user_id)) is none }
   claim only_loses_rows_of(old self, self, tx.user_id)
-  claim adds_no_answer_or_proposal(old self, self)
+  claim only_dissolves_trios_of(old self, self, tx.user_id)
 
   // A new table won't compile until it's listed here.
   State { rounds: _, parties: _, submissions: _, proposals: _, declines: _ } = self
@@ -178,7 +178,7 @@ pub fn State.remove_member(edit self, edit tx: Tx, _member_id: Str) {
     }
 
     invariant only_loses_rows_of(old self, self, tx.user_id)
-    invariant adds_no_answer_or_proposal(old self, self)
+    invariant only_dissolves_trios_of(old self, self, tx.user_id)
     invariant every other: Text, id: Text {
       (not @has_trio(other, id) or (old self).has_trio(other, id))
         and (not @has_lost_trio(other, id) or (old self).was_placed(other, id))
@@ -238,7 +238,7 @@ pub fn State.decline(edit self, round: Str, id: Str) {
 fn State.dissolve_trio_of(edit self, round: Str, id: Str) {
   claim if (old self).is_valid() { @is_valid() and not @has_trio(round, id) }
   claim if (old self).is_valid() and (old self).has_trio(round, id) { @has_lost_trio(round, id) }
-  claim adds_no_answer_or_proposal(old self, self)
+  claim only_dissolves_trios_of(old self, self, id)
   claim every other: Text, member: Text {
     (@parties.row((other, member)) is none) == ((old self).parties.row((other, member)) is none)
       and @parties.row((other, member))?.role == (old self).parties.row((other, member))?.role

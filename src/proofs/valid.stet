@@ -86,11 +86,13 @@ pub spec fn only_loses_rows_of(before: State, after: State, member: Str) -> Bool
   }
 }
 
-pub spec fn adds_no_answer_or_proposal(before: State, after: State) -> Bool {
+// Nothing is newly accepted or proposed, and no proposal goes unless it has this member.
+pub spec fn only_dissolves_trios_of(before: State, after: State, member: Str) -> Bool {
   every round: Text, id: Text {
+    (saved, kept) = (before.proposals.row((round, id)), after.proposals.row((round, id)))
     (not after.has_accepted(round, id) or before.has_accepted(round, id))
-      and (after.proposals.row((round, id)) is none
-        or after.proposals.row((round, id)) == before.proposals.row((round, id)))
+      and (kept == saved
+        or (kept is none and saved is some(proposal) and proposal.offer.trio.includes(member)))
   }
 }
 
