@@ -62,14 +62,7 @@ fn book(edit is_booked: List<Bool>, id: Str, proposal: Proposal) {
     is_booked[slot] == ((old is_booked)[slot] or books(proposal, id, slot))
   }
 
-  for done, block in proposal.schedule {
-    invariant every slot in 0..672 {
-      is_booked[slot]
-        == ((old is_booked)[slot] or any earlier in proposal.schedule[..done] {
-          books_in(earlier, proposal.offer.trio, id, slot)
-        })
-    }
-
+  for block in proposal.schedule {
     if not involves(block, proposal.offer.trio, id) { continue }
     for slot in block.span.start()..block.span.end() { is_booked[slot] = true }
   }

@@ -91,15 +91,12 @@ pub proof fn nobody_starts_overbooked(state: State, id: Str) {
 pub proof fn no_change_double_books(before: State, after: State, id: Str) {
   require only_accepts_what_fits(before, after), not before.is_double_booked(id)
   claim not after.is_double_booked(id)
-
-  bookings_only_shrink(before, after, id)
 }
 
 pub proof fn no_change_overworks(before: State, after: State, id: Str) {
   require only_accepts_what_fits(before, after), not before.is_overworked(id)
   claim not after.is_overworked(id)
 
-  bookings_only_shrink(before, after, id)
   prove every round: Text {
     if after.has_accepted_as(round, id, :nanny)
         and nanny_in(after.submitted(round, id)) is some(nanny) {
@@ -138,24 +135,11 @@ pub proof fn no_change_overworks(before: State, after: State, id: Str) {
   }
 }
 
-proof fn bookings_only_shrink(before: State, after: State, id: Str) {
-  require only_accepts_what_fits(before, after)
-  claim every round: Text, slot: Int {
-    if after.has_accepted(round, id) and after.is_booked(round, id, slot) {
-      before.is_booked(round, id, slot)
-    }
-  }
-}
-
 // So a refusal gives away nobody else's submission.
 pub proof fn room_is_by_own_submissions(one: State, other: State, round: Str, id: Str) {
   require identical(one.parties, other.parties), identical(one.proposals, other.proposals)
   require every own: Text { one.submitted(own, id) == other.submitted(own, id) }
   claim one.has_room_for(round, id) == other.has_room_for(round, id)
-
-  prove every role: Role, slot: Int {
-    one.is_committed(id, role, slot) == other.is_committed(id, role, slot)
-  }
 
   prove one.week_with(round, id) == other.week_with(round, id)
 }

@@ -147,14 +147,6 @@ proof fn limits_agree(is_working: [Bool], host: Family, guest: Family, nanny: Na
   claim workload.respects_limits(is_working, nanny)
     == workable.hours_are_within_limits(host, guest, nanny)
 
-  prove every day in 0..7 {
-    workload.quarters_worked(is_working, 96 * day, 96 * (day + 1))
-      == workable.quarters_worked(host, guest, 96 * day, 96 * (day + 1))
-  }
-
-  prove workload.quarters_worked(is_working, 0, 672)
-    == workable.quarters_worked(host, guest, 0, 672)
-
   spec limit = 4 * nanny.max_daily_hours
   prove every from in 0..672 {
     workload.is_unbroken(is_working, from, from + limit + 1)

@@ -81,13 +81,6 @@ pub proof fn less_work_respects_limits(less: [Bool], more: [Bool], nanny: Nanny)
   require every slot in 0..672 { not works_at(less, slot) or works_at(more, slot) }
   claim respects_limits(less, nanny)
 
-  prove every day in 0..7 {
-    quarters_worked(less, 96 * day, 96 * (day + 1))
-      <= quarters_worked(more, 96 * day, 96 * (day + 1))
-  }
-
-  prove quarters_worked(less, 0, 672) <= quarters_worked(more, 0, 672)
-
   spec limit = 4 * nanny.max_daily_hours
   prove every from in 0..672 {
     not is_unbroken(less, from, from + limit + 1) or is_unbroken(more, from, from + limit + 1)

@@ -22,14 +22,6 @@ proof fn stays_barred(before: State, after: State) {
   claim every round: Text, trio: Trio {
     if before.is_barred(round, trio) { after.is_barred(round, trio) }
   }
-
-  prove every earlier: Text, later: Text {
-    if before.is_earlier(earlier, later) { after.is_earlier(earlier, later) }
-  }
-
-  prove every round: Text, trio: Trio {
-    if before.was_declined_before(round, trio) { after.was_declined_before(round, trio) }
-  }
 }
 
 spec fn only_declines_differ(before: State, after: State) -> Bool {
@@ -125,9 +117,7 @@ proof fn opening_keeps_valid(before: State, after: State, id: Str) {
   prove every round: Text { after.is_matched(round) == before.is_matched(round) }
 
   stays_barred(before, after)
-  prove after.proposals_are_sound()
   prove after.no_trio_is_left_out()
-  prove after.lost_trios_are_gone()
 }
 
 // What opening a follow-up does to the parties and their submissions.
