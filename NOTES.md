@@ -44,7 +44,7 @@ The owner has settled these:
 - No reply says who declined a trio.
 - Whoever runs the server is trusted with its data and its log, so rule 6 is about its callers. The
   data folder isn't encrypted, deleted rows stay in it for up to a day, and the log says who sent or
-  withdrew a submission, and when.
+  withdrew a submission, and when. It says who accepted or declined too.
 - Names that only look alike are different names.
 
 The rest:

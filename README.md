@@ -2,7 +2,8 @@
 
 An HTTP service for an agency that forms nanny shares. The agency opens a round and enrolls the
 families and nannies whom it has introduced. Each sends sealed rankings, hours, pay limits and
-conditions. At closing the service selects trios, and gives each its weekly schedule and costs.
+conditions. At closing the service selects trios, and gives each its weekly schedule and costs. Its
+members accept or decline, and the agency can follow up with those who are left.
 
 ## Running it
 
@@ -40,10 +41,11 @@ api $nina PUT $round/submission '{"role": "nanny", "ranked_families": ["'$ann_id
 
 api $agency POST $round/close; sleep 1
 api $bo GET $round/proposal
+for member in $ann $bo $nina; do api $member POST $round/proposal/accept; done
 ```
 
 Ann hosts, because of Bo's cat. With 7 hours shared, she pays 125.00, Bo pays 135.00 and Nina gets
-260.00.
+260.00. The last reply says that the share is `confirmed`.
 
 ## Routes
 
@@ -58,8 +60,10 @@ Ann hosts, because of Bo's cat. With 7 hours shared, she pays 125.00, Bo pays 13
 | `GET /rounds/:round/parties` | agency, its parties | Shows the roster, with the ids to rank |
 | `PUT`, `GET`, `DELETE /rounds/:round/submission` | a party | Send or replace, read, and withdraw their own submission |
 | `POST /rounds/:round/close` | agency | Closes it now. Otherwise it closes itself at `closes_at` |
-| `GET /rounds/:round/proposal` | a party | Says `pending`, `proposed` (with the proposal), `unplaced` or `dissolved` |
+| `GET /rounds/:round/proposal` | a party | Says `pending`, `proposed` or `confirmed` (both with the proposal), `unplaced` or `dissolved` |
+| `POST /rounds/:round/proposal/accept`, `POST /rounds/:round/proposal/decline` | a party | Answer their proposal, and reply as that `GET` now would. With no trio, they get 409 `no_proposal` |
 | `GET /rounds/:round/proposals` | agency | Shows every proposal, who is unplaced, and `is_fairest` |
+| `POST /rounds/:round/follow-up` | agency | Opens a round for those who are unplaced, with a `name` and a `closes_at`. It gets 409 `pending` before matching, and `followed_up` the second time |
 | `GET /healthz` | anyone | Says that the server is up |
 
 A submission needs the fields in the example, apart from `avoids_pets`, which a nanny may send too.
@@ -73,9 +77,36 @@ family's children. Those ranges look like `{"min_months": 6, "max_months": 48}`.
   families combined. A stretch runs across any midnight, including Sunday's into Monday, and may
   equal the limit. Any quarter hour with no child ends it, and no longer rest is promised. A limit
   of 24 doesn't limit a stretch, so it allows round-the-clock care.
+- **Nannies: `max_daily_hours` and `max_weekly_hours` describe your whole week,** and not just one
+  share. All the shares that you accept have to fit together within the limits that you gave in each
+  of their rounds.
 - `max_children` and `max_infants` (under 24 months) are limits at any one time.
 - Each family pays `solo_rate` an hour while only its own children are there, and half of
   `shared_rate` while both families' are.
+
+## Answering a proposal
+
+A proposal's `accepted` has the ids of those who have accepted it, in the order nanny, host, guest.
+It's `confirmed` once all three have. Any of them may decline at any time, even then, and the trio
+dissolves. No reply says who declined.
+
+Accepting gets 409 `clash`, and changes nothing, if the proposal doesn't fit with those that the
+member has accepted in the same role in other rounds, confirmed or not.
+- A family's don't fit if two have children of its own in the same quarter hour. A budget applies to
+  each proposal alone.
+- A nanny's don't fit if two share a quarter hour, or if together they break a daily or weekly limit
+  that she gave in any of their rounds. A stretch may run from one share into another.
+
+## Follow-ups
+
+A follow-up enrolls those whom the earlier round's report lists as unplaced at that moment, in the
+same roles, and its `follows` is that round's id. Each starts with a copy of their submission, if
+they had one, which they can read, replace or withdraw. Ids in it of people who aren't in the
+follow-up count as those of people who have left.
+
+It can be followed in turn, which makes a chain. Three people whose trio was declined in an earlier
+round of the chain, before the follow-up is matched, aren't proposed together in it. Any two of them
+may share with someone else. In all else it's an ordinary round.
 
 ## How trios are selected
 
@@ -102,13 +133,14 @@ left out up to about 5% of them. The worst regret was as high as 14 where 10 was
 - The schedule has exactly the times at which a child needs care, with the right number of each
   family's children. Times are read and written as HH:MM without a change.
 - Nobody is in two trios in a round. Once it's matched, of any three who could share, at least one
-  has a trio, or had one that has dissolved.
+  has a trio, or had one that has dissolved, unless those three were declined earlier in its chain.
 - If both homes suit, the family with the lower id hosts.
 
 **What's shown is what's saved:**
 - A member is shown their own proposal and no other, with its names, hours, costs and schedule as
-  they're saved. They're told `unplaced` only if the round is matched and they have no trio, and
-  `dissolved` only if they had one.
+  they're saved, and just those who have accepted it. They're told `confirmed` exactly when all
+  three have, `unplaced` only if the round is matched and they have no trio, and `dissolved` only if
+  they had one.
 - The agency's report has all of the round's proposals, and lists just those who have no trio. Its
   `is_fairest` is the saved one, and matching saves the one that it found. That this is false
   whenever the search was cut short is only tested.
@@ -117,35 +149,52 @@ left out up to about 5% of them. The worst regret was as high as 14 where 10 was
   one day or, unless that's 24, in one stretch.
 - Whatever the families' budgets are, the same three members are shown the same host and costs.
 
+**What's accepted fits,** whatever the routes and jobs do:
+- Nobody accepts for someone else, and an acceptance ends with its trio.
+- No two shares that a family has accepted have its own children in the same quarter hour. No two of
+  a nanny's overlap, and together they're within the daily and weekly limits that she gave in each
+  of their rounds, including on stretches.
+- Accepting succeeds exactly when the member has a trio, and it fits or they've accepted it already.
+  A refusal or a repeat changes nothing. Declining succeeds exactly when they have a trio, and
+  dissolves it. Which status and code a refusal has is only tested.
+
+**A follow-up has those who are left:**
+- It's opened exactly when the earlier round is matched and has none yet, and its deadline is in the
+  future. It has just the parties who had no trio, in the same roles and with exactly what they had
+  submitted, and no other round changes.
+- Each decline is recorded until one of the three deletes their account. No proposal is made for
+  three people, in any roles, whose decline is recorded in an earlier round of the chain. That
+  another chain's declines don't count is only tested.
+
 **Submissions are sealed:**
 - One is accepted exactly when its sender is in an open round in that role, and it adds only other
   parties in the right role to its rankings. It's saved and read back as it was sent.
-- It's only written by its owner, and never after closing. It's only removed by them, or by the
-  agency's taking them out of an open round. After closing it only goes with their place in the
-  round.
+- It's only written by its owner, or as an exact copy of theirs when a follow-up opens, and never
+  after closing. It's only removed by them, or by the agency's taking them out of an open round.
+  After closing it only goes with their place in the round.
 - It's only opened for its signed-in owner, or by the code that matches its round.
 - What someone else has submitted, or whether they have, makes no difference to any GET under
-  `/rounds`, or to whether and why sending, withdrawing or taking someone out is refused. Sending
-  or withdrawing one changes no other table. What else the result of matching gives away is only
-  tested.
+  `/rounds`, to the reply to an accept, a decline or a follow-up, or to whether and why sending,
+  withdrawing or taking someone out is refused. Sending or withdrawing one changes no other table.
+  What else the result of matching gives away is only tested.
 
 **Closing is final:** a round is closed and matched at most once, a deadline that has passed isn't
 moved, and nobody then joins or changes role. Proposals are only made at matching, and each stays
-as it is until one of its members leaves. Clearing out a deleted account removes all of its places,
-submissions and trios.
+as it is until one of its members declines or leaves. Clearing out a deleted account removes all of
+its places, submissions and trios, including copies and declined trios.
 
 ### Where the proofs stop
 - They take the store and the server library as given, including who has signed in and the time.
   They start from an empty store, and rows that an earlier build saved aren't checked again. So a
-  proposal from such a build may have a longer stretch. That it can still be read is only tested.
-- They take one round at a time.
+  proposal from such a build may have a longer stretch. That it can still be read, and that its
+  nanny can't accept it, are only tested.
 - They cover calls that return. They don't show that a round ever gets matched.
 - Those on replies are about the function that each handler calls. That the handler passes it the
   real caller, and sends its answer as JSON, is only tested.
 - The one on secrets covers the routes that src/privacy.stet lists, and says nothing of timing, the
   log or the data folder.
-- The job compares the submissions and the roster that it matched with the saved ones as it saves,
-  and starts again if they differ. The proof relies on that check.
+- The job compares the submissions, the roster and the declines that it matched with the saved ones
+  as it saves, and starts again if they differ. The proof relies on that check.
 
 ## What's only tested, or checked as it runs
 
@@ -153,7 +202,9 @@ submissions and trios.
   in small rounds; that in rounds of up to 90 parties, no two trios could be regrouped more fairly
   even if the search is cut short; regret, including that those who have left don't count; that an
   account leaves its rounds as it's deleted; who may use each route; that a new deadline is shown in
-  RFC 3339; races with closing, and crashes during it; and the largest round, on the built server.
+  RFC 3339; races with closing, and crashes during it; answers and follow-ups that arrive at once,
+  or are followed by a restart; that the three are told the same whoever declines; that `follows` is
+  shown; and the largest round and its follow-up, on the built server.
 - **Tested by running a round twice, with one secret changed:** that the result of matching doesn't
   give away a family's budget or other choices, a nanny's minimum pay, limits or ranking, or why a
   trio wasn't formed. A secret can of course change which trios are formed.

@@ -82,7 +82,7 @@ spec fn State.is_overworked(self, id: Str) -> Bool {
   }
 }
 
-// This covers data from an earlier build as well as a new store.
+// Nobody has accepted anything at first, and the next two lemmas cover each change from then on.
 pub proof fn nobody_starts_overbooked(state: State, id: Str) {
   require every round: Text { not state.has_accepted(round, id) }
   claim not state.is_double_booked(id) and not state.is_overworked(id)

@@ -12,8 +12,8 @@ import ./state { room_is_by_own_submissions, State }
 import ./submission { Submission }
 import ./submissions
 
-// Every route that reads the State, and every write that touches a submission. Add a case for each
-// new one.
+// Every route that reads the State, and every write that reads or touches a submission. Add a case
+// for each new one.
 pub type Call =
   | list_rounds(Wanted)
   | show_round
