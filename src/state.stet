@@ -226,6 +226,7 @@ pub fn State.accept(edit self, round: Str, id: Str) {
 
 // Dissolves this member's trio, and records it for the round's follow-ups.
 pub fn State.decline(edit self, round: Str, id: Str) {
+  require @proposal_of(round, id) is not none
   claim if (old self).is_valid() { @is_valid() and @has_lost_trio(round, id) }
 
   (key, proposal) =
