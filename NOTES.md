@@ -1,11 +1,10 @@
 # Notes
 
 ## Open questions about the spec
-- An earlier build may have saved a proposal with a stretch that's over its nanny's daily limit. May
-  she accept it? For now she gets 409 `clash`, even if she has accepted nothing else, since rule 9
-  says that what she has accepted never takes her past her hours.
-- A share has no end date. Should one that's over stop causing clashes by itself? For now it counts,
-  along with the limits that the nanny gave in its round, until one of the three declines it.
+- The agency may have enrolled someone in a follow-up before their trio dissolves. If they have no
+  submission there, should they then get a copy? For now they don't: whoever is already in it keeps
+  their role, and their submission or lack of one. They may have withdrawn it, and rule 6 says that
+  nobody else changes what they submitted.
 
 ## Rules that must always hold
 1. I'm only proposed with two others whom I listed, and who both listed me.
@@ -26,6 +25,8 @@
 10. A follow-up never proposes a trio that was already declined earlier in its chain.
 11. What's carried over to a follow-up is exactly what I submitted, and it stays as sealed as any
     submission.
+12. If my trio dissolves while its round's follow-up is open and has room, I'm in that follow-up,
+    also after a restart.
 
 ## Other rules
 The owner has settled these:
@@ -41,6 +42,10 @@ The owner has settled these:
 - Each round is matched without regard to what anyone has accepted elsewhere. Someone may have a
   proposal in each of two rounds for the same hours, though they can't accept both. Rules 2 and 3
   are about one proposal.
+- A nanny can't accept a proposal from an earlier build that has a stretch over her daily limit. She
+  gets 409 `clash`, even if she has accepted nothing else.
+- A share has no end date. Once accepted, it counts toward clashes until it dissolves, along with
+  the limits that the nanny gave in its round.
 - No reply says who declined a trio.
 - Whoever runs the server is trusted with its data and its log, so rule 6 is about its callers. The
   data folder isn't encrypted, deleted rows stay in it for up to a day, and the log says who sent or
@@ -55,6 +60,11 @@ The rest:
 - Rule 5 is about closing. A round isn't matched again if a trio dissolves later.
 - Rule 10 is about the same three people, even if they're enrolled in other roles. A decline counts
   until the follow-up's proposals are saved. A later one leaves them as they are.
+- Rule 12 is about the moment that the trio dissolves. It needs room for those of its remaining
+  members who aren't in the follow-up yet, and a place that the deleted account had there counts as
+  free. A trio that didn't fit isn't brought in if room is made later, and nor is one that dissolved
+  under an earlier build.
+- Someone whom the agency took out of a follow-up still joins it if their trio then dissolves.
 - A repeated accept is answered afresh, even if it has the same `idempotency-key`.
 - A follow-up's 404 and 409s come before the 400 for a `closes_at` that has passed. An ordinary
   round has no `follows` field.
