@@ -111,11 +111,11 @@ fn own_limits(state: State, writer: Viewer, round: Str) -> Nanny {
 
 fn decline(caller: SignedIn<Text>, request: Request, round: Str) -> Response {
   database.write(request, caller, (state, tx) => {
-    http.json_of(200, decline_own(edit state, access.writer_for(tx), round))
+    http.json_of(200, decline_own(edit state, access.writer_for(tx), tx.now, round))
   })
 }
 
-pub fn decline_own(edit state: State, writer: Viewer, round: Str) -> Outcome {
+pub fn decline_own(edit state: State, writer: Viewer, now: Moment, round: Str) -> Outcome {
   spec id = writer.id()
   claim if (old state).is_valid() { succeeds == (old state).has_trio(round, id) }
   claim if succeeds and (old state).is_valid() {
@@ -123,7 +123,7 @@ pub fn decline_own(edit state: State, writer: Viewer, round: Str) -> Outcome {
   }
 
   check_has_proposal(state, writer, round)
-  state.decline(round, writer.id())
+  state.decline(now, round, writer.id())
   Outcome { status: :dissolved }
 }
 

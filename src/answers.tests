@@ -106,7 +106,7 @@ test "in any order of answers, an accept is refused just when the plain model sa
       (id, at) = (["nina", "nina", "ann", "bo"][rng.below(4)], rng.below(5))
       if declined.has(at) { continue }
       if rng.below(10) == 0 {
-        expect decline_own(edit state, viewer(id), "{at}").status is :dissolved
+        expect decline_own(edit state, viewer(id), Moment.epoch(), "{at}").status is :dissolved
         declined.add(at)
         continue
       }

@@ -47,7 +47,7 @@ fn reply_to(call: Call, edit state: State, viewer: Viewer, round: Str, now: Mome
     :show_proposal => return :outcome(proposals.outcome_for(state, viewer, round))
     :list_proposals => return :report(proposals.report_on(state, round))
     :accept => return :outcome(answers.accept_own(edit state, viewer, round))
-    :decline => return :outcome(answers.decline_own(edit state, viewer, round))
+    :decline => return :outcome(answers.decline_own(edit state, viewer, now, round))
     :follow_up(id, new) => return :round(follow_ups.follow_up(edit state, now, round, id, new))
     :submit(sent) => submissions.save(edit state, viewer, now, round, sent)
     :withdraw => submissions.remove(edit state, viewer, now, round)

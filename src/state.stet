@@ -15,6 +15,9 @@ import ./workload
 // The role of the agency's accounts. Families and nannies have role 0.
 pub const agency_role = 1
 
+// This keeps the work of matching a round to some seconds.
+const max_parties = 500
+
 pub type RoundName = Text where 1 <= it.char_count() <= 200
 
 // A round is `matching` from when it closes until its proposals are saved.
@@ -224,8 +227,9 @@ pub fn State.accept(edit self, round: Str, id: Str) {
   }
 }
 
-// Dissolves this member's trio, and records it for the round's follow-ups.
-pub fn State.decline(edit self, round: Str, id: Str) {
+// Dissolves this member's trio, records it for the round's follow-ups, and brings its members into
+// the next of those.
+pub fn State.decline(edit self, now: Moment, round: Str, id: Str) {
   require @proposal_of(round, id) is not none
   claim if (old self).is_valid() { @is_valid() and @has_lost_trio(round, id) }
 
@@ -234,6 +238,16 @@ pub fn State.decline(edit self, round: Str, id: Str) {
   @declines.insert(key, proposal.offer.trio)
   proof if (old self).is_valid() { recording_keeps_valid(old self, self) }
   @dissolve_trio_of(round, id)
+  @bring_into_follow_up(now, round, proposal.offer.trio)
+}
+
+// Carries over what's left of a trio that has just dissolved, if its round's follow-up is open and
+// has room for them all. Anyone who is already there stays as they are.
+fn State.bring_into_follow_up(edit self, now: Moment, round: Str, trio: Trio) {
+  (next, follow_up) = @rounds.find(it => it.follows, round) else return
+  if not follow_up.is_open(now) { return }
+  joiners = trio.members().filter(id => @parties.has((round, id)) and not @parties.has((next, id)))
+  if @parties.count_under(next) + joiners.size <= max_parties { @carry_over(round, next, joiners) }
 }
 
 fn State.dissolve_trio_of(edit self, round: Str, id: Str) {
@@ -351,6 +365,16 @@ fn was_open(before: State, after: State, id: Str, now: Moment) -> Bool {
   round.stage is :open and now < round.closes_at
 }
 
+// Whether a change puts this member in a follow-up, in the same role, as it dissolves their trio in
+// the round before.
+fn joins_late(before: State, after: State, key: PartyKey) -> Bool {
+  earlier = before.rounds.get(key.0)?.link?.follows else return false
+  not before.parties.has(key)
+    and after.parties.get(key)?.role == before.parties.get((earlier, key.1))?.role
+    and before.proposal_of(earlier, key.1) is not none
+    and after.proposal_of(earlier, key.1) is none
+}
+
 pub State is saved_state.Stored {
   keeps_members = true
   keeps_jobs = true
@@ -371,20 +395,23 @@ pub State is saved_state.Stored {
       rounds.all_changes(before.rounds, (id, _, _) => before.rounds.has(id) or is_agency)
     tx.guard_rule("only the agency opens a round", opened_by_agency)
 
-    enrolled_by_agency =
-      parties.all_changes(before.parties, (key, _, _) => before.parties.has(key) or is_agency)
-    tx.guard_rule("only the agency enrolls a party", enrolled_by_agency)
+    may_enroll = parties.all_changes(before.parties, (key, _, _) => {
+      before.parties.has(key) or is_agency or joins_late(before, after, key)
+    })
 
-    // This keeps the work of matching a round to some seconds.
-    has_room =
-      parties.all_changes(before.parties, ((round, _), _, _) => parties.count_under(round) <= 500)
+    tx.guard_rule("only the agency or a dissolving trio enrolls a party", may_enroll)
+
+    has_room = parties.all_changes(before.parties, ((round, _), _, _) => {
+      parties.count_under(round) <= max_parties
+    })
+
     tx.guard_rule("a round has at most 500 parties", has_room, message: "The round is full.")
 
-    // The agency can take someone out of a round, and their submission goes with them. As it opens
-    // a follow-up, it can also have their submission copied there.
+    // The agency can take someone out of a round, and their submission goes with them. It's copied
+    // to a follow-up as that opens, or as they join it because their trio has dissolved.
     only_own = submissions.all_changes(before.submissions, (key, _, new) => match new {
       some(stored) => (key.1 == tx.user_id and stored.owner == tx.user_id)
-        or (not before.rounds.has(key.0)
+        or ((not before.rounds.has(key.0) or joins_late(before, after, key))
           and rounds.get(key.0)?.link is some(link)
           and before.submissions.get((link.follows, key.1)) == stored)
       none => key.1 == tx.user_id or (is_agency and not parties.has(key))

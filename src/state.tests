@@ -5,6 +5,7 @@ import ./pool { Pool }
 import ./samples
 
 const proposal_rule = "a proposal is made at matching, and stays until a member declines or leaves"
+const enrolling_rule = "only the agency or a dissolving trio enrolls a party"
 const closing = Moment.epoch() + 24h
 
 fn open_round() -> State {
@@ -77,7 +78,7 @@ test "only the agency enrolls a party, and only 500 of them" {
   var before = open_round()
   for number in 0..499 { enroll(edit before, "{number}") }
   expect broken_rule(before, "ann", Moment.epoch(), state => enroll(edit state, "ann"))
-    == "only the agency enrolls a party"
+    == enrolling_rule
   expect broken_rule(before, "agency", Moment.epoch(), state => enroll(edit state, "ann")) == ""
 
   enroll(edit before, "ann")
@@ -116,6 +117,60 @@ test "the agency can only copy a submission exactly, to its owner, as a follow-u
       Private("ann", Submission.family(if slip == "changed" { changed } else { sent })),
     )
   }) == if slip == "" { "" } else { rule }
+}
+
+// Ann, Bo and Nina have a trio and Cy has none, and the round's follow-up is open and empty.
+fn followed_round() -> State {
+  var state = open_round()
+  for id in ["ann", "bo", "nina", "cy"] {
+    enroll(edit state, id)
+    submit(edit state, id, id)
+  }
+
+  set_stage(edit state, :matched(true))
+  propose(edit state)
+  follow_up(edit state)
+  state
+}
+
+test "a member's change only enrolls the trio that it dissolves, in its roles and its follow-up" {
+  var before = followed_round()
+  before.rounds.put("other", Round { name: "Other", closes_at: closing + 24h })
+  slip = each("", "no decline", "outsider", "role", "round")
+  expect broken_rule(before, "bo", closing, state => {
+    if slip != "no decline" { state.decline(closing, "spring", "bo") }
+    key: PartyKey = (
+      if slip == "round" { "other" } else { "fall" },
+      if slip == "outsider" { "cy" } else { "ann" },
+    )
+    state.parties.put(key, Party {
+      name: key.1,
+      role: if slip == "role" { :nanny } else { :family },
+    })
+  }) == if slip == "" { "" } else { enrolling_rule }
+}
+
+test "a decline only copies a submission exactly, and only for someone who joins" {
+  var before = followed_round()
+  slip = each("", "changed", "enrolled")
+  if slip == "enrolled" {
+    before.parties.put(("fall", "ann"), Party { name: "ann", role: :family })
+  }
+
+  sent = if slip == "changed" { samples.family(["nina"]) } else { samples.family() }
+  expect broken_rule(before, "bo", closing, state => {
+    state.decline(closing, "spring", "bo")
+    state.submissions.put(("fall", "ann"), Private("ann", Submission.family(sent)))
+  }) == if slip == "" { "" } else { "a submission is only changed by its owner" }
+}
+
+// The follow-up's stage is still `open` here, as it is until the step that closes it has run.
+test "from the follow-up's deadline on, a decline succeeds and brings nobody in" {
+  (now, joined) = each((closing + 24h - 1ms, 3), (closing + 24h, 0))
+  expect broken_rule(followed_round(), "bo", now, state => {
+    state.decline(now, "spring", "bo")
+    expect state.parties.count_under("fall") == joined
+  }) == ""
 }
 
 test "a follow-up is of a matched round, and stays so" {
@@ -210,7 +265,8 @@ test "only one of its members dissolves a trio" {
   set_stage(edit before, :matched(true))
   propose(edit before)
   (sender, rule) = each(("bo", ""), ("cy", proposal_rule), ("agency", proposal_rule))
-  expect broken_rule(before, sender, closing, state => state.decline("spring", "bo")) == rule
+  expect broken_rule(before, sender, closing, state => state.decline(closing, "spring", "bo"))
+    == rule
 }
 
 test "a decline is recorded, isn't made up, and only goes with a member's account" {
@@ -225,7 +281,7 @@ test "a decline is recorded, isn't made up, and only goes with a member's accoun
     == proposal_rule
   expect broken_rule(before, "bo", closing, state => state.declines.put(key, trio)) == rule
 
-  before.decline("spring", "bo")
+  before.decline(closing, "spring", "bo")
   expect broken_rule(before, each("bo", "agency"), closing, state => state.declines.remove(key))
     == rule
 
