@@ -1215,6 +1215,62 @@ test "someone who was taken out of the follow-up joins it again as their trio di
   })
 }
 
+test "those whom a deleted account leaves behind join the open follow-up" with scenarios {
+  is_confirmed = each(false, true)
+  with_server(() => {
+    (first, people) = round_with_one_left_over()
+    (ann, bo, nina, second) = (people[0], people[1], people[3], first.follow_up())
+    if is_confirmed {
+      for person in [ann, bo, nina] { expect first.accept(person).status() == 200 }
+    }
+
+    expect bo.client.delete("/me").status() == 204
+    if each(false, true) { restart() }
+    expect second.roster() == "ann family, cy family, nina nanny"
+    for person in [ann, nina] {
+      expect is_dissolved(first.outcome(person))
+      expect second.submission(person).body == first.submission(person).body
+    }
+
+    second.close()
+    expect second.trios() == "nina ann cy"
+  })
+}
+
+test "a deleted account's trios each join their own round's follow-up" with scenarios {
+  with_server(() => {
+    first = open_round()
+    (_, _, nina) = first.add_usual_trio()
+    first.close()
+    follow_ups = [first, second_share(nina, monday()).0].map(round => round.follow_up())
+    expect nina.client.delete("/me").status() == 204
+    expect follow_ups.map(round => round.roster())
+      == ["ann family, bo family", "cy family, di family"]
+  })
+}
+
+test "room is only needed for those who join, and a deleted account's own place is free"
+    with scenarios {
+  rows: List<(List<Text>, Int, Int)> = [
+    ([], 497, 500),
+    ([], 498, 499),
+    (["ann"], 497, 500),
+    (["ann"], 498, 500),
+    (["bo"], 497, 500),
+    (["bo"], 498, 499),
+  ]
+  (enrolled, newcomers, size) = rows[each(0..6)]
+  with_server(() => {
+    (first, people) = round_with_one_left_over()
+    second = first.follow_up()
+    for name in enrolled { expect second.enroll(name, "family").status() == 201 }
+    second.add_newcomers(newcomers)
+    expect people[1].client.delete("/me").status() == 204
+    expect second.size() == size
+    expect people[3].client.get(second.path).status() == if newcomers == 497 { 200 } else { 404 }
+  })
+}
+
 // A customer here is a trio with rounds of its own, of which one has been matched and one is open.
 fn set_up_customer(name: Str) -> Customer {
   past = open_round("{name} past")

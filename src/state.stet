@@ -155,44 +155,59 @@ fn State.declined_in(self, round: Str) -> List<Trio> {
   rows.map(((_, trio)) => trio)
 }
 
-// Deletes a removed member's rows, and any proposal that has them, since it shows their hours and
-// pay. It's called in a change that's made for that member.
+// Clears out a removed member, and brings the rest of each of their trios into its follow-up. It's
+// called in a change that's made for that member.
 pub fn State.remove_member(edit self, edit tx: Tx, _member_id: Str) {
+  trios = @trios_of(tx.user_id)
+
+  // This comes first, since it frees any place that they had in a follow-up.
+  @remove_rows_of(tx.user_id)
+  for (round, trio) in trios { @bring_into_follow_up(tx.now, round, trio) }
+}
+
+// Each trio that this member has, with the id of its round.
+fn State.trios_of(self, id: Str) -> List<(Text, Trio)> {
+  keys = @parties.all_with_key(it => it.member, id).keys()
+  keys.filter_map(((round, _)) => (round, (try @proposal_of(round, id)).offer.trio))
+}
+
+// Deletes a member's rows, and any proposal that has them, since it shows their hours and pay.
+fn State.remove_rows_of(edit self, id: Str) {
   claim if (old self).is_valid() { @is_valid() }
   claim if (old self).is_valid() {
     every round: Text {
-      @submissions.row((round, tx.user_id)) is none
-        and not @has_trio(round, tx.user_id)
-        and not @has_declined_trio(round, tx.user_id)
+      @submissions.row((round, id)) is none
+        and not @has_trio(round, id)
+        and not @has_declined_trio(round, id)
     }
   }
 
-  claim every round: Text { @parties.row((round, tx.user_id)) is none }
-  claim only_loses_rows_of(old self, self, tx.user_id)
-  claim only_dissolves_trios_of(old self, self, tx.user_id)
+  claim every round: Text { @parties.row((round, id)) is none }
+  claim only_loses_rows_of(old self, self, id)
+  claim only_dissolves_trios_of(old self, self, id)
 
   // A new table won't compile until it's listed here.
   State { rounds: _, parties: _, submissions: _, proposals: _, declines: _ } = self
 
-  keys = @parties.all_with_key(it => it.member, tx.user_id).keys()
+  keys = @parties.all_with_key(it => it.member, id).keys()
   for done, (round, _) in keys {
     invariant every other: Text {
-      if @parties.row((other, tx.user_id)) is not none { keys[done..].has((other, tx.user_id)) }
+      if @parties.row((other, id)) is not none { keys[done..].has((other, id)) }
     }
 
-    invariant only_loses_rows_of(old self, self, tx.user_id)
-    invariant only_dissolves_trios_of(old self, self, tx.user_id)
-    invariant every other: Text, id: Text {
-      (not @has_trio(other, id) or (old self).has_trio(other, id))
-        and (not @has_lost_trio(other, id) or (old self).was_placed(other, id))
+    invariant only_loses_rows_of(old self, self, id)
+    invariant only_dissolves_trios_of(old self, self, id)
+    invariant every other: Text, member: Text {
+      (not @has_trio(other, member) or (old self).has_trio(other, member))
+        and (not @has_lost_trio(other, member) or (old self).was_placed(other, member))
     }
 
-    @dissolve_trio_of(round, tx.user_id)
-    @remove_party(round, tx.user_id)
+    @dissolve_trio_of(round, id)
+    @remove_party(round, id)
   }
 
-  prove every round: Text { @parties.row((round, tx.user_id)) is none }
-  @forget_declines_of(tx.user_id)
+  prove every round: Text { @parties.row((round, id)) is none }
+  @forget_declines_of(id)
 }
 
 fn State.forget_declines_of(edit self, id: Str) {

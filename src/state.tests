@@ -173,6 +173,23 @@ test "from the follow-up's deadline on, a decline succeeds and brings nobody in"
   }) == ""
 }
 
+test "a deleted account's place in the follow-up is free for its trio, whichever id sorts first" {
+  var before = followed_round()
+  next = each("autumn", "winter")
+  round = before.rounds.get("fall") else panic("it has a follow-up")
+  before.rounds.remove("fall")
+  before.rounds.put(next, round)
+  for id in List.filled_by(498, number => "{number}") + ["bo"] {
+    before.parties.put((next, id), Party { name: id, role: :family })
+  }
+
+  var after = copy before, tx = saved_state.fake_tx("bo", closing)
+  after.remove_member(edit tx, "bo")
+  saved_state.run_rules(before, after, edit tx)
+  expect tx.broken_rule is none and after.parties.count_under(next) == 500
+  expect ["ann", "bo", "nina"].map(id => after.parties.has((next, id))) == [true, false, true]
+}
+
 test "a follow-up is of a matched round, and stays so" {
   rule = "a follow-up stays linked to a matched round"
   var before = open_round()
