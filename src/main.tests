@@ -1271,6 +1271,86 @@ test "room is only needed for those who join, and a deleted account's own place 
   })
 }
 
+// This runs many times, with a crash, a power loss, a full disk or a failed sync at each write.
+test "whatever fails, a trio is in the follow-up just when it has dissolved" with scenarios {
+  is_deleted = each(false, true)
+  with_server(() => {
+    (first, people) = round_with_one_left_over()
+    (bo, second) = (people[1], first.follow_up())
+    reply = simulate(() => if is_deleted { bo.client.delete("/me") } else { first.decline(bo) })
+    if first.trios() != "" {
+      expect reply.end is not (:status(200) | :status(204)) and second.roster() == "cy family"
+      return
+    }
+
+    expect second.roster()
+      == if is_deleted { "ann family, cy family, nina nanny" } else { all_four }
+    for person in [people[0], people[3]] {
+      expect second.submission(person).body == first.submission(person).body
+    }
+  })
+}
+
+test "a trio that's declined as the follow-up opens is in it" with scenarios {
+  with_server(() => {
+    (first, people) = round_with_one_left_over()
+    replies = simulate(only: [], () => tasks.map_index(2, at => {
+      if at == 0 { first.ask_for_follow_up(first.agency) } else { first.decline(people[0]) }
+    }))
+
+    second = TestRound { agency: first.agency, path: "/rounds/{replies[0].text_at("id")}" }
+    expect is_dissolved(replies[1]) and second.roster() == all_four
+  })
+}
+
+test "a trio that's declined as the follow-up closes is matched there, or doesn't join"
+    with scenarios {
+  with_server(() => {
+    (first, people) = round_with_one_left_over()
+    second = first.follow_up()
+    statuses = simulate(only: [], () => tasks.map_index(2, at => {
+      if at == 0 {
+        return second.agency.post("{second.path}/close", "").status()
+      }
+
+      first.decline(people[0]).status()
+    }))
+
+    second.wait_for_matching()
+    expect statuses == [202, 200]
+    expect (second.roster(), second.trios()) == (all_four, "nina ann cy")
+      or (second.roster(), second.trios()) == ("cy family", "")
+  })
+}
+
+test "if one declines as another deletes their account, the two who remain join" with scenarios {
+  with_server(() => {
+    (first, people) = round_with_one_left_over()
+    second = first.follow_up()
+    statuses = simulate(only: [], () => tasks.map_index(2, at => {
+      if at == 0 { return people[1].client.delete("/me").status() }
+      first.decline(people[0]).status()
+    }))
+
+    expect statuses is [204, 200] | [204, 409]
+    expect second.roster() == "ann family, cy family, nina nanny"
+  })
+}
+
+test "if two trios dissolve at once with room for one, just one joins" with scenarios {
+  set_time_limit(120s)
+  with_server(() => {
+    first = open_round()
+    hosts = [first.add_trio("ann", "bo", "nina").0, first.add_trio("cy", "di", "olga").0]
+    first.close()
+    second = first.follow_up()
+    second.add_newcomers(495)
+    replies = simulate(only: [], () => tasks.map_index(2, at => first.decline(hosts[at])))
+    expect replies.all(is_dissolved) and second.size() == 498
+    expect hosts.map(host => second.submission(host).status()).sorted() == [200, 404]
+  })
+}
+
 // A customer here is a trio with rounds of its own, of which one has been matched and one is open.
 fn set_up_customer(name: Str) -> Customer {
   past = open_round("{name} past")
@@ -1430,6 +1510,28 @@ test "a follow-up doesn't show what was carried over for Ann, or whether anythin
     second = first.follow_up()
     second.try_writes(bo, [:family(family([], [ann.id]))], ann)
     second.try_answers([bo])
+    second.take_out(bo)
+  })
+}
+
+test "a trio's late joining doesn't show Ann's budget" with scenarios {
+  set_time_limit(5m)
+  two_worlds.run(with_server, worlds => {
+    first = open_round()
+    (ann, bo, nina) = first.add_usual_trio()
+    usual = usual_family([nina.id], [bo.id], monday())
+    _ = worlds.secretly_either(
+      owner: ann.client,
+      outsiders: [bo.client, nina.client, first.agency],
+      () => first.submit(ann, :family(usual)),
+      () => first.submit(ann, :family(Family { ..usual, weekly_budget: 128 })),
+    )
+    first.close()
+    second = first.follow_up()
+    expect is_dissolved(first.decline(bo)) and second.submission(ann).status() == 200
+    expect bo.client.delete("{second.path}/submission").status() == 204
+    second.try_writes(bo, [:family(family([], [ann.id]))], ann)
+    second.try_answers([bo, nina])
     second.take_out(bo)
   })
 }

@@ -1,7 +1,8 @@
 #!/usr/bin/env python3
 """Runs the largest round that the limits allow through the built server, and kills the server as
-it matches. Then every trio accepts and declines, and all 500 are followed up. Behavior, races and
-other failures are tested in src/main.tests."""
+it matches. Then every trio accepts and declines, and all 500 are followed up. That round's trios
+dissolve after its own follow-up has opened, and join it late. Behavior, races and other failures
+are tested in src/main.tests."""
 import json
 import os
 import random
@@ -140,6 +141,24 @@ try:
     next_trios = trios_in(wait_for_report(agency, next_path))
     assert len(next_trios) == EACH_ROLE // 2, "a family was left out of the follow-up"
     assert not set(map(frozenset, next_trios)) & set(map(frozenset, trios_in(report))), "a declined trio is back"
+
+    last_path = "/rounds/" + call(agency, "POST", next_path + "/follow-up", new_round, 201)["id"]
+    leaver = next_trios[0][0]
+    began = time.monotonic()
+    for trio in next_trios[1:]:
+        assert call(token_of[rng.choice(trio)], "POST", next_path + "/proposal/decline") == {"status": "dissolved"}
+    call(token_of.pop(leaver), "DELETE", "/me", {"password": PASSWORD}, 204)
+    print(f"{len(next_trios)} trios joined late in {time.monotonic() - began:.2f} s")
+    server.kill()
+    server.wait()
+    server = start()
+    assert call(agency, "GET", last_path + "/parties") == call(agency, "GET", path + "/parties")
+    for token in token_of.values():
+        assert call(token, "GET", last_path + "/submission") == call(token, "GET", path + "/submission")
+    call(agency, "POST", last_path + "/close", status=202)
+    last_trios = trios_in(wait_for_report(agency, last_path))
+    assert len(last_trios) == EACH_ROLE // 2, "a family that joined late was left out"
+    assert not set(map(frozenset, last_trios)) & set(map(frozenset, trios_in(report) + next_trios)), "a declined trio is back"
 finally:
     server.kill()
     server.wait()
