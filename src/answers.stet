@@ -7,7 +7,7 @@ import ./access { Viewer }
 import ./clashes
 import ./matching { Proposal }
 import ./proposals { Outcome }
-import ./state { database, State }
+import ./state { brings_in_dissolved_trios, database, is_after_declining, State }
 import ./submission { Nanny }
 import ./workable { nanny_in }
 
@@ -120,6 +120,11 @@ pub fn decline_own(edit state: State, writer: Viewer, now: Moment, round: Str) -
   claim if (old state).is_valid() { succeeds == (old state).has_trio(round, id) }
   claim if succeeds and (old state).is_valid() {
     result.status == proposals.status_of(state, round, id)
+  }
+
+  claim if succeeds { is_after_declining(old state, state, now, id) }
+  claim if succeeds and (old state).is_valid() {
+    state.is_valid() and brings_in_dissolved_trios(old state, state, now)
   }
 
   check_has_proposal(state, writer, round)

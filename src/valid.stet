@@ -39,6 +39,10 @@ pub spec fn State.has_trio(self, round: Str, id: Str) -> Bool {
   }
 }
 
+pub spec fn State.proposes(self, round: Str, trio: Trio) -> Bool {
+  any nanny: Text { @proposals.row((round, nanny))?.offer.trio == trio }
+}
+
 pub spec fn State.has_lost_trio(self, round: Str, id: Str) -> Bool {
   @parties.row((round, id))?.has_lost_trio == true
 }

@@ -41,7 +41,11 @@ proof fn recording_keeps_valid(before: State, after: State) {
 
 // What forgetting a member's declined trios does.
 spec fn is_after_forgetting(before: State, after: State, id: Str) -> Bool {
-  only_declines_differ(before, after) and every round: Text, nanny: Text {
+  only_declines_differ(before, after) and forgets_declines_of(before, after, id)
+}
+
+pub spec fn forgets_declines_of(before: State, after: State, id: Str) -> Bool {
+  every round: Text, nanny: Text {
     saved = before.declines.row((round, nanny))
     after.declines.row((round, nanny))
       == if saved is some(trio) and trio.includes(id) { none } else { saved }
@@ -67,11 +71,15 @@ proof fn forgetting_keeps_valid(before: State, after: State, id: Str) {
   prove after.no_trio_is_left_out()
 }
 
+pub spec fn keeps_place(before: State, after: State, round: Str, id: Str) -> Bool {
+  after.parties.row((round, id))?.role == before.parties.row((round, id))?.role
+    and identical(after.submissions.row((round, id)), before.submissions.row((round, id)))
+}
+
 // Nobody else's place or submission is touched, and this member's can only go, and go together.
 pub spec fn only_loses_rows_of(before: State, after: State, member: Str) -> Bool {
   every round: Text, id: Text {
-    (after.parties.row((round, id))?.role == before.parties.row((round, id))?.role
-        and identical(after.submissions.row((round, id)), before.submissions.row((round, id))))
+    keeps_place(before, after, round, id)
       or (id == member
         and after.parties.row((round, id)) is none
         and after.submissions.row((round, id)) is none)
