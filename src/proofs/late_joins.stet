@@ -68,12 +68,6 @@ proof fn brought_in_since(
   }
 
   claim has_brought_in(before, after, round, next, trio)
-
-  prove every id: Text {
-    is_due(before, after, round, next, id) == is_due(middle, after, round, next, id)
-  }
-
-  prove count_due(before, after, round, next, trio) == count_due(middle, after, round, next, trio)
 }
 
 // Nor does what happens afterward in other rounds.
@@ -92,12 +86,6 @@ proof fn stays_brought_in(
 
   require after.parties.count_in(:under(next)) >= middle.parties.count_in(:under(next))
   claim has_brought_in(before, after, round, next, trio)
-
-  prove every id: Text {
-    is_due(before, after, round, next, id) == is_due(before, middle, round, next, id)
-  }
-
-  prove count_due(before, after, round, next, trio) == count_due(before, middle, round, next, trio)
 }
 
 proof fn one_more_is_brought_in(
@@ -173,7 +161,6 @@ proof fn all_are_brought_in(
     if trios.has((round, trio))
         and before.is_matched(round)
         and before.is_open_follow_up(next, round, now) {
-      prove every id: Text { stays_as_is(middle, after, round, id) }
       brought_in_since(before, middle, after, round, next, trio)
     }
   }
@@ -185,9 +172,5 @@ proof fn trio_members_are_enrolled(state: State, id: Str) {
   require state.is_valid()
   claim every round: Text {
     if state.has_trio(round, id) { state.parties.row((round, id)) is not none }
-  }
-
-  prove every round: Text {
-    if state.has_trio(round, id) { state.submitted(round, id) is not none }
   }
 }
