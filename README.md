@@ -104,9 +104,19 @@ same roles, and its `follows` is that round's id. Each starts with a copy of the
 they had one, which they can read, replace or withdraw. Ids in it of people who aren't in the
 follow-up count as those of people who have left.
 
-It can be followed in turn, which makes a chain. Three people whose trio was declined in an earlier
-round of the chain, before the follow-up is matched, aren't proposed together in it. Any two of them
-may share with someone else. In all else it's an ordinary round.
+If a trio dissolves while its round's follow-up is open, by a decline or a deleted account, its
+remaining members join that follow-up at once, whether or not the trio was confirmed. They too keep
+their roles and start with a copy of their submission from the trio's round, so they're matched if
+they do nothing, and their ids count again in others' rankings.
+- Only the round that directly follows the trio's own is joined. If that has closed, nobody joins.
+- Anyone whom the agency has already enrolled there keeps their role, and their submission or lack
+  of one.
+- If there isn't room for all the others within its 500 parties, none of them joins, then or later.
+  The decline or deletion still succeeds.
+
+A follow-up can be followed in turn, which makes a chain. Three people whose trio was declined in an
+earlier round of the chain, before the follow-up is matched, aren't proposed together in it. Any two
+of them may share with someone else. In all else it's an ordinary round.
 
 ## How trios are selected
 
@@ -160,8 +170,14 @@ left out up to about 5% of them. The worst regret was as high as 14 where 10 was
 
 **A follow-up has those who are left:**
 - It's opened exactly when the earlier round is matched and has none yet, and its deadline is in the
-  future. It has just the parties who had no trio, in the same roles and with exactly what they had
-  submitted, and no other round changes.
+  future. It opens with just the parties who had no trio, in the same roles and with exactly what
+  they had submitted, and no other round changes.
+- Any change that dissolves a trio while its round's follow-up is open also brings in all of its
+  remaining members who aren't there yet, in the same roles and with exactly what they had
+  submitted. The one exception is when they would take it past 500 parties, and then nobody joins.
+  That the decline or deletion still succeeds then is only tested.
+- A decline or a deletion enrolls nobody else, and nobody in any other round or in one that has
+  closed. It changes no role or submission that was there, apart from removing the deleted account's.
 - Each decline is recorded until one of the three deletes their account. No proposal is made for
   three people, in any roles, whose decline is recorded in an earlier round of the chain. That
   another chain's declines don't count is only tested.
@@ -169,9 +185,9 @@ left out up to about 5% of them. The worst regret was as high as 14 where 10 was
 **Submissions are sealed:**
 - One is accepted exactly when its sender is in an open round in that role, and it adds only other
   parties in the right role to its rankings. It's saved and read back as it was sent.
-- It's only written by its owner, or as an exact copy of theirs when a follow-up opens, and never
-  after closing. It's only removed by them, or by the agency's taking them out of an open round.
-  After closing it only goes with their place in the round.
+- It's only written by its owner, or as an exact copy of theirs when a follow-up opens or they join
+  it as their trio dissolves, and never after closing. It's only removed by them, or by the agency's
+  taking them out of an open round. After closing it only goes with their place in the round.
 - It's only opened for its signed-in owner, or by the code that matches its round.
 - What someone else has submitted, or whether they have, makes no difference to any GET under
   `/rounds`, to the reply to an accept, a decline or a follow-up, or to whether and why sending,
@@ -203,11 +219,12 @@ its places, submissions and trios, including copies and declined trios.
   even if the search is cut short; regret, including that those who have left don't count; that an
   account leaves its rounds as it's deleted; who may use each route; that a new deadline is shown in
   RFC 3339; races with closing, and crashes during it; answers and follow-ups that arrive at once,
-  or are followed by a restart; that the three are told the same whoever declines; that `follows` is
-  shown; and the largest round and its follow-up, on the built server.
+  or are followed by a restart; trios that join a follow-up amid races, crashes and restarts; that
+  the three are told the same whoever declines; that `follows` is shown; and the largest round and
+  its follow-ups, on the built server.
 - **Tested by running a round twice, with one secret changed:** that the result of matching doesn't
   give away a family's budget or other choices, a nanny's minimum pay, limits or ranking, or why a
   trio wasn't formed. A secret can of course change which trios are formed.
-- **Checked at every change:** only the agency opens rounds and enrolls parties, a round has at most
-  500 of them, and the agency isn't left without an account. That its last one gets 409, even if all
-  ask to leave at once, is tested.
+- **Checked at every change:** only the agency opens rounds, only it or a dissolving trio enrolls
+  parties, a round has at most 500 of them, and the agency isn't left without an account. That its
+  last one gets 409, even if all ask to leave at once, is tested.
