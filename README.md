@@ -111,8 +111,8 @@ they do nothing, and their ids count again in others' rankings.
 - Only the round that directly follows the trio's own is joined. If that has closed, nobody joins.
 - Anyone whom the agency has already enrolled there keeps their role, and their submission or lack
   of one.
-- If there isn't room for all the others within its 500 parties, none of them joins, then or later.
-  The decline or deletion still succeeds.
+- If there isn't room for all the others within its 500 parties, none of them joins, even if room is
+  made later. The decline or deletion still succeeds.
 
 A follow-up can be followed in turn, which makes a chain. Three people whose trio was declined in an
 earlier round of the chain, before the follow-up is matched, aren't proposed together in it. Any two
@@ -177,7 +177,7 @@ left out up to about 5% of them. The worst regret was as high as 14 where 10 was
   submitted. The one exception is when they would take it past 500 parties, and then nobody joins.
   That the decline or deletion still succeeds then is only tested.
 - A decline or a deletion enrolls nobody else, and nobody in any other round or in one that has
-  closed. It changes no role or submission that was there, apart from removing the deleted account's.
+  closed. It changes no role or submission that was there, apart from the deleted account's.
 - Each decline is recorded until one of the three deletes their account. No proposal is made for
   three people, in any roles, whose decline is recorded in an earlier round of the chain. That
   another chain's declines don't count is only tested.
