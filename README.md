@@ -142,8 +142,8 @@ left out up to about 5% of them. The worst regret was as high as 14 where 10 was
   her minimum.
 - The schedule has exactly the times at which a child needs care, with the right number of each
   family's children. Times are read and written as HH:MM without a change.
-- Nobody is in two trios in a round. Once it's matched, of any three who could share, at least one
-  has a trio, or had one that has dissolved, unless those three were declined earlier in its chain.
+- Nobody is in two trios in a round. Matching never leaves out all three of a trio that could share,
+  unless that trio was declined earlier in the chain.
 - If both homes suit, the family with the lower id hosts.
 
 **What's shown is what's saved:**
@@ -160,10 +160,12 @@ left out up to about 5% of them. The worst regret was as high as 14 where 10 was
 - Whatever the families' budgets are, the same three members are shown the same host and costs.
 
 **What's accepted fits,** whatever the routes and jobs do:
-- Nobody accepts for someone else, and an acceptance ends with its trio.
+- Nobody accepts for someone else, and an acceptance ends with its trio. That it lasts until then,
+  so that a confirmed share stays confirmed, is only tested.
 - No two shares that a family has accepted have its own children in the same quarter hour. No two of
   a nanny's overlap, and together they're within the daily and weekly limits that she gave in each
-  of their rounds, including on stretches.
+  of their rounds, including on stretches. A share that someone accepts as a family isn't compared
+  with one that they accept as a nanny.
 - Accepting succeeds exactly when the member has a trio, and it fits or they've accepted it already.
   A refusal or a repeat changes nothing. Declining succeeds exactly when they have a trio, and
   dissolves it. Which status and code a refusal has is only tested.
@@ -174,8 +176,9 @@ left out up to about 5% of them. The worst regret was as high as 14 where 10 was
   they had submitted, and no other round changes.
 - Any change that dissolves a trio while its round's follow-up is open also brings in all of its
   remaining members who aren't there yet, in the same roles and with exactly what they had
-  submitted. The one exception is when they would take it past 500 parties, and then nobody joins.
-  That the decline or deletion still succeeds then is only tested.
+  submitted. They're only left out if they would take it past 500 parties, and then all of them are.
+  The limit of 500 itself is checked at every change, and isn't proved. That the decline or deletion
+  still succeeds when there's no room is only tested.
 - A decline or a deletion enrolls nobody else, and nobody in any other round or in one that has
   closed. It changes no role or submission that was there, apart from the deleted account's.
 - Each decline is recorded until one of the three deletes their account. No proposal is made for
@@ -183,16 +186,18 @@ left out up to about 5% of them. The worst regret was as high as 14 where 10 was
   another chain's declines don't count is only tested.
 
 **Submissions are sealed:**
-- One is accepted exactly when its sender is in an open round in that role, and it adds only other
-  parties in the right role to its rankings. It's saved and read back as it was sent.
+- A well-formed one is accepted exactly when its sender is in an open round in that role, and it
+  adds only other parties in the right role to its rankings. It's saved and read back as it was sent.
 - It's only written by its owner, or as an exact copy of theirs when a follow-up opens or they join
   it as their trio dissolves, and never after closing. It's only removed by them, or by the agency's
   taking them out of an open round. After closing it only goes with their place in the round.
 - It's only opened for its signed-in owner, or by the code that matches its round.
-- What someone else has submitted, or whether they have, makes no difference to any GET under
-  `/rounds`, to the reply to an accept, a decline or a follow-up, or to whether and why sending,
-  withdrawing or taking someone out is refused. Sending or withdrawing one changes no other table.
-  What else the result of matching gives away is only tested.
+- Apart from the result of matching, nobody else can tell from a reply what you submitted, or whether
+  you did. That covers every GET under `/rounds`, accepting, declining, following up, sending,
+  withdrawing and taking someone out. Sending or withdrawing changes nothing else that's saved.
+- The result of matching does show some of it. A proposal tells its trio and the agency the families'
+  hours, how many children are there and what the nanny charges. That it doesn't give away your
+  rankings or limits is only tested.
 
 **Closing is final:** a round is closed and matched at most once, a deadline that has passed isn't
 moved, and nobody then joins or changes role. Proposals are only made at matching, and each stays
@@ -205,8 +210,10 @@ its places, submissions and trios, including copies and declined trios.
   proposal from such a build may have a longer stretch. That it can still be read, and that its
   nanny can't accept it, are only tested.
 - They cover calls that return. They don't show that a round ever gets matched.
+- A request that's proved to succeed still has to pass the checks that are made at every change
+  (below). That those never refuse a good request is only tested.
 - Those on replies are about the function that each handler calls. That the handler passes it the
-  real caller, and sends its answer as JSON, is only tested.
+  real caller and what they sent, and sends its answer as JSON, is only tested.
 - The one on secrets covers the routes that src/privacy.stet lists, and says nothing of timing, the
   log or the data folder.
 - The job compares the submissions, the roster and the declines that it matched with the saved ones
