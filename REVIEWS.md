@@ -50,3 +50,52 @@ The program does each of these as README.md or NOTES.md says, but each could hur
   was matched within 2.5 s. With seven accounts deleted during its matching, one took 25 s.
 - Data from the build before the limit on stretches. Its 20-hour proposal reads the same, and its
   nanny can't accept it.
+
+## 2027-01-09, a second review, of commit 57e895c
+
+**No new bug was found.** This review looked where the one above didn't. The code hasn't changed
+since then, so that one's bug and its six gaps still stand.
+
+### For the owner to decide
+The program did each of these. None is counted as a bug, but each could hurt someone.
+1. **Padding a ranking can win a nanny.** Ann and Bo list only each other as families, and so do Cy
+   and Di. Nina ranks Ann, Bo, Cy, Di, and Olga ranks Cy, Di, Ann, Bo. Di prefers Olga, and the other
+   three prefer Nina. The round proposes Nina, Ann and Bo, and Olga, Cy and Di, so only Cy misses a
+   first choice. Now Cy puts four enrolled nannies who submit nothing above Nina. That makes Cy the
+   least satisfied, so the nannies are swapped: Cy gets Nina, and the other five all lose their first
+   choices. NOTES.md has settled that such parties count, but doesn't mention this effect.
+2. **Two shares can be in one home at once, against a family's condition on ages.** Ann hosts Nina
+   and Bo on Monday. Her child is there from 08:00 to 12:00, and Bo's until 16:00. Bo's
+   `companion_ages` end at 36 months. In another round, Ann hosts Olga and Cy's 15-year-old from
+   12:00 to 16:00. Both shares are confirmed, and nothing tells Bo or either nanny.
+3. **A nanny can be due in two homes with no time to travel.** Nina's share at Ann's ends on Monday
+   at 16:00, and her share at Cy's begins at 16:00. Both are confirmed.
+4. **For ten minutes after logging in, a wrong password deletes the account.** `DELETE /me` with
+   `{"password": "wrong wrong"}` gets 204, and the agency's last account gets 409 `last_agency`. With
+   an older session it gets 403. So a client that asks for the password to confirm can't rely on
+   it. NOTES.md says that the password is checked, and neither it nor README.md gives the ten minutes.
+5. **Declines can keep a follow-up `matching` for minutes.** The agency enrolls the standing trios of
+   a round of 500 in its follow-up too, and they submit. After that closes, one of them declines in
+   the first round every 2 s, for 150 s. A matching that takes 3 s was saved after 284 s, which was
+   134 s after the last decline.
+
+### What was tried, on the built server
+- 1,566 rounds of up to 40 parties, against an exact solver written for this review. They ranked
+  alike, nearly alike, at random or sparsely, or had tight budgets. Every selection was the fairest,
+  even the four that said `"is_fairest": false`, of which the smallest had 30 parties.
+- 29 rounds that were built so that everyone could be placed, including sparse ones, a long chain,
+  and an easy part tied to a hard one. The worst proposed 158 of 166 trios, within README.md's 5%.
+- Long schedules: 166 proposals of 504 blocks each. Their 7 MB report was read by 16 callers at once
+  and after a kill, and the round was followed up.
+- Long histories: a trio that accepts 672 shares, one for each quarter hour, and paging through
+  10,000 rounds. A chain of 137 follow-ups with 1,370 declined trios, of which none came back.
+  Deleting an account with 5,000 trios, whose other members all joined their follow-ups, and one with
+  12,000, which took 1.5 s.
+- 508 rounds with one deadline, eight of them with 500 parties, which were all matched in 11 s.
+  Fourteen kills during one matching, and a round of 500 with `STET_MEMORY=128M`.
+- The data folder through a link, and a second server on it, which is refused. A journal that's
+  damaged, removed or replaced while in use, and writes that fail as on a full disk, all give errors.
+  A journal's torn end is dropped with a line in the log, and left no decline half saved.
+- 44 odd names at signing up, logging in and enrolling. Odd round names and paths, and nulls and
+  misspelled fields inside a submission. Logging out, a deleted member's name taken by a newcomer,
+  and the agency as a party.
