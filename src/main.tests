@@ -167,6 +167,76 @@ test "the agency enrolls a member once, and can change the roster until closing"
   })
 }
 
+// Like `sign_up` and `log_in`, for a name that a form would have to escape.
+fn enter(path: Str, name: Str) -> Reply {
+  anonymous().post(path, json.object().put("name", name).put("password", "one password").finish())
+}
+
+test "a member who is named by an email address is enrolled by it" with scenarios {
+  with_server(() => {
+    round = open_round()
+    id = enter("/join", "ann@example.com").text_at("id")
+    reply = round.enroll("ANN@example.com", "family")
+    expect reply.status() == 201 and reply.text_at("id") == id
+    expect reply.text_at("name") == "ann@example.com" and round.roster() == "ann@example.com family"
+    expect is_conflict(round.enroll("ann@example.com", "family"), "enrolled")
+    for name in ["ann", "nobody@example.com"] {
+      refusal = round.enroll(name, "family")
+      expect refusal.status() == 400 and refusal.text_at("field") == "name"
+    }
+  })
+}
+
+test "members who already have an @ in their names are matched without logging in again"
+    with scenarios {
+  with_server(() => {
+    people = ["ann@home", "Bo @ Home", "nina@example.com"].map(name => {
+      reply = enter("/join", name)
+      Person { name, client: as_user(name).with_login(reply), id: reply.text_at("id") }
+    })
+
+    restart()
+    round = round_with(people[..2], people[2..])
+    round.submit_all(people[..2], people[2..])
+    round.close()
+    expect round.trios() == "nina@example.com ann@home Bo @ Home"
+    for seat in ["host", "guest"] {
+      expect round.outcome(people[0]).json_at("proposal.{seat}.weekly_cost") == "128.00"
+    }
+  })
+}
+
+test "a name enrolls just the member whom it logs in, however it's written" with scenarios {
+  with_server(() => {
+    round = open_round()
+    var names = List<Text>(), enrolled = 0
+    for first in ["ann", "ANN", " Ann", "Zoé", "ZOÉ", "straße", "STRASSE", ""] {
+      for rest in ["", "@", "@home", "@HOME", " @ Home", "@example.com", "+b@example.com"] {
+        names.push(first + rest)
+      }
+    }
+
+    // Some of these are refused, as taken or as no name at all, and some are left to nobody.
+    for at, name in names {
+      if at % 3 != 0 { _ = enter("/join", name) }
+    }
+
+    for name in names {
+      (login, reply) = (enter("/login", name), round.enroll(name, "family"))
+      if login.status() != 200 {
+        expect reply.status() == 400 and reply.text_at("field") == "name"
+        continue
+      }
+
+      expect reply.status() == 201 and reply.text_at("id") == login.text_at("id")
+      expect round.agency.delete("{round.path}/parties/{reply.text_at("id")}").status() == 204
+      enrolled += 1
+    }
+
+    expect 30 < enrolled < names.size - 5  // Otherwise it shows little.
+  })
+}
+
 test "a party can read, replace and withdraw their own submission until closing" with scenarios {
   with_server(() => {
     round = open_round()
