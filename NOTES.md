@@ -27,6 +27,7 @@
     submission.
 12. If my trio dissolves while its round's follow-up is open and has room, I'm in that follow-up,
     also after a restart.
+13. If I can log in with my name, the agency can enroll me by it, and gets me and nobody else.
 
 ## Other rules
 The owner has settled these:

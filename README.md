@@ -66,6 +66,10 @@ Ann hosts, because of Bo's cat. With 7 hours shared, she pays 125.00, Bo pays 13
 | `POST /rounds/:round/follow-up` | agency | Opens a round for those who are unplaced, with a `name` and a `closes_at`. It gets 409 `pending` before matching, and `followed_up` the second time |
 | `GET /healthz` | anyone | Says that the server is up |
 
+The agency enrolls a member by the name that they log in with, in any letter case. A round's parties
+see each other's names. **No name is verified, even an email address,** so the agency should ask each
+person which name they chose.
+
 A submission needs the fields in the example, apart from `avoids_pets`, which a nanny may send too.
 A nanny may add `min_weekly_pay` and `ages`, and a family may add `companion_ages` for the other
 family's children. Those ranges look like `{"min_months": 6, "max_months": 48}`.
@@ -224,7 +228,8 @@ its places, submissions and trios, including copies and declined trios.
 - **Tested:** that the selection is the fairest whenever it says so, against trying every selection
   in small rounds; that in rounds of up to 90 parties, no two trios could be regrouped more fairly
   even if the search is cut short; regret, including that those who have left don't count; that an
-  account leaves its rounds as it's deleted; who may use each route; that a new deadline is shown in
+  account leaves its rounds as it's deleted; who may use each route; that a name enrolls just the
+  member whom it logs in; that a new deadline is shown in
   RFC 3339; races with closing, and crashes during it; answers and follow-ups that arrive at once,
   or are followed by a restart; trios that join a follow-up amid races, crashes and restarts; that
   the three are told the same whoever declines; that `follows` is shown; and the largest round and

@@ -21,7 +21,9 @@ pub data RosterView is Json { parties: List<PartyView> }
 fn enroll(agency: Staff<Text>, request: Request, round: Str, new: NewParty) -> Response {
   database.write(request, agency, (state, tx) => {
     rounds.check_open(error.found(state.rounds.get(round)), tx.now)
-    member = error.check_field("name", tx.members.by_name(new.name), "must be a member's name")
+
+    // No name is verified here, and `by_name` would skip an address that hasn't been.
+    member = error.check_field("name", tx.members.any_by_name(new.name), "must be a member's name")
     if state.parties.has((round, member.id)) {
       fail error.conflict("They're already in this round.", code: "enrolled")
     }
