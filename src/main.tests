@@ -545,6 +545,22 @@ test "an old session needs the password to delete the account" with scenarios {
   })
 }
 
+fn leave_with(client: TestClient, password: Str) -> Reply {
+  client.call("DELETE", "/me", json.object().put("password", password).finish())
+}
+
+fn is_bad_password(reply: Reply) -> Bool {
+  reply.status() == 403 and reply.text_at("error") == "bad_password"
+}
+
+test "a wrong password is refused ahead of last_agency, even just after logging in" with scenarios {
+  with_server(() => {
+    agency = log_in("agency")
+    expect is_bad_password(leave_with(agency, "wrong wrong"))
+    expect is_conflict(leave_with(agency, "agency password"), "last_agency")
+  })
+}
+
 // Restarts the server with this name in its settings, which adds another agency account.
 fn add_agency(name: Str) -> TestClient {
   start(["AGENCY_NAME={name}", "AGENCY_PASSWORD={name} password"])
@@ -769,6 +785,23 @@ test "a deleted account dissolves a confirmed trio, and a repeated accept doesn'
     }
 
     expect is_conflict(round.accept(retrying), "no_proposal")
+  })
+}
+
+test "a wrong password deletes nothing, even just after logging in" with scenarios {
+  with_server(() => {
+    round = open_round()
+    (ann, bo, nina) = round.add_usual_trio()
+    round.close()
+    for person in [ann, bo, nina] { expect round.accept(person).status() == 200 }
+    for password in ["wrong wrong", ""] {
+      expect is_bad_password(leave_with(bo.client, password))
+      expect shows(round.outcome(bo), "confirmed", [nina, ann, bo])
+    }
+
+    expect leave_with(bo.client, "bo password").status() == 204
+    expect is_dissolved(round.outcome(ann))
+    expect ann.client.delete("/me").status() == 204
   })
 }
 
