@@ -38,6 +38,13 @@ fn log_out(caller: SignedIn<Text>, request: Request) -> Response {
 
 // Ten minutes after logging in, a member has to send their password to do this.
 fn leave(caller: SignedIn<Text>, request: Request) -> Response {
+  // If a password was sent, nothing is deleted until it's been found to be the caller's.
+  claim before members.remove_account(_, id, _, _) {
+    id == caller.id and any account.password_if_sent(_, _) returned sent {
+      sent is none or members.confirm_password(_, caller, _, _) returned _
+    }
+  }
+
   password = account.password_if_sent(request)
   members.confirm_caller(request, caller, password, database, grace: 600s)
 

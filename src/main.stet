@@ -24,6 +24,10 @@ import ./state { agency_role, database }
 // A saved submission can only be read for its owner, once they've signed in, or to match its round.
 claim never uses private_rows.read_as except [access.viewer_for, access.writer_for, access.unseal]
 
+// Only one function deletes an account, and it has a claim about the password.
+claim never uses members.remove_account except [accounts.leave]
+claim never uses members.delete_account
+
 fn add_routes(edit router: http.Router<Text>) {
   accounts.add_routes(edit router)
   rounds.add_routes(edit router)

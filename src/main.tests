@@ -6,7 +6,7 @@ import server/access_test { Customer }
 import server/request_search
 import server/two_worlds
 import server/scenarios {
-  Reply, TestClient, anonymous, as_user, becomes_true, day, kill, start, wait,
+  BodyType, Reply, TestClient, anonymous, as_user, becomes_true, day, kill, start, wait,
 }
 import ./samples { child, every_day, family, nanny, span, unusual_family, unusual_nanny, weekdays }
 import ./submission { AgeRange, Child, Family, Money, Nanny, Pet, Submission }
@@ -551,6 +551,33 @@ fn leave_with(client: TestClient, password: Str) -> Reply {
 
 fn is_bad_password(reply: Reply) -> Bool {
   reply.status() == 403 and reply.text_at("error") == "bad_password"
+}
+
+test "an account is deleted just with its password, or with none soon after logging in"
+    with scenarios {
+  wrong = [`""`, `" "`, `"ANN PASSWORD"`, `"agency password"`, "12345678", "false", `["x"]`, `{}`]
+  bodies: List<(Text, BodyType, Str)> = wrong.map(it => ("\{\"password\":{it}}", :json, "wrong"))
+    + [
+      (`{"password":12345678}`, :form, "wrong"),
+      ("password=ann", :form, "wrong"),
+      ("password=", :form, "wrong"),
+      (`{"password":"ann password"}`, :json, "right"),
+      ("password=ann+password", :form, "right"),
+      ("", :json, "none"),
+      (`{}`, :json, "none"),
+      (`{"password":null}`, :json, "none"),
+    ]
+  ((body, body_type, sent), age) = (bodies[each(0..16)], each(0s, 599s, 601s))
+  with_server(() => {
+    ann = sign_up("ann")
+    wait(age)
+    reply = ann.call("DELETE", "/me", body, body_type)
+    if sent == "right" or (sent == "none" and age < 10m) {
+      expect reply.status() == 204 and ann.get("/rounds").status() == 401
+    } else {
+      expect is_bad_password(reply) and ann.get("/rounds").status() == 200
+    }
+  })
 }
 
 test "a wrong password is refused ahead of last_agency, even just after logging in" with scenarios {
