@@ -28,6 +28,7 @@
 12. If my trio dissolves while its round's follow-up is open and has room, I'm in that follow-up,
     also after a restart.
 13. If I can log in with my name, the agency can enroll me by it, and gets me and nobody else.
+14. A request with a wrong password never deletes my account.
 
 ## Other rules
 The owner has settled these:
@@ -54,8 +55,9 @@ The owner has settled these:
 - Names that only look alike are different names.
 
 The rest:
-- `DELETE /me` checks the password before it says `last_agency`. The name of a deleted agency
-  account is free for anyone to take, as an ordinary member.
+- `DELETE /me` checks the password before it says `last_agency`. A password of `null` counts as none,
+  and any other that isn't a string is wrong. After five wrong ones, it allows one try every 30 s.
+- The name of a deleted agency account is free for anyone to take, as an ordinary member.
 - A proposal that an earlier build saved stays as it is, even if it has a longer stretch than rule 2
   allows. So does a round with a deadline after the year 9999, until the agency closes it.
 - Rule 5 is about closing. A round isn't matched again if a trio dissolves later.

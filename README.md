@@ -70,6 +70,10 @@ The agency enrolls a member by the name that they log in with, in any letter cas
 see each other's names. **No name is verified, even an email address,** so the agency should ask each
 person which name they chose.
 
+`DELETE /me` takes `{"password": "…"}`, and can't be undone. A password that's sent is always checked,
+even an empty one, and a wrong one gets 403 `bad_password`. **For ten minutes after logging in,
+sending none works too.**
+
 A submission needs the fields in the example, apart from `avoids_pets`, which a nanny may send too.
 A nanny may add `min_weekly_pay` and `ages`, and a family may add `companion_ages` for the other
 family's children. Those ranges look like `{"min_months": 6, "max_months": 48}`.

@@ -1,5 +1,6 @@
 // Signing up, logging in and leaving.
 import error
+import json
 import server/account
 import server/http { Anyone, NoLimit, Request, Response, SignedIn }
 import server/members
@@ -36,8 +37,8 @@ fn log_out(caller: SignedIn<Text>, request: Request) -> Response {
   members.log_out(request, caller, database)
 }
 
-// Ten minutes after logging in, a member has to send their password to do this.
-fn leave(caller: SignedIn<Text>, request: Request) -> Response {
+// A member may leave out their password, but only for ten minutes after logging in.
+fn leave(caller: SignedIn<Text>, request: Request, body: http.Body) -> Response {
   // If a password was sent, nothing is deleted until it's been found to be the caller's.
   claim before members.remove_account(_, id, _, _) {
     id == caller.id and any account.password_if_sent(_, _) returned sent {
@@ -45,8 +46,13 @@ fn leave(caller: SignedIn<Text>, request: Request) -> Response {
     }
   }
 
-  password = account.password_if_sent(request)
-  members.confirm_caller(request, caller, password, database, grace: 600s)
+  if account.password_if_sent(request) is some(password) {
+    members.confirm_password(request, caller, password, database)
+  } else if has_json_password(body) {
+    fail error.forbidden("A password has to be a string.", code: "bad_password")
+  } else {
+    members.confirm_caller(request, caller, none, database, grace: 600s)
+  }
 
   database.write(request, caller, (state, tx) => {
     if is_last_agency(tx) {
@@ -58,6 +64,12 @@ fn leave(caller: SignedIn<Text>, request: Request) -> Response {
     state.remove_member(edit tx, caller.id)
     http.empty(204)
   })
+}
+
+// `password_if_sent` takes one that isn't a string, such as 12345678, for none at all.
+fn has_json_password(body: http.Body) -> Bool {
+  sent = json.parse(body.bytes) catch _ { return false }  // It's a form, or empty.
+  sent.at("password").has_value()
 }
 
 // This is asked inside the change, or two accounts that left at once could each count on the other.
