@@ -61,6 +61,27 @@ test "a nanny can't accept a saved proposal whose own stretch is over her limit"
   expect accepts(edit state, "ann", "old") and not accepts(edit state, "nina", "old")
 }
 
+test "two shares that were accepted in one home stay, and a third has to fit with each" {
+  var state = State {}
+  for (round, ann, bo) in [
+    ("first", ("08:00", "12:00"), ("08:00", "16:00")),
+    ("second", ("12:00", "16:00"), ("12:00", "16:00")),
+    ("early", ("07:00", "08:00"), ("07:00", "08:15")),
+    ("late", ("16:00", "18:00"), ("16:00", "18:00")),
+  ] {
+    (anns, bos) = ([span(:monday, ann.0, ann.1)], [span(:monday, bo.0, bo.1)])
+    propose(edit state, round, anns, bos, limited_to(10, 50))
+  }
+
+  // An earlier build allowed this.
+  for round in ["first", "second"] { state.accept(round, "ann") }
+  expect not accepts(edit state, "ann", "early") and accepts(edit state, "ann", "late")
+  for round in ["first", "second"] {
+    expect proposals.outcome_for(state, viewer("ann"), round).proposal?.accepted == ["ann"]
+    expect accepts(edit state, "ann", round)
+  }
+}
+
 // A few hours near this day's first or last midnight, so that shares often touch or overlap.
 fn some_hours(day: Day, edit rng: random.Rng) -> Span {
   (gap, size) = (8 * rng.below(3) + rng.below(8) / 7, 8 * (1 + rng.below(2)))

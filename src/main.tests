@@ -9,7 +9,7 @@ import server/scenarios {
   BodyType, Reply, TestClient, anonymous, as_user, becomes_true, day, kill, start, wait,
 }
 import ./samples { child, every_day, family, nanny, span, unusual_family, unusual_nanny, weekdays }
-import ./submission { AgeRange, Child, Family, Money, Nanny, Pet, Submission }
+import ./submission { AgeRange, Child, Family, Hosting, Money, Nanny, Pet, Submission }
 import ./week { Day, Hours }
 
 fn with_server(scene: fn()) {
@@ -926,6 +926,84 @@ test "a family's shares clash only where both have its own children" with scenar
     second.submit_all([ann, cy], [olga], monday(from, "16:00"))
     second.close()
     reply = second.accept(ann)
+    expect if does_fit { shows(reply, "proposed", [ann]) } else { is_conflict(reply, "clash") }
+  })
+}
+
+// Ann hosts this share from 08:00 to 16:00, and her own child is only there until 12:00.
+fn morning_at_anns() -> (TestRound, Person, Person) {
+  round = open_round()
+  (ann, bo, nina) = round.add_usual_trio()
+  morning = usual_family([nina.id], [bo.id], monday("08:00", "12:00"))
+  expect round.submit(ann, :family(morning)).status() == 204
+  round.close()
+  expect round.trios() == "nina ann bo"
+  (round, ann, bo)
+}
+
+// Returns another round, which proposes Ann with Cy and Olga, and returns those two.
+fn share_with_cy(
+  ann: Person,
+  anns_hours: Hours,
+  cys_hours: Hours,
+  hosting: Hosting = :either,
+) -> (TestRound, Person, Person) {
+  round = round_with([ann], [])
+  (cy, olga) = (round.add("cy", "family"), round.add("olga", "nanny"))
+  round.submit_all([ann, cy], [olga], cys_hours)
+  own = Family { ..usual_family([olga.id], [cy.id], anns_hours), hosting }
+  expect round.submit(ann, :family(own)).status() == 204
+  round.close()
+  expect round.trios() == if hosting is :guest_only { "olga cy ann" } else { "olga ann cy" }
+  (round, cy, olga)
+}
+
+test "a host can't accept two shares in her home at once, until the first is declined"
+    with scenarios {
+  with_server(() => {
+    (first, ann, bo) = morning_at_anns()
+    (second, cy, olga) = share_with_cy(ann, monday("12:00", "16:00"), monday("12:00", "16:00"))
+    expect first.accept(ann).status() == 200
+    if each(false, true) { restart() }
+    expect is_conflict(second.accept(ann), "clash")
+    for person in [olga, cy] { expect second.accept(person).status() == 200 }
+    expect shows(second.outcome(ann), "proposed", [olga, cy])
+
+    expect is_dissolved(first.decline(bo))
+    expect shows(second.accept(ann), "confirmed", [olga, ann, cy])
+  })
+}
+
+test "whichever share in her home a host accepts first, even at once, the other is refused"
+    with scenarios {
+  is_at_once = each(false, true)
+  with_server(() => {
+    (first, ann, _) = morning_at_anns()
+    both = [share_with_cy(ann, monday("12:00", "16:00"), monday("12:00", "16:00")).0, first]
+    statuses = if is_at_once {
+      simulate(only: [], () => tasks.map_index(2, at => both[at].accept(ann).status()))
+    } else {
+      both.map(round => round.accept(ann).status())
+    }
+
+    expect statuses == [200, 409] or (is_at_once and statuses == [409, 200])
+    for at, round in both {
+      expect shows(round.outcome(ann), "proposed", if statuses[at] == 200 { [ann] } else { [] })
+    }
+  })
+}
+
+test "one share in a home may begin as another ends, and its host may be a guest meanwhile"
+    with scenarios {
+  (anns_hours, cys_hours, hosting, does_fit) = each(
+    (monday("16:00", "18:00"), monday("16:00", "18:00"), Hosting.either, true),
+    (monday("16:00", "18:00"), monday("15:45", "18:00"), Hosting.either, false),
+    (monday("12:00", "16:00"), monday("12:00", "16:00"), Hosting.guest_only, true),
+  )
+  with_server(() => {
+    (first, ann, _) = morning_at_anns()
+    expect first.accept(ann).status() == 200
+    reply = share_with_cy(ann, anns_hours, cys_hours, hosting).0.accept(ann)
     expect if does_fit { shows(reply, "proposed", [ann]) } else { is_conflict(reply, "clash") }
   })
 }
