@@ -11,13 +11,14 @@ import ./week { Day, Hours, Span }
 
 // Saves a matched round that proposes these three. Nina's limits aren't looked at, as if an earlier
 // build had matched it.
-fn propose(edit state: State, round: Str, ann: Hours, bo: Hours, nina: Nanny) {
+fn propose(edit state: State, round: Str, ann: Hours, bo: Hours, nina: Nanny, host: Str = "ann") {
   var submissions = Map<Text, Submission>()
   for (id, other, hours) in [("ann", "bo", ann), ("bo", "ann", bo)] {
     submissions[id] = :family(Family {
       ..family(["nina"], [other]),
       children: [Child { age_months: 30, hours }],
       weekly_budget: 100_000,
+      hosting: if id == host { :host_only } else { :guest_only },
     })
   }
 
@@ -89,7 +90,7 @@ fn some_hours(day: Day, edit rng: random.Rng) -> Span {
   Span.of_slots(from, from + size)
 }
 
-data Drawn { ann: List<Span>, bo: List<Span>, nina: Nanny }
+data Drawn { ann: List<Span>, bo: List<Span>, nina: Nanny, host: Text }
 
 fn draw(edit rng: random.Rng) -> Drawn {
   days = [Day.sunday, Day.monday, Day.tuesday]
@@ -99,6 +100,7 @@ fn draw(edit rng: random.Rng) -> Drawn {
     ann: [both, own][..1 + rng.below(2)],
     bo: [both, other][..1 + rng.below(2)],
     nina: limited_to([4, 6, 8, 10, 24][rng.below(5)], 8 + rng.below(16)),
+    host: ["ann", "bo"][rng.below(2)],
   }
 }
 
@@ -107,7 +109,12 @@ fn fit_in_model(id: Str, shares: [Drawn]) -> Bool {
     return model.can_work(shares.map(it => (it.ann + it.bo, it.nina)))
   }
 
-  hours = shares.map(it => if id == "ann" { it.ann } else { it.bo })
+  own_children = shares.map(it => if id == "ann" { it.ann } else { it.bo })
+  in_own_home = shares.filter(it => it.host == id).map(it => it.ann + it.bo)
+  are_apart(own_children) and are_apart(in_own_home)
+}
+
+fn are_apart(hours: [List<Span>]) -> Bool {
   for at, later in hours {
     if hours[..at].any(earlier => model.overlap(earlier, later)) { return false }
   }
@@ -117,12 +124,14 @@ fn fit_in_model(id: Str, shares: [Drawn]) -> Bool {
 
 test "in any order of answers, an accept is refused just when the plain model says so" {
   set_time_limit(120s)
-  trio: List<Text> = ["nina", "ann", "bo"]
   var rng = random.new(1), seen = Map<(Text, Bool), Int>()
   for _ in 0..150 {
     shares = List.filled_by(5, _ => draw(edit rng))
     var state = State {}, accepted = Set<(Text, Int)>(), declined = Set<Int>()
-    for at, share in shares { propose(edit state, "{at}", share.ann, share.bo, share.nina) }
+    for at, share in shares {
+      propose(edit state, "{at}", share.ann, share.bo, share.nina, share.host)
+    }
+
     for _ in 0..25 {
       (id, at) = (["nina", "nina", "ann", "bo"][rng.below(4)], rng.below(5))
       if declined.has(at) { continue }
@@ -139,6 +148,12 @@ test "in any order of answers, an accept is refused just when the plain model sa
       if does_fit { accepted.add((id, at)) }
       if not others.is_empty() { seen.increment((id, does_fit)) }
       shown = proposals.outcome_for(state, viewer(id), "{at}").proposal else panic("it stands")
+      trio: List<Text> = if shares[at].host == "ann" {
+        ["nina", "ann", "bo"]
+      } else {
+        ["nina", "bo", "ann"]
+      }
+
       expect shown.accepted == trio.filter(member => accepted.has((member, at)))
     }
   }

@@ -135,6 +135,30 @@ pub proof fn no_change_overworks(before: State, after: State, id: Str) {
   }
 }
 
+// Whether this member has accepted to host the round's share, and it has any child in this slot.
+spec fn State.has_let_in(self, round: Str, id: Str, slot: Int) -> Bool {
+  @has_accepted(round, id) and any nanny: Text {
+    @proposals.row((round, nanny)) is some(proposal)
+      and proposal.offer.trio.host == id
+      and any block in proposal.schedule { workable.is_during(block.span, slot) }
+  }
+}
+
+// Rule 15. It's about each change, so it holds even where an earlier build has let two shares in.
+pub proof fn no_change_puts_two_in_a_home(
+  before: State,
+  after: State,
+  id: Str,
+  one: Str,
+  other: Str,
+  slot: Int,
+) {
+  require before.is_valid(), only_accepts_what_fits(before, after), one != other, 0 <= slot < 672
+  claim if after.has_let_in(one, id, slot) and after.has_let_in(other, id, slot) {
+    before.has_let_in(one, id, slot) and before.has_let_in(other, id, slot)
+  }
+}
+
 // So a refusal gives away nobody else's submission.
 pub proof fn room_is_by_own_submissions(one: State, other: State, round: Str, id: Str) {
   require identical(one.parties, other.parties), identical(one.proposals, other.proposals)
