@@ -29,6 +29,8 @@
     also after a restart.
 13. If I can log in with my name, the agency can enroll me by it, and gets me and nobody else.
 14. A request with a wrong password never deletes my account.
+15. I can never accept a share that would put two in my home at once, even if my requests arrive
+    together.
 
 ## Other rules
 The owner has settled these:
@@ -46,6 +48,8 @@ The owner has settled these:
   are about one proposal.
 - A nanny can't accept a proposal from an earlier build that has a stretch over her daily limit. She
   gets 409 `clash`, even if she has accepted nothing else.
+- Two shares that a host accepted under an earlier build stay accepted, even if they're in her home
+  at once. A new one only has to fit with each of them.
 - A share has no end date. Once accepted, it counts toward clashes until it dissolves, along with
   the limits that the nanny gave in its round.
 - No reply says who declined a trio.

@@ -102,6 +102,9 @@ Accepting gets 409 `clash`, and changes nothing, if the proposal doesn't fit wit
 member has accepted in the same role in other rounds, confirmed or not.
 - A family's don't fit if two have children of its own in the same quarter hour. A budget applies to
   each proposal alone.
+- Two that a family would host don't fit if their schedules share a quarter hour, whoever's children
+  are there. Only the host is refused. One may begin as the other ends, and the family can be a guest
+  elsewhere while its home is in use.
 - A nanny's don't fit if two share a quarter hour, or if together they break a daily or weekly limit
   that she gave in any of their rounds. A stretch may run from one share into another.
 
@@ -174,6 +177,8 @@ left out up to about 5% of them. The worst regret was as high as 14 where 10 was
   a nanny's overlap, and together they're within the daily and weekly limits that she gave in each
   of their rounds, including on stretches. A share that someone accepts as a family isn't compared
   with one that they accept as a nanny.
+- No change leaves a host with two accepted shares in her home in the same quarter hour, unless she
+  had already accepted both.
 - Accepting succeeds exactly when the member has a trio, and it fits or they've accepted it already.
   A refusal or a repeat changes nothing. Declining succeeds exactly when they have a trio, and
   dissolves it. Which status and code a refusal has is only tested.
@@ -216,7 +221,8 @@ its places, submissions and trios, including copies and declined trios.
 - They take the store and the server library as given, including who has signed in and the time.
   They start from an empty store, and rows that an earlier build saved aren't checked again. So a
   proposal from such a build may have a longer stretch. That it can still be read, and that its
-  nanny can't accept it, are only tested.
+  nanny can't accept it, are only tested. So is that two shares which such a build let into one home
+  stay accepted, and don't block a third.
 - They cover calls that return. They don't show that a round ever gets matched.
 - A request that's proved to succeed still has to pass the checks that are made at every change
   (below). That those never refuse a good request is only tested.

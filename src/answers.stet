@@ -90,12 +90,27 @@ fn fits_with_accepted(state: State, writer: Viewer, round: Str) -> Bool {
     }
   }
 
+  prove every slot in 0..672 {
+    clashes.uses_home(wanted, id, slot) == state.uses_home(round, id, slot)
+  }
+
+  prove if role is :family {
+    every slot in 0..672 {
+      clashes.any_uses_home(accepted, id, slot) == state.is_home_in_use(id, slot)
+    }
+  }
+
   clashes.fits(writer.id(), wanted, accepted, limits)
+    and (role is :nanny or clashes.fits_in_home(writer.id(), wanted, accepted))
 }
 
 fn standing_proposal(state: State, writer: Viewer, round: Str) -> Proposal {
   claim every slot: Int {
     clashes.books(result, writer.id(), slot) == state.is_booked(round, writer.id(), slot)
+  }
+
+  claim every slot: Int {
+    clashes.uses_home(result, writer.id(), slot) == state.uses_home(round, writer.id(), slot)
   }
 
   access.own_proposal(state, writer, round) else panic("an acceptance goes with its trio")

@@ -54,6 +54,48 @@ pub fn fits(id: Str, wanted: Proposal, accepted: [Proposal], limits: [Nanny]) ->
   limits.all(nanny => workload.is_within_limits(is_booked, nanny))
 }
 
+// Whether the proposal has anyone's children in this family's home in the slot.
+pub spec fn uses_home(proposal: Proposal, id: Str, slot: Int) -> Bool {
+  proposal.offer.trio.host == id
+    and any block in proposal.schedule { workable.is_during(block.span, slot) }
+}
+
+pub spec fn any_uses_home(proposals: [Proposal], id: Str, slot: Int) -> Bool {
+  any proposal in proposals { uses_home(proposal, id, slot) }
+}
+
+// Those that are accepted aren't compared with each other, since an earlier build let them overlap.
+pub fn fits_in_home(id: Str, wanted: Proposal, accepted: [Proposal]) -> Bool {
+  claim result == every slot in 0..672 {
+    not (uses_home(wanted, id, slot) and any_uses_home(accepted, id, slot))
+  }
+
+  (is_wanted, is_in_use) = (week_at_home(id, [wanted]), week_at_home(id, accepted))
+  for slot in 0..slots_per_week {
+    if is_wanted[slot] and is_in_use[slot] { return false }
+  }
+
+  true
+}
+
+fn week_at_home(id: Str, proposals: [Proposal]) -> List<Bool> {
+  claim result.size == slots_per_week
+  claim every slot in 0..672 { result[slot] == any_uses_home(proposals, id, slot) }
+
+  var is_in_use = List.filled(slots_per_week, false)
+  for done, proposal in proposals {
+    invariant every slot in 0..672 {
+      is_in_use[slot] == any_uses_home(proposals[..done], id, slot)
+    }
+
+    // The home is in use for just as long as the share's nanny is there.
+    trio = proposal.offer.trio
+    if trio.host == id { book(edit is_in_use, trio.nanny, proposal) }
+  }
+
+  is_in_use
+}
+
 // Marks the slots of the week in which this proposal has the member.
 fn book(edit is_booked: List<Bool>, id: Str, proposal: Proposal) {
   require is_booked.size == slots_per_week

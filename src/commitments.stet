@@ -1,4 +1,5 @@
-// Rule 9 of NOTES.md: what members may accept, and why that never overbooks them. None of it runs.
+// Rules 9 and 15 of NOTES.md: what members may accept, and why that never overbooks them or their
+// homes. None of it runs.
 part of state
 
 pub spec fn State.is_booked(self, round: Str, id: Str, slot: Int) -> Bool {
@@ -18,6 +19,19 @@ pub spec fn State.is_committed(self, id: Str, role: Role, slot: Int) -> Bool {
   }
 }
 
+pub spec fn State.uses_home(self, round: Str, id: Str, slot: Int) -> Bool {
+  any nanny: Text {
+    @proposals.row((round, nanny)) is some(proposal) and clashes.uses_home(proposal, id, slot)
+  }
+}
+
+// Whether any share that the family has accepted is in its home in this slot.
+pub spec fn State.is_home_in_use(self, id: Str, slot: Int) -> Bool {
+  any round: Text {
+    @has_accepted_as(round, id, :family) and @uses_home(round, id, slot)
+  }
+}
+
 // A nanny's week, and what it would be if she accepted this round's proposal too.
 spec fn State.week_of(self, id: Str) -> [Bool] {
   range_list(0, 672).map(slot => @is_committed(id, :nanny, slot))
@@ -34,6 +48,9 @@ pub spec fn State.has_room_for(self, round: Str, id: Str) -> Bool {
   every slot in 0..672 {
     not (@is_booked(round, id, slot) and @is_committed(id, role, slot))
   }
+    and (role is :nanny or every slot in 0..672 {
+      not (@uses_home(round, id, slot) and @is_home_in_use(id, slot))
+    })
     and (role is :family or every other: Text {
       if (other == round or @has_accepted_as(other, id, :nanny))
           and nanny_in(@submitted(other, id)) is some(nanny) {

@@ -911,21 +911,13 @@ test "a nanny's limits in each round cover all the shares that she accepts" with
   })
 }
 
-test "a family's shares clash only where both have its own children" with scenarios {
+test "a family's shares in two homes clash only where both have its own children" with scenarios {
   (from, does_fit) = each(("12:00", true), ("11:45", false))
   with_server(() => {
-    first = open_round()
-    (ann, bo, nina) = first.add_usual_trio()
-    morning = usual_family([nina.id], [bo.id], monday("08:00", "12:00"))
-    expect first.submit(ann, :family(morning)).status() == 204
-    first.close()
+    (first, ann, _) = morning_at_anns()
     expect first.accept(ann).status() == 200
-
-    second = round_with([ann], [])
-    (cy, olga) = (second.add("cy", "family"), second.add("olga", "nanny"))
-    second.submit_all([ann, cy], [olga], monday(from, "16:00"))
-    second.close()
-    reply = second.accept(ann)
+    hours = monday(from, "16:00")
+    reply = share_with_cy(ann, hours, hours, :guest_only).0.accept(ann)
     expect if does_fit { shows(reply, "proposed", [ann]) } else { is_conflict(reply, "clash") }
   })
 }
