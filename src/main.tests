@@ -6,7 +6,8 @@ import server/access_test { Customer }
 import server/request_search
 import server/two_worlds
 import server/scenarios {
-  BodyType, Reply, TestClient, anonymous, as_user, becomes_true, day, kill, start, wait,
+  BodyType, Reply, TestClient, anonymous, as_user, becomes_true, day, kill, set_disk_fault, start,
+  wait,
 }
 import ./samples { child, every_day, family, nanny, span, unusual_family, unusual_nanny, weekdays }
 import ./submission { AgeRange, Child, Family, Hosting, Money, Nanny, Pet, Submission }
@@ -1228,6 +1229,51 @@ test "a decline that's answered before the follow-up is matched always counts" w
 
     second.wait_for_matching()
     expect seen[0] == "202" and (seen[1] == "matched" or second.trios() == "")
+  })
+}
+
+// Matches a round of this many trios, and enrolls them all in its follow-up too, where they submit
+// the same. Returns both rounds, and each trio's host.
+fn standing_trios_in_follow_up(count: Int) -> (TestRound, TestRound, List<Person>) {
+  first = open_round()
+  trios = List.filled_by(count, at => first.add_trio("host{at}", "guest{at}", "nanny{at}"))
+  first.close()
+  second = first.follow_up()
+  for (host, guest, carer) in trios {
+    for (person, role) in [(host, "family"), (guest, "family"), (carer, "nanny")] {
+      expect second.enroll(person.name, role).status() == 201
+    }
+
+    for person in [host, guest, carer] {
+      expect second.submit(person, json.decode<Submission>(first.submission(person).body)).status()
+        == 204
+    }
+  }
+
+  (first, second, trios.map(trio => trio.0))
+}
+
+// Closes the round as these calls begin, half a second apart. Matching takes no simulated time. But
+// each change takes a second to save here, and the job misses it as a matching that long would.
+fn TestRound.close_amid(self, count: Int, call: concurrent fn(Int)) {
+  set_disk_fault(:slow(1s))
+  _ = tasks.map_index(count + 1, at => {
+    _ = tasks.sleep(500ms * at)
+    if at == 0 { expect @agency.post("{@path}/close", "").status() == 202 } else { call(at - 1) }
+  })
+}
+
+fn TestRound.status(self) -> Text { @agency.get(@path).text_at("status") }
+
+const two_matchings = 2.5s
+
+test "a follow-up is matched soon after the last of a run of declines" with scenarios {
+  with_server(() => {
+    (first, second, hosts) = standing_trios_in_follow_up(41)
+    second.close_amid(40, at => { expect is_dissolved(first.decline(hosts[at])) })
+    expect second.status() == "matching"
+    expect becomes_true(two_matchings, () => second.status() == "matched")
+    expect second.trios() == "nanny40 host40 guest40"
   })
 }
 
