@@ -99,6 +99,8 @@ fn barred_trios(state: State, round_id: Str, submissions: Map<Text, Submission>)
 }
 
 fn save(edit state: State, edit _tx: Tx, id: Text, attempt: Attempt) {
+  // The queue waits longer after each failure, so nothing that members do may count as one.
+  claim succeeds
   claim if succeeds {
     state.rounds.row(id)?.stage == :matched(attempt.found.is_fairest)
   }

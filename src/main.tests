@@ -1277,6 +1277,25 @@ test "a follow-up is matched soon after the last of a run of declines" with scen
   })
 }
 
+test "however many decline or leave, all count and the round is matched soon after the last"
+    with scenarios {
+  set_time_limit(120s)
+  (count, one_leaver_in) = (each(1, 2, 3, 8, 21, 55), each(1, 3, 100))
+  with_server(() => {
+    (first, second, hosts) = standing_trios_in_follow_up(count + 1)
+    second.close_amid(count, at => {
+      if (at + 1) % one_leaver_in == 0 {
+        expect hosts[at].client.delete("/me").status() == 204
+      } else {
+        expect is_dissolved(first.decline(hosts[at]))
+      }
+    })
+
+    expect becomes_true(two_matchings, () => second.status() == "matched")
+    expect second.trios() == "nanny{count} host{count} guest{count}"
+  })
+}
+
 test "three who declined are kept apart if the other would host, or their roles change"
     with scenarios {
   swaps_roles = each(false, true)
