@@ -64,6 +64,8 @@ The rest:
 - The name of a deleted agency account is free for anyone to take, as an ordinary member.
 - A proposal that an earlier build saved stays as it is, even if it has a longer stretch than rule 2
   allows. So does a round with a deadline after the year 9999, until the agency closes it.
+- Two rounds are matched at a time. One that has to start again takes its turn with any that are
+  waiting, which adds to the two matchings' time in README.md.
 - Rule 5 is about closing. A round isn't matched again if a trio dissolves later.
 - Rule 10 is about the same three people, even if they're enrolled in other roles. A decline counts
   until the follow-up's proposals are saved. A later one leaves them as they are.

@@ -141,6 +141,10 @@ If it doesn't finish, the best selection that it found is proposed, and the agen
 parties, and seldom did with several hundred. With about 500, who could all have been placed, it
 left out up to about 5% of them. The worst regret was as high as 14 where 10 was possible.
 
+A decline or a deleted account counts until the proposals are saved, so one that affects a round
+during its matching makes it start again. The round is matched in about the time of two matchings
+after the last of them, however many came before.
+
 ## What's proved
 
 **Every saved proposal agrees with its members' saved submissions,** whatever the routes and jobs do:
@@ -231,7 +235,8 @@ its places, submissions and trios, including copies and declined trios.
 - The one on secrets covers the routes that src/privacy.stet lists, and says nothing of timing, the
   log or the data folder.
 - The job compares the submissions, the roster and the declines that it matched with the saved ones
-  as it saves, and starts again if they differ. The proof relies on that check.
+  as it saves, and starts again if they differ. The proof relies on that check. It's proved that it
+  then adds a new job and doesn't fail. How soon that one finishes is only tested.
 
 ## What's only tested, or checked as it runs
 

@@ -58,7 +58,7 @@ fn match_round(job: jobs.Job<Text>) -> Attempt {
 }
 
 fn entries_of(state: State, round_id: Str) -> Entries {
-  // A round's job is added as it closes, and removed as its matching is saved.
+  // A round has one job, from when it closes until its matching is saved.
   require state.rounds.get(round_id)?.stage == :matching
 
   var roster = Roster {}
@@ -98,18 +98,18 @@ fn barred_trios(state: State, round_id: Str, submissions: Map<Text, Submission>)
   barred
 }
 
-fn save(edit state: State, edit _tx: Tx, id: Text, attempt: Attempt) {
+fn save(edit state: State, edit tx: Tx, id: Text, attempt: Attempt) {
   // The queue waits longer after each failure, so nothing that members do may count as one.
   claim succeeds
-  claim if succeeds {
-    state.rounds.row(id)?.stage == :matched(attempt.found.is_fairest)
-  }
+  claim state.rounds.row(id)?.stage == :matched(attempt.found.is_fairest)
+    or (identical(state, old state) and jobs.Queue.add called)
 
   // After closing, entries only change with a deleted account, or with a decline in an earlier
-  // round. Failing starts the job again.
+  // round. A new job then starts at once.
   Attempt { entries, found } = attempt
   if entries_of(state, id) != entries {
-    fail error.other("someone left or declined while the round was being matched")
+    Matchings {}.add(edit tx, id, id)
+    return
   }
 
   prove every trio: Trio {

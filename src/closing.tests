@@ -30,15 +30,24 @@ test "a matching is saved if the submissions are those that it was made from" {
   save(edit state, edit tx, "spring", attempt)
   expect state.rounds.get("spring")?.stage == :matched(true)
   expect state.proposals.all().keys() == [("spring", "nina")]
+  expect Matchings {}.count_for(tx, "spring") == 0
+}
+
+// Whether the job saves nothing, and leaves a new job to match the round.
+fn starts_again(edit state: State, attempt: Attempt) -> Bool {
+  var tx = saved_state.fake_tx("", Moment.epoch())
+  save(edit state, edit tx, "spring", attempt)
+  state.rounds.get("spring")?.stage == :matching
+    and state.proposals.size() == 0
+    and Matchings {}.count_for(tx, "spring") == 1
 }
 
 test "a matching isn't saved if someone has left since it began, or a submission differs" {
   (before, attempt) = round_being_matched()
-  var state = copy before, tx = saved_state.fake_tx("", Moment.epoch())
+  var state = copy before
   state.submissions.remove(("spring", "bo"))
   if each(false, true) { submit(edit state, "bo", :family(family())) }
-  expect save(edit state, edit tx, "spring", attempt) fails error.Error { .. }
-  expect state.rounds.get("spring")?.stage == :matching and state.proposals.size() == 0
+  expect starts_again(edit state, attempt)
 }
 
 // Nina can take Ann with either Bo or Cy. It's Cy while Bo's ranking counts both Xia and Yan, who
@@ -61,9 +70,7 @@ fn trios_if_they_leave(before: State, leavers: [Text]) -> List<Text> {
   var state = copy before, tx = saved_state.fake_tx("", Moment.epoch())
   attempt = attempt_on(state)
   for id in leavers { state.remove_party("spring", id) }
-  save(edit state, edit tx, "spring", attempt) catch _ {
-    save(edit state, edit tx, "spring", attempt_on(state))
-  }
+  if starts_again(edit state, attempt) { save(edit state, edit tx, "spring", attempt_on(state)) }
 
   state.proposals.all().to_list().map(((_, proposal)) => proposal.offer.trio.members().join(" "))
 }
@@ -105,13 +112,13 @@ fn decline_earlier(edit state: State, trio: Trio) {
 }
 
 test "a trio that's declined during matching isn't proposed, whatever seats the three had" {
-  var state = contested_round(), tx = saved_state.fake_tx("", Moment.epoch())
+  var state = contested_round()
   attempt = attempt_on(state)
   (carer, host, guest) =
     (each("ann", "cy", "nina"), each("ann", "cy", "nina"), each("ann", "cy", "nina"))
   if carer == host or carer == guest or host == guest { return }
   decline_earlier(edit state, Trio { nanny: carer, host, guest })
-  expect save(edit state, edit tx, "spring", attempt) fails error.Error { .. }
+  expect starts_again(edit state, attempt)
   expect trios_if_they_leave(state, []) == ["nina ann bo"]
 }
 
