@@ -1,10 +1,7 @@
 # Notes
 
 ## Open questions about the spec
-- The agency may have enrolled someone in a follow-up before their trio dissolves. If they have no
-  submission there, should they then get a copy? For now they don't: whoever is already in it keeps
-  their role, and their submission or lack of one. They may have withdrawn it, and rule 6 says that
-  nobody else changes what they submitted.
+None.
 
 ## Rules that must always hold
 1. I'm only proposed with two others whom I listed, and who both listed me.
@@ -42,7 +39,7 @@ The owner has settled these:
   lower id does, which is the one that signed up first. That's decided before budgets are looked at.
 - Someone who has left a round counts toward nobody's regret, unless they're enrolled again in the
   same role. Their id may stay in a saved ranking, so you can send back what you saved. A party who
-  is still in the round counts even if they submit nothing.
+  is still in the round counts even if they submit nothing, though that lets a ranking be padded.
 - Each round is matched without regard to what anyone has accepted elsewhere. Someone may have a
   proposal in each of two rounds for the same hours, though they can't accept both. Rules 2 and 3
   are about one proposal.
@@ -57,10 +54,14 @@ The owner has settled these:
   data folder isn't encrypted, deleted rows stay in it for up to a day, and the log says who sent or
   withdrew a submission, and when. It says who accepted or declined too.
 - Names that only look alike are different names.
+- Someone who is already in a follow-up gets no copy when their trio dissolves. They keep their role,
+  and their submission or lack of one.
+- A member may work as a nanny while her own children are in another share.
+- No time is allowed for travel between shares.
 
 The rest:
 - `DELETE /me` checks the password before it says `last_agency`. A password of `null` counts as none,
-  and any other that isn't a string is wrong. After five wrong ones, it allows one try every 30 s.
+  and any other that isn't a string is wrong. After five wrong ones, tries wait or get 429.
 - The name of a deleted agency account is free for anyone to take, as an ordinary member.
 - A proposal that an earlier build saved stays as it is, even if it has a longer stretch than rule 2
   allows. So does a round with a deadline after the year 9999, until the agency closes it.

@@ -108,6 +108,9 @@ member has accepted in the same role in other rounds, confirmed or not.
 - A nanny's don't fit if two share a quarter hour, or if together they break a daily or weekly limit
   that she gave in any of their rounds. A stretch may run from one share into another.
 
+**Nannies: no time is allowed for travel between shares.** One may begin in another home just as the
+last ends, so check that you can get there before you accept.
+
 ## Follow-ups
 
 A follow-up enrolls those whom the earlier round's report lists as unplaced at that moment, in the
@@ -135,7 +138,11 @@ A member's *regret* is how many places their two partners are below the best two
 not counting anyone who has left the round. The fairest selection places the most people. Among
 those it has the lowest worst regret, then the lowest next worst, and so on.
 
-Finding it is NP-hard, so the search stops after a fixed amount of work, which takes some seconds.
+The service can't know whether a ranking is sincere, and padding one can win a nanny. A family that
+puts nannies who submit nothing above the one that it wants looks less satisfied than it is. So it may
+get her, while others lose their first choices.
+
+Finding the fairest selection is NP-hard, so the search stops after a fixed amount of work, which takes some seconds.
 If it doesn't finish, the best selection that it found is proposed, and the agency's report has
 `"is_fairest": false`. In trials on made-up rounds, it sometimes didn't finish with 60 interlinked
 parties, and seldom did with several hundred. With about 500, who could all have been placed, it
