@@ -228,6 +228,10 @@ moved, and nobody then joins or changes role. Proposals are only made at matchin
 as it is until one of its members declines or leaves. Clearing out a deleted account removes all of
 its places, submissions and trios, including copies and declined trios.
 
+**A password that's sent is checked** before an account is deleted, and only `DELETE /me` deletes
+one. Finding the password in the request, refusing one that isn't a string, and the ten minutes are
+only tested.
+
 ### Where the proofs stop
 - They take the store and the server library as given, including who has signed in and the time.
   They start from an empty store, and rows that an earlier build saved aren't checked again. So a
@@ -251,11 +255,11 @@ its places, submissions and trios, including copies and declined trios.
   in small rounds; that in rounds of up to 90 parties, no two trios could be regrouped more fairly
   even if the search is cut short; regret, including that those who have left don't count; that an
   account leaves its rounds as it's deleted; who may use each route; that a name enrolls just the
-  member whom it logs in; that a new deadline is shown in
-  RFC 3339; races with closing, and crashes during it; answers and follow-ups that arrive at once,
-  or are followed by a restart; trios that join a follow-up amid races, crashes and restarts; that
-  the three are told the same whoever declines; that `follows` is shown; and the largest round and
-  its follow-ups, on the built server.
+  member whom it logs in; that a new deadline is shown in RFC 3339; races with closing, and crashes
+  during it; answers and follow-ups that arrive at once, or are followed by a restart; trios that
+  join a follow-up amid races, crashes and restarts; that the three are told the same whoever
+  declines; that `follows` is shown; how soon a round is matched after a run of declines and
+  deletions; and the largest round and its follow-ups, on the built server.
 - **Tested by running a round twice, with one secret changed:** that the result of matching doesn't
   give away a family's budget or other choices, a nanny's minimum pay, limits or ranking, or why a
   trio wasn't formed. A secret can of course change which trios are formed.
