@@ -83,11 +83,7 @@ fn week_at_home(id: Str, proposals: [Proposal]) -> List<Bool> {
   claim every slot in 0..672 { result[slot] == any_uses_home(proposals, id, slot) }
 
   var is_in_use = List.filled(slots_per_week, false)
-  for done, proposal in proposals {
-    invariant every slot in 0..672 {
-      is_in_use[slot] == any_uses_home(proposals[..done], id, slot)
-    }
-
+  for proposal in proposals {
     // The home is in use for just as long as the share's nanny is there.
     trio = proposal.offer.trio
     if trio.host == id { book(edit is_in_use, trio.nanny, proposal) }

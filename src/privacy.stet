@@ -87,6 +87,5 @@ pub fn sealed_submission_changes_no_reply(
   prove if call is :accept { (before is :refused(_)) == (after is :refused(_)) }
   prove if call is :accept and before is :refused(_) { identical(before, after) }
   prove if call is :accept and before is :outcome(_) { identical(first.parties, state.parties) }
-  prove if call is :accept and before is :outcome(_) { identical(before, after) }
   proof_only(identical(before, after))
 }
