@@ -142,11 +142,12 @@ The service can't know whether a ranking is sincere, and padding one can win a n
 puts nannies who submit nothing above the one that it wants looks less satisfied than it is. So it may
 get her, while others lose their first choices.
 
-Finding the fairest selection is NP-hard, so the search stops after a fixed amount of work, which takes some seconds.
-If it doesn't finish, the best selection that it found is proposed, and the agency's report has
-`"is_fairest": false`. In trials on made-up rounds, it sometimes didn't finish with 60 interlinked
-parties, and seldom did with several hundred. With about 500, who could all have been placed, it
-left out up to about 5% of them. The worst regret was as high as 14 where 10 was possible.
+Finding the fairest selection is NP-hard, so the search stops after a fixed amount of work, which
+takes some seconds. If it doesn't finish, the best selection that it found is proposed, and the
+agency's report has `"is_fairest": false`. In trials on made-up rounds, it sometimes didn't finish
+with 60 interlinked parties, and seldom did with several hundred. With about 500, who could all have
+been placed, it left out up to about 5% of them. The worst regret was as high as 14 where 10 was
+possible.
 
 A decline or a deleted account counts until the proposals are saved, so one that affects a round
 during its matching makes it start again. The round is matched in about the time of two matchings
