@@ -1,5 +1,5 @@
-// Rules 9 and 15 of NOTES.md: what members may accept, and why that never overbooks them or their
-// homes. None of it runs.
+// Rule 9 of NOTES.md: what members may accept, and why that never overbooks them or their homes.
+// None of it runs.
 part of state
 
 pub spec fn State.is_booked(self, round: Str, id: Str, slot: Int) -> Bool {
@@ -161,7 +161,7 @@ spec fn State.has_let_in(self, round: Str, id: Str, slot: Int) -> Bool {
   }
 }
 
-// Rule 15. It's about each change, so it holds even where an earlier build has let two shares in.
+// This is about each change, so it holds even where an earlier build has let two shares in.
 pub proof fn no_change_puts_two_in_a_home(
   before: State,
   after: State,

@@ -1,4 +1,4 @@
-// Rule 12 of NOTES.md: who joins a follow-up as their trio dissolves. None of it runs.
+// Rule 11 of NOTES.md: who joins a follow-up as their trio dissolves. None of it runs.
 part of state
 
 pub spec fn State.is_open_follow_up(self, next: Str, round: Str, now: Moment) -> Bool {

@@ -110,7 +110,7 @@ pub spec fn State.has_declined_trio(self, round: Str, id: Str) -> Bool {
   }
 }
 
-// The second half. A round isn't matched again, so a trio that has dissolved still counts.
+// The second half of rule 5. A round isn't matched again, so a dissolved trio still counts.
 pub spec fn State.no_trio_is_left_out(self) -> Bool {
   every round: Text, offer: Offer {
     trio = offer.trio
