@@ -152,6 +152,22 @@ test "a round and its roster are only shown to the agency and its parties" with 
   })
 }
 
+test "rounds are listed 50 at a time, unless a limit from 1 to 200 is given" with scenarios {
+  with_server(() => {
+    agency = log_in("agency")
+    for _ in 0..51 {
+      expect open_until(agency, "2999-01-01T00:00:00Z").status() == 201
+    }
+
+    first = agency.get("/rounds")
+    last = agency.get("/rounds?from={first.text_at("next")}")
+    expect first.int_at("rounds.size") == 50 and not first.contains(last.text_at("rounds.0.id"))
+    expect last.int_at("rounds.size") == 1 and not last.contains(`"next"`)
+    expect [0, 201, 200].map(limit => agency.get("/rounds?limit={limit}").status())
+      == [400, 400, 200]
+  })
+}
+
 test "the agency enrolls a member once, and can change the roster until closing" with scenarios {
   with_server(() => {
     round = open_round()
@@ -589,6 +605,50 @@ test "a wrong password is refused ahead of last_agency, even just after logging 
   })
 }
 
+test "a cut-off body deletes nothing, and a misspelled field counts as no password" with scenarios {
+  with_server(() => {
+    bo = sign_up("bo")
+    expect bo.call("DELETE", "/me", `{"password": "wrong wrong"`).status() == 400
+    expect bo.get("/rounds").status() == 200
+    expect bo.call("DELETE", "/me", `{"Password": "wrong wrong"}`).status() == 204
+  })
+}
+
+test "logging out ends just that session, and leaves the member's submission" with scenarios {
+  with_server(() => {
+    round = open_round()
+    (ann, _, _) = round.add_usual_trio()
+    (sent, again) = (round.submission(ann).body, Person { ..ann, client: log_in("ann") })
+    expect ann.client.post("/logout", "").status() == 204
+    expect ann.client.get("/rounds").status() == 401 and round.submission(again).body == sent
+    round.close()
+    expect round.trios() == "nina ann bo"
+  })
+}
+
+test "a newcomer who takes a deleted account's name gets nothing else of it" with scenarios {
+  with_server(() => {
+    first = open_round()
+    (ann, bo, nina) = first.add_usual_trio()
+    first.close()
+    expect bo.client.delete("/me").status() == 204
+    client = sign_up("bo")
+    expect client.get("/rounds").int_at("rounds.size") == 0
+    expect client.get(first.path).status() == 404
+
+    second = first.follow_up()
+    expect second.roster() == "ann family, nina nanny"
+    enrolled = second.enroll("bo", "family")
+    newcomer = Person { name: "bo", client, id: enrolled.text_at("id") }
+    expect enrolled.status() == 201 and newcomer.id != bo.id
+    expect second.submission(newcomer).status() == 404
+    expect second.submit(newcomer, :family(usual_family([nina.id], [ann.id], monday()))).status()
+      == 204
+    second.close()
+    expect second.trios() == ""
+  })
+}
+
 // Restarts the server with this name in its settings, which adds another agency account.
 fn add_agency(name: Str) -> TestClient {
   start(["AGENCY_NAME={name}", "AGENCY_PASSWORD={name} password"])
@@ -1013,6 +1073,43 @@ test "a share as a family doesn't clash with one as a nanny" with scenarios {
   })
 }
 
+test "a budget applies to each share alone" with scenarios {
+  with_server(() => {
+    first = open_round()
+    (ann, _, _) = first.add_usual_trio()
+    second = round_with([ann], [])
+    (cy, olga) = (second.add("cy", "family"), second.add("olga", "nanny"))
+    second.submit_all([ann, cy], [olga], [span(:tuesday, "08:00", "16:00")])
+    for (round, trio) in [(first, "nina ann bo"), (second, "olga ann cy")] {
+      round.set_budget(ann, 128)
+      round.close()
+      reply = round.accept(ann)
+      expect round.trios() == trio and shows(reply, "proposed", [ann])
+      expect reply.json_at("proposal.host.weekly_cost") == "128.00"
+    }
+  })
+}
+
+test "a clash dissolves nothing, and declining that share leaves the other accepted"
+    with scenarios {
+  with_server(() => {
+    first = open_round()
+    (_, _, nina) = first.add_usual_trio()
+    first.close()
+    expect first.accept(nina).status() == 200
+    (second, cy) = second_share(nina, monday())
+    third = second.follow_up()
+    expect is_conflict(second.accept(nina), "clash")
+    expect shows(second.outcome(cy), "proposed", []) and third.roster() == ""
+
+    expect is_dissolved(second.decline(nina))
+    expect third.roster() == "nina nanny, cy family, di family"
+    expect shows(first.outcome(nina), "proposed", [nina])
+    third.close()
+    expect third.trios() == ""
+  })
+}
+
 fn TestRound.ask_for_follow_up(self, sender: TestClient) -> Reply {
   sender.post("{@path}/follow-up", round_body("Again", Clock.now() + day))
 }
@@ -1056,6 +1153,20 @@ test "only the agency follows up, once the round is matched, and just once" with
     restart()
     expect is_conflict(round.ask_for_follow_up(agency), "followed_up")
     expect cy.client.get("/rounds").int_at("rounds.size") == 2
+  })
+}
+
+test "a follow-up's 404 and 409s come before the 400 for a deadline that has passed"
+    with scenarios {
+  with_server(() => {
+    round = open_round()
+    (path, past) = ("{round.path}/follow-up", `{"name":"Late","closes_at":"2001-01-01T00:00:00Z"}`)
+    expect round.agency.post("/rounds/none/follow-up", past).status() == 404
+    expect is_conflict(round.agency.post(path, past), "pending")
+    round.close()
+    expect round.agency.post(path, past).status() == 400
+    _ = round.follow_up()
+    expect is_conflict(round.agency.post(path, past), "followed_up")
   })
 }
 
