@@ -9,6 +9,26 @@ pub fn State.add_round(edit self, id: Str, round: Round) {
   proof if (old self).is_valid() { opening_keeps_valid(old self, self, id) }
 }
 
+// These parties, and nobody else, are enrolled with their roles and copies of their submissions.
+// That's done both as a follow-up opens and as a trio joins it late.
+pub spec fn has_carried(before: State, after: State, from: Str, to: Str, ids: [Text]) -> Bool {
+  every round: Text, id: Text {
+    if round == to and ids.has(id) {
+      before.parties.row((from, id)) is some(party)
+        and before.parties.row((to, id)) is none
+        and after.parties.row((to, id))
+          == Party { name: party.name, role: party.role, has_accepted: false }
+        and identical(
+          after.submissions.row((to, id)),
+          before.submissions.row((from, id)) else before.submissions.row((to, id)),
+        )
+    } else {
+      after.parties.row((round, id)) == before.parties.row((round, id))
+        and identical(after.submissions.row((round, id)), before.submissions.row((round, id)))
+    }
+  }
+}
+
 // Enrolls these parties of one round in another. Their submissions are copied without being opened.
 pub fn State.carry_over(edit self, from: Str, to: Str, ids: [Text]) {
   require @rounds.get(from)?.stage is some(:matched(_)) and @rounds.get(to)?.stage == :open

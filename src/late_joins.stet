@@ -37,21 +37,6 @@ pub spec fn has_joined_late(before: State, after: State, now: Moment, next: Str,
     }
 }
 
-// A decline is recorded, and touches no place or submission but those of the members who join late.
-pub spec fn is_after_declining(before: State, after: State, now: Moment, member: Str) -> Bool {
-  only_dissolves_trios_of(before, after, member) and every round: Text, id: Text {
-    (keeps_place(before, after, round, id) or has_joined_late(before, after, now, round, id))
-      and (not after.has_lost_trio(round, id) or before.was_placed(round, id))
-      and if before.proposals.row((round, id)) is some(proposal)
-          and after.proposals.row((round, id)) is none {
-            before.declines.row((round, id)) is none
-              and after.declines.row((round, id)) == proposal.offer.trio
-          } else {
-            after.declines.row((round, id)) == before.declines.row((round, id))
-          }
-  }
-}
-
 // They're still in the round, and weren't in its follow-up yet.
 pub spec fn is_due(before: State, after: State, round: Str, next: Str, id: Str) -> Bool {
   after.parties.row((round, id)) is not none and before.parties.row((next, id)) is none

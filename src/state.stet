@@ -1,7 +1,7 @@
 // The stored tables. This module's parts have the code that reads, changes and checks them, then
 // what's promised of them, and then the lemmas that prove it.
 part queries, changes, dissolving, rules
-part valid, commitments, late_joins
+part valid, commitments, departures, late_joins
 part proofs/valid, proofs/late_joins
 
 import server/members { Member }

@@ -1,4 +1,5 @@
-// Why the changes that touch proposals or declines keep the State valid. The others need no help.
+// Why these changes keep the State valid: recording or forgetting a decline, accepting, opening a
+// round, carrying parties over, saving a matching and dissolving a trio. Nothing is promised here.
 part of state
 
 spec fn keeps_links(before: State, after: State) -> Bool {
@@ -44,14 +45,6 @@ spec fn is_after_forgetting(before: State, after: State, id: Str) -> Bool {
   only_declines_differ(before, after) and forgets_declines_of(before, after, id)
 }
 
-pub spec fn forgets_declines_of(before: State, after: State, id: Str) -> Bool {
-  every round: Text, nanny: Text {
-    saved = before.declines.row((round, nanny))
-    after.declines.row((round, nanny))
-      == if saved is some(trio) and trio.includes(id) { none } else { saved }
-  }
-}
-
 proof fn forgetting_keeps_valid(before: State, after: State, id: Str) {
   require before.is_valid(), is_after_forgetting(before, after, id)
   require every round: Text { before.parties.row((round, id)) is none }
@@ -69,31 +62,6 @@ proof fn forgetting_keeps_valid(before: State, after: State, id: Str) {
 
   prove every round: Text { before.submitted(round, id) is none }
   prove after.no_trio_is_left_out()
-}
-
-pub spec fn keeps_place(before: State, after: State, round: Str, id: Str) -> Bool {
-  after.parties.row((round, id))?.role == before.parties.row((round, id))?.role
-    and identical(after.submissions.row((round, id)), before.submissions.row((round, id)))
-}
-
-// Nobody else's place or submission is touched, and this member's can only go, and go together.
-pub spec fn only_loses_rows_of(before: State, after: State, member: Str) -> Bool {
-  every round: Text, id: Text {
-    keeps_place(before, after, round, id)
-      or (id == member
-        and after.parties.row((round, id)) is none
-        and after.submissions.row((round, id)) is none)
-  }
-}
-
-// Nothing is newly accepted or proposed, and no proposal goes unless it has this member.
-pub spec fn only_dissolves_trios_of(before: State, after: State, member: Str) -> Bool {
-  every round: Text, id: Text {
-    (saved, kept) = (before.proposals.row((round, id)), after.proposals.row((round, id)))
-    (not after.has_accepted(round, id) or before.has_accepted(round, id))
-      and (kept == saved
-        or (kept is none and saved is some(proposal) and proposal.offer.trio.includes(member)))
-  }
 }
 
 proof fn accepting_keeps_valid(before: State, after: State, round: Str, id: Str) {
@@ -126,25 +94,6 @@ proof fn opening_keeps_valid(before: State, after: State, id: Str) {
 
   stays_barred(before, after)
   prove after.no_trio_is_left_out()
-}
-
-// What opening a follow-up does to the parties and their submissions.
-pub spec fn has_carried(before: State, after: State, from: Str, to: Str, ids: [Text]) -> Bool {
-  every round: Text, id: Text {
-    if round == to and ids.has(id) {
-      before.parties.row((from, id)) is some(party)
-        and before.parties.row((to, id)) is none
-        and after.parties.row((to, id))
-          == Party { name: party.name, role: party.role, has_accepted: false }
-        and identical(
-          after.submissions.row((to, id)),
-          before.submissions.row((from, id)) else before.submissions.row((to, id)),
-        )
-    } else {
-      after.parties.row((round, id)) == before.parties.row((round, id))
-        and identical(after.submissions.row((round, id)), before.submissions.row((round, id)))
-    }
-  }
 }
 
 proof fn carrying_keeps_valid(before: State, after: State, from: Str, to: Str, ids: [Text]) {
