@@ -20,7 +20,13 @@ pub fn add_routes(edit router: http.Router<Text>) {
 
   // `leave` deletes a member's rows itself. This clears what the library has kept for them, and the
   // rows of anyone who was removed in another way.
-  members.on_removed(edit router, database, State.remove_member)
+  members.on_removed(edit router, database, clear_out)
+}
+
+// The library makes this change for the removed member, and also passes their id. The proofs of the
+// store's rules only know it as `tx.user_id`.
+fn clear_out(edit state: State, edit tx: Tx, _same_id: Str) {
+  state.remove_member(tx.now, tx.user_id)
 }
 
 // server/members limits these two itself. Give any other route that lets anyone write a rate limit
@@ -61,7 +67,7 @@ fn leave(caller: SignedIn<Text>, request: Request, body: http.Body) -> Response 
 
     // Their rows go in the same change, or a round that closed next could still match them.
     members.remove_account(edit tx, caller.id, members.as_self(), database)
-    state.remove_member(edit tx, caller.id)
+    state.remove_member(tx.now, tx.user_id)
     http.empty(204)
   })
 }

@@ -17,6 +17,30 @@ pub spec fn is_after_declining(before: State, after: State, now: Moment, member:
   }
 }
 
+// Nothing is left of this member, and no trio or decline has gone but theirs.
+pub spec fn has_cleared_out(before: State, after: State, member: Str) -> Bool {
+  every round: Text { after.parties.row((round, member)) is none }
+    and (not before.is_valid() or every round: Text {
+      after.submissions.row((round, member)) is none
+        and not after.has_trio(round, member)
+        and not after.has_declined_trio(round, member)
+    })
+    and only_dissolves_trios_of(before, after, member)
+    and forgets_declines_of(before, after, member)
+    and every round: Text, id: Text {
+      if after.has_lost_trio(round, id) { before.was_placed(round, id) }
+    }
+}
+
+// A deletion touches no place or submission but the member's own, and those of any who join late.
+pub spec fn keeps_others_places(before: State, after: State, now: Moment, member: Str) -> Bool {
+  every round: Text, id: Text {
+    keeps_place(before, after, round, id)
+      or (id == member and after.submissions.row((round, id)) is none)
+      or has_joined_late(before, after, now, round, id)
+  }
+}
+
 // This member's role and submission in this round are as they were, or they still have none.
 pub spec fn keeps_place(before: State, after: State, round: Str, id: Str) -> Bool {
   after.parties.row((round, id))?.role == before.parties.row((round, id))?.role

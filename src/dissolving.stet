@@ -31,70 +31,36 @@ pub fn State.decline(edit self, now: Moment, round: Str, id: Str) {
   }
 }
 
-// Clears out a removed member, and brings the rest of each of their trios into its follow-up. It's
-// called in a change that's made for that member.
-pub fn State.remove_member(edit self, edit tx: Tx, _member_id: Str) {
+// Clears out a removed member, and brings the rest of each of their trios into its follow-up.
+pub fn State.remove_member(edit self, now: Moment, id: Str) {
   claim if (old self).is_valid() { @is_valid() }
-  claim if (old self).is_valid() {
-    every round: Text {
-      @submissions.row((round, tx.user_id)) is none
-        and not @has_trio(round, tx.user_id)
-        and not @has_declined_trio(round, tx.user_id)
-    }
-  }
+  claim has_cleared_out(old self, self, id)
+  claim keeps_others_places(old self, self, now, id)
+  claim if (old self).is_valid() { brings_in_dissolved_trios(old self, self, now) }
 
-  claim every round: Text { @parties.row((round, tx.user_id)) is none }
-  claim only_dissolves_trios_of(old self, self, tx.user_id)
-  claim forgets_declines_of(old self, self, tx.user_id)
-  claim every round: Text, member: Text {
-    if @has_lost_trio(round, member) { (old self).was_placed(round, member) }
-  }
-
-  claim every round: Text, id: Text {
-    keeps_place(old self, self, round, id)
-      or (id == tx.user_id and @submissions.row((round, id)) is none)
-      or has_joined_late(old self, self, tx.now, round, id)
-  }
-
-  claim if (old self).is_valid() { brings_in_dissolved_trios(old self, self, tx.now) }
-
-  trios = @trios_of(tx.user_id)
+  trios = @trios_of(id)
 
   // This comes first, since it frees any place that they had in a follow-up.
-  @remove_rows_of(tx.user_id)
+  @remove_rows_of(id)
   prove every (round, trio) in trios {
     (old self).proposes(round, trio) and not @proposes(round, trio)
   }
 
   spec cleared = self
-  @bring_all_in(tx.now, trios)
+  @bring_all_in(now, trios)
   proof if (old self).is_valid() {
-    trio_members_are_enrolled(old self, tx.user_id)
-    all_are_brought_in(old self, cleared, self, tx.now, tx.user_id, trios)
+    trio_members_are_enrolled(old self, id)
+    all_are_brought_in(old self, cleared, self, now, id, trios)
   }
 }
 
 // Deletes a member's rows, and any proposal that has them, since it shows their hours and pay.
 fn State.remove_rows_of(edit self, id: Str) {
   claim if (old self).is_valid() { @is_valid() }
-  claim if (old self).is_valid() {
-    every round: Text {
-      @submissions.row((round, id)) is none
-        and not @has_trio(round, id)
-        and not @has_declined_trio(round, id)
-    }
-  }
-
-  claim every round: Text { @parties.row((round, id)) is none }
+  claim has_cleared_out(old self, self, id)
   claim only_loses_rows_of(old self, self, id)
-  claim only_dissolves_trios_of(old self, self, id)
   claim every round: Text {
     if (old self).parties.row((round, id)) is not none { not @has_trio(round, id) }
-  }
-
-  claim forgets_declines_of(old self, self, id)
-  claim every round: Text, member: Text {
-    if @has_lost_trio(round, member) { (old self).was_placed(round, member) }
   }
 
   // A new table won't compile until it's listed here.

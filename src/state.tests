@@ -184,7 +184,7 @@ test "a deleted account's place in the follow-up is free for its trio, whichever
   }
 
   var after = copy before, tx = saved_state.fake_tx("bo", closing)
-  after.remove_member(edit tx, "bo")
+  after.remove_member(tx.now, tx.user_id)
   saved_state.run_rules(before, after, edit tx)
   expect tx.broken_rule is none and after.parties.count_under(next) == 500
   expect ["ann", "bo", "nina"].map(id => after.parties.has((next, id))) == [true, false, true]
@@ -303,7 +303,7 @@ test "a decline is recorded, isn't made up, and only goes with a member's accoun
     == rule
 
   var after = copy before, tx = saved_state.fake_tx(each("ann", "bo", "nina"), closing)
-  after.remove_member(edit tx, "")
+  after.remove_member(tx.now, tx.user_id)
   saved_state.run_rules(before, after, edit tx)
   expect tx.broken_rule is none and after.declines.size() == 0
 }
@@ -324,7 +324,7 @@ test "after closing, a submission only goes as its owner leaves, and a proposal 
   }) == proposal_rule
 
   var after = copy before, tx = saved_state.fake_tx("ann", closing)
-  after.remove_member(edit tx, "ann")
+  after.remove_member(tx.now, tx.user_id)
   saved_state.run_rules(before, after, edit tx)
   expect tx.broken_rule is none and after.proposals.size() == 0
   expect after.submissions.all().keys().map(key => key.1) == ["bo", "cy", "nina"]
