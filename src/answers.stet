@@ -49,59 +49,46 @@ pub fn accept_own(edit state: State, writer: Viewer, round: Str) -> Outcome {
 }
 
 fn fits_with_accepted(state: State, writer: Viewer, round: Str) -> Bool {
-  spec id = writer.id()
-  claim result == state.has_room_for(round, id)
+  claim result == state.has_room_for(round, writer.id())
 
   role = state.parties.get((round, writer.id()))?.role else panic("they have a proposal")
-  others = access.accepted_rounds(state, writer, role)
+  match role {
+    :family => fits_as_family(state, writer, round)
+    :nanny => fits_as_nanny(state, writer, round)
+  }
+}
+
+fn fits_as_family(state: State, writer: Viewer, round: Str) -> Bool {
+  claim result == state.family_has_room_for(round, writer.id())
+
   wanted = standing_proposal(state, writer, round)
-  accepted = others.map(other => standing_proposal(state, writer, other))
-  limits = match role {
-    :family => List<Nanny>()
-    :nanny => (others + [round]).map(it => own_limits(state, writer, it))
+  accepted = standing_proposals(state, writer, access.accepted_rounds(state, writer, :family))
+  clashes.fits_family(writer.id(), wanted, accepted)
+}
+
+fn fits_as_nanny(state: State, writer: Viewer, round: Str) -> Bool {
+  claim result == state.nanny_has_room_for(round, writer.id())
+
+  others = access.accepted_rounds(state, writer, :nanny)
+  wanted = standing_proposal(state, writer, round)
+  accepted = standing_proposals(state, writer, others)
+  limits = all_own_limits(state, writer, others + [round])
+  prove clashes.week_with(writer.id(), wanted, accepted) == state.week_with(round, writer.id())
+  clashes.fits_nanny(writer.id(), wanted, accepted, limits)
+}
+
+fn standing_proposals(state: State, writer: Viewer, rounds: [Text]) -> List<Proposal> {
+  spec id = writer.id()
+  claim every slot: Int {
+    clashes.any_books(result, id, slot) == any round in rounds { state.is_booked(round, id, slot) }
   }
 
-  prove every slot in 0..672 {
-    clashes.books(wanted, id, slot) == state.is_booked(round, id, slot)
+  claim every slot: Int {
+    clashes.any_uses_home(result, id, slot)
+      == any round in rounds { state.uses_home(round, id, slot) }
   }
 
-  prove every slot in 0..672 {
-    clashes.any_books(accepted, id, slot) == state.is_committed(id, role, slot)
-  }
-
-  prove if role is :nanny {
-    clashes.week_with(id, wanted, accepted) == state.week_with(round, id)
-  }
-
-  prove if role is :nanny {
-    every nanny in limits {
-      any other: Text {
-        (other == round or state.has_accepted_as(other, id, :nanny))
-          and nanny_in(state.submitted(other, id)) == nanny
-      }
-    }
-  }
-
-  prove if role is :nanny {
-    every other: Text {
-      if other == round or state.has_accepted_as(other, id, :nanny) {
-        nanny_in(state.submitted(other, id)) is some(nanny) and limits.has(nanny)
-      }
-    }
-  }
-
-  prove every slot in 0..672 {
-    clashes.uses_home(wanted, id, slot) == state.uses_home(round, id, slot)
-  }
-
-  prove if role is :family {
-    every slot in 0..672 {
-      clashes.any_uses_home(accepted, id, slot) == state.is_home_in_use(id, slot)
-    }
-  }
-
-  clashes.fits(writer.id(), wanted, accepted, limits)
-    and (role is :nanny or clashes.fits_in_home(writer.id(), wanted, accepted))
+  rounds.map(round => standing_proposal(state, writer, round))
 }
 
 fn standing_proposal(state: State, writer: Viewer, round: Str) -> Proposal {
@@ -114,6 +101,18 @@ fn standing_proposal(state: State, writer: Viewer, round: Str) -> Proposal {
   }
 
   access.own_proposal(state, writer, round) else panic("an acceptance goes with its trio")
+}
+
+fn all_own_limits(state: State, writer: Viewer, rounds: [Text]) -> List<Nanny> {
+  claim every nanny in result {
+    any round in rounds { nanny_in(state.submitted(round, writer.id())) == nanny }
+  }
+
+  claim every round in rounds {
+    nanny_in(state.submitted(round, writer.id())) is some(nanny) and result.has(nanny)
+  }
+
+  rounds.map(round => own_limits(state, writer, round))
 }
 
 fn own_limits(state: State, writer: Viewer, round: Str) -> Nanny {

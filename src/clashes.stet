@@ -27,33 +27,6 @@ pub spec fn week_with(id: Str, wanted: Proposal, accepted: [Proposal]) -> [Bool]
   range_list(0, 672).map(slot => books(wanted, id, slot) or any_books(accepted, id, slot))
 }
 
-// `limits` has what a nanny submitted for each of these proposals. A family has none.
-pub fn fits(id: Str, wanted: Proposal, accepted: [Proposal], limits: [Nanny]) -> Bool {
-  claim result
-    == (every slot in 0..672 {
-      not (books(wanted, id, slot) and any_books(accepted, id, slot))
-    }
-      and every nanny in limits {
-        workload.respects_limits(week_with(id, wanted, accepted), nanny)
-      })
-
-  var is_booked = List.filled(slots_per_week, false), is_wanted = List.filled(slots_per_week, false)
-  for done, proposal in accepted {
-    invariant every slot in 0..672 { is_booked[slot] == any_books(accepted[..done], id, slot) }
-
-    book(edit is_booked, id, proposal)
-  }
-
-  book(edit is_wanted, id, wanted)
-  for slot in 0..slots_per_week {
-    if is_booked[slot] and is_wanted[slot] { return false }
-  }
-
-  book(edit is_booked, id, wanted)
-  prove is_booked == week_with(id, wanted, accepted)
-  limits.all(nanny => workload.is_within_limits(is_booked, nanny))
-}
-
 // Whether the proposal has anyone's children in this family's home in the slot.
 pub spec fn uses_home(proposal: Proposal, id: Str, slot: Int) -> Bool {
   proposal.offer.trio.host == id
@@ -64,18 +37,61 @@ pub spec fn any_uses_home(proposals: [Proposal], id: Str, slot: Int) -> Bool {
   any proposal in proposals { uses_home(proposal, id, slot) }
 }
 
-// Those that are accepted aren't compared with each other, since an earlier build let them overlap.
-pub fn fits_in_home(id: Str, wanted: Proposal, accepted: [Proposal]) -> Bool {
-  claim result == every slot in 0..672 {
-    not (uses_home(wanted, id, slot) and any_uses_home(accepted, id, slot))
-  }
+spec fn double_books(id: Str, wanted: Proposal, accepted: [Proposal]) -> Bool {
+  any slot in 0..672 { books(wanted, id, slot) and any_books(accepted, id, slot) }
+}
 
-  (is_wanted, is_in_use) = (week_at_home(id, [wanted]), week_at_home(id, accepted))
+spec fn crowds_home(id: Str, wanted: Proposal, accepted: [Proposal]) -> Bool {
+  any slot in 0..672 {
+    uses_home(wanted, id, slot) and any_uses_home(accepted, id, slot)
+  }
+}
+
+// A family's children can't be in two shares at once, and nor can two shares be in its home. Those
+// that are accepted aren't compared with each other, since an earlier build let two into one home.
+pub fn fits_family(id: Str, wanted: Proposal, accepted: [Proposal]) -> Bool {
+  claim result == (not double_books(id, wanted, accepted) and not crowds_home(id, wanted, accepted))
+
+  not overlap(booked_week(id, [wanted]), booked_week(id, accepted))
+    and not overlap(week_at_home(id, [wanted]), week_at_home(id, accepted))
+}
+
+// A nanny can't be in two shares at once, and together they have to be within all of her limits.
+// `limits` has what she submitted for each of them.
+pub fn fits_nanny(id: Str, wanted: Proposal, accepted: [Proposal], limits: [Nanny]) -> Bool {
+  claim result
+    == (not double_books(id, wanted, accepted) and every nanny in limits {
+      workload.respects_limits(week_with(id, wanted, accepted), nanny)
+    })
+
+  var is_working = booked_week(id, accepted)
+  if overlap(booked_week(id, [wanted]), is_working) { return false }
+
+  book(edit is_working, id, wanted)
+  prove is_working == week_with(id, wanted, accepted)
+  limits.all(nanny => workload.is_within_limits(is_working, nanny))
+}
+
+// Whether any slot is marked in both weeks.
+fn overlap(one: [Bool], other: [Bool]) -> Bool {
+  require one.size == slots_per_week and other.size == slots_per_week
+  claim result == any slot in 0..672 { one[slot] and other[slot] }
+
   for slot in 0..slots_per_week {
-    if is_wanted[slot] and is_in_use[slot] { return false }
+    if one[slot] and other[slot] { return true }
   }
 
-  true
+  false
+}
+
+fn booked_week(id: Str, proposals: [Proposal]) -> List<Bool> {
+  claim result.size == slots_per_week
+  claim every slot in 0..672 { result[slot] == any_books(proposals, id, slot) }
+
+  var is_booked = List.filled(slots_per_week, false)
+  for proposal in proposals { book(edit is_booked, id, proposal) }
+
+  is_booked
 }
 
 fn week_at_home(id: Str, proposals: [Proposal]) -> List<Bool> {

@@ -45,18 +45,40 @@ pub spec fn State.week_with(self, round: Str, id: Str) -> [Bool] {
 pub spec fn State.has_room_for(self, round: Str, id: Str) -> Bool {
   opaque
   role = @parties.row((round, id))?.role else return false
+  match role {
+    :family => @family_has_room_for(round, id)
+    :nanny => @nanny_has_room_for(round, id)
+  }
+}
+
+pub spec fn State.family_has_room_for(self, round: Str, id: Str) -> Bool {
+  @is_free_for(round, id, :family) and @home_is_free_for(round, id)
+}
+
+pub spec fn State.nanny_has_room_for(self, round: Str, id: Str) -> Bool {
+  @is_free_for(round, id, :nanny) and @limits_allow(round, id)
+}
+
+spec fn State.is_free_for(self, round: Str, id: Str, role: Role) -> Bool {
   every slot in 0..672 {
     not (@is_booked(round, id, slot) and @is_committed(id, role, slot))
   }
-    and (role is :nanny or every slot in 0..672 {
-      not (@uses_home(round, id, slot) and @is_home_in_use(id, slot))
-    })
-    and (role is :family or every other: Text {
-      if (other == round or @has_accepted_as(other, id, :nanny))
-          and nanny_in(@submitted(other, id)) is some(nanny) {
-        workload.respects_limits(@week_with(round, id), nanny)
-      }
-    })
+}
+
+spec fn State.home_is_free_for(self, round: Str, id: Str) -> Bool {
+  every slot in 0..672 {
+    not (@uses_home(round, id, slot) and @is_home_in_use(id, slot))
+  }
+}
+
+// Her week would be within the limits that she gave in this round, and in each that she's accepted.
+spec fn State.limits_allow(self, round: Str, id: Str) -> Bool {
+  every other: Text {
+    if (other == round or @has_accepted_as(other, id, :nanny))
+        and nanny_in(@submitted(other, id)) is some(nanny) {
+      workload.respects_limits(@week_with(round, id), nanny)
+    }
+  }
 }
 
 // Every change has to prove this. The terms of what's accepted stay as they are, and a member only
