@@ -54,7 +54,7 @@ fn leave(caller: SignedIn<Text>, request: Request, body: http.Body) -> Response 
 
   if account.password_if_sent(request) is some(password) {
     members.confirm_password(request, caller, password, database)
-  } else if has_json_password(body) {
+  } else if has_non_string_password(body) {
     fail error.forbidden("A password has to be a string.", code: "bad_password")
   } else {
     members.confirm_caller(request, caller, none, database, grace: 600s)
@@ -72,8 +72,9 @@ fn leave(caller: SignedIn<Text>, request: Request, body: http.Body) -> Response 
   })
 }
 
-// `password_if_sent` takes one that isn't a string, such as 12345678, for none at all.
-fn has_json_password(body: http.Body) -> Bool {
+// `password_if_sent` takes one that isn't a string, such as 12345678, for none at all. This is only
+// asked once that has found none, so any password but null that's in the body isn't a string.
+fn has_non_string_password(body: http.Body) -> Bool {
   sent = json.parse(body.bytes) catch _ { return false }  // It's a form, or empty.
   sent.at("password").has_value()
 }

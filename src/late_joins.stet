@@ -46,7 +46,9 @@ pub spec fn count_due(before: State, after: State, round: Str, next: Str, trio: 
   [trio.nanny, trio.host, trio.guest].count(id => is_due(before, after, round, next, id))
 }
 
-// All of the trio's members who are due have joined, or there's no room for them and none has.
+// All of the trio's members who are due have joined, or there's no room for them and none has. The
+// 500 is written out from README.md. If this used `max_parties`, a slip there would change the
+// promise along with the code, and still be proved.
 pub spec fn has_brought_in(before: State, after: State, round: Str, next: Str, trio: Trio) -> Bool {
   due = count_due(before, after, round, next, trio)
   every id: Text {

@@ -54,7 +54,8 @@ pub RoundIndexes is store.Indexes<Text, Round> {
   }
 }
 
-// A member whom the agency has enrolled in a round.
+// A member's place in a round. The agency enrolled them, or they were carried over to a follow-up,
+// either as it opened or later as their trio dissolved.
 pub data Party {
   name: Text,
   role: Role,

@@ -108,6 +108,9 @@ pub spec fn limits_hold_all_week(host: Family, guest: Family, nanny: Nanny) -> B
     and hours_are_within_limits(host, guest, nanny)
 }
 
+// workload.stet has these limits too, for any week of work, since a nanny's accepted shares don't
+// come from one pair of families. They're written out here so that this file calls none of the
+// code's modules, and `limits_agree` in quotes.stet proves that the two say the same.
 pub spec fn hours_are_within_limits(host: Family, guest: Family, nanny: Nanny) -> Bool {
   every day in 0..7 {
     quarters_worked(host, guest, 96 * day, 96 * (day + 1)) <= 4 * nanny.max_daily_hours

@@ -18,6 +18,9 @@ pub spec fn works_longer_than(is_working: [Bool], quarters: Int) -> Bool {
   any from in 0..672 { is_unbroken(is_working, from, from + quarters + 1) }
 }
 
+// workable.stet has the same limits for one trio, in terms of what its families submitted. These
+// are for any week, such as one made of several shares. Keep the two apart, so that each checks the
+// other, as `limits_agree` in quotes.stet does.
 pub spec fn respects_limits(is_working: [Bool], nanny: Nanny) -> Bool {
   opaque
   every day in 0..7 {
