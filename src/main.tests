@@ -9,7 +9,10 @@ import server/scenarios {
   BodyType, Reply, TestClient, anonymous, as_user, becomes_true, day, kill, set_disk_fault, start,
   wait,
 }
-import ./samples { child, every_day, family, nanny, span, unusual_family, unusual_nanny, weekdays }
+import ./samples {
+  child, family, monday, nanny, span, unusual_family, unusual_nanny, usual_family, usual_nanny,
+  weekdays,
+}
 import ./submission { AgeRange, Child, Family, Hosting, Money, Nanny, Pet, Submission }
 import ./week { Day, Hours }
 
@@ -36,6 +39,7 @@ fn open_until(agency: TestClient, closes_at: Str) -> Reply {
 
 // A round that closes in a day.
 data TestRound { agency: TestClient, path: Text }
+
 data Person { name: Text, client: TestClient, id: Text }
 
 fn open_round(name: Str = "Spring") -> TestRound {
@@ -703,28 +707,6 @@ test "if all of the agency's accounts ask to leave at once, just one is refused"
     expect leavers[refused].post("/rounds", round_body("Fall", Clock.now() + day)).status() == 201
   })
 }
-
-// The tests of answers and follow-ups start from this family and this nanny.
-fn usual_family(nannies: [Text], families: [Text], hours: Hours) -> Family {
-  Family {
-    ..family(nannies, families),
-    children: [Child { age_months: 30, hours }],
-    weekly_budget: 2000,
-  }
-}
-
-fn usual_nanny(families: [Text]) -> Nanny {
-  Nanny {
-    ..nanny(families),
-    available: every_day("00:00", "24:00"),
-    max_children: 4,
-    max_infants: 2,
-    solo_rate: 22,
-    shared_rate: 32,
-  }
-}
-
-fn monday(from: Str = "08:00", to: Str = "16:00") -> Hours { [span(:monday, from, to)] }
 
 fn ids_of(people: [Person]) -> List<Text> { people.map(person => person.id) }
 

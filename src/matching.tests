@@ -1,5 +1,5 @@
 import ./model
-import ./samples { child, every_day, family, nanny, span }
+import ./samples { child, family, nanny, span, usual_family, usual_nanny }
 import ./submission { Child, DailyHours, Family, Money }
 import ./week { Hours }
 
@@ -119,29 +119,15 @@ test "random rounds are matched and priced as the plain model says" {
   expect contested_rounds >= 30  // Otherwise the worlds are too sparse to show much.
 }
 
-// A round in which these families and Nina all list each other, in this order. Each family has one
-// child, who needs these hours.
+// A round in which these usual families and Nina all list each other, in this order.
 fn round_of(needs: [(Text, Hours)], max_daily_hours: DailyHours) -> Pool {
   var pool = Pool {}
   ids = needs.map(((id, _)) => id)
   for (id, hours) in needs {
-    pool.add(id, :family(Family {
-      ..family(["nina"], ids.filter(other => other != id)),
-      children: [Child { age_months: 30, hours }],
-      weekly_budget: 2000,
-    }))
+    pool.add(id, :family(usual_family(["nina"], ids.filter(other => other != id), hours)))
   }
 
-  pool.add("nina", :nanny(Nanny {
-    ..nanny(ids),
-    available: every_day("00:00", "24:00"),
-    max_daily_hours,
-    max_weekly_hours: 60,
-    max_children: 4,
-    solo_rate: 22,
-    shared_rate: 32,
-  }))
-
+  pool.add("nina", :nanny(Nanny { ..usual_nanny(ids), max_daily_hours, max_weekly_hours: 60 }))
   pool
 }
 

@@ -1,6 +1,6 @@
 // Submissions for tests to start from.
 import ./submission { AgeRange, Child, Family, Months, Nanny, Pet, Ranking }
-import ./week { Day, Span, TimeOfDay }
+import ./week { Day, Hours, Span, TimeOfDay }
 
 pub fn span(day: Day, from: Str, to: Str) -> Span {
   Span {
@@ -13,6 +13,8 @@ pub fn span(day: Day, from: Str, to: Str) -> Span {
 pub fn weekdays(from: Str, to: Str) -> List<Span> { Day.all[..5].map(day => span(day, from, to)) }
 
 pub fn every_day(from: Str, to: Str) -> List<Span> { Day.all.map(day => span(day, from, to)) }
+
+pub fn monday(from: Str = "08:00", to: Str = "16:00") -> Hours { [span(:monday, from, to)] }
 
 pub fn child(age_months: Months, from: Str, to: Str) -> Child {
   Child { age_months, hours: weekdays(from, to) }
@@ -41,6 +43,27 @@ pub fn nanny(ranked_families: Ranking = []) -> Nanny {
     max_infants: 1,
     solo_rate: 20,
     shared_rate: 30,
+  }
+}
+
+// A family with one child of 30 months, who needs these hours.
+pub fn usual_family(nannies: [Text], families: [Text], hours: Hours) -> Family {
+  Family {
+    ..family(nannies, families),
+    children: [Child { age_months: 30, hours }],
+    weekly_budget: 2000,
+  }
+}
+
+// A nanny who is free at any time of the week.
+pub fn usual_nanny(families: [Text]) -> Nanny {
+  Nanny {
+    ..nanny(families),
+    available: every_day("00:00", "24:00"),
+    max_children: 4,
+    max_infants: 2,
+    solo_rate: 22,
+    shared_rate: 32,
   }
 }
 
