@@ -13,87 +13,13 @@ import ./samples {
   child, family, monday, nanny, span, unusual_family, unusual_nanny, usual_family, usual_nanny,
   weekdays,
 }
+import ./scenes/helpers {
+  Person, TestRound, enter, is_conflict, is_dissolved, log_in, open_round, open_until, restart,
+  round_body, round_with, round_with_one_left_over, second_share, share_with_cy, shows, sign_up,
+  with_server,
+}
 import ./submission { AgeRange, Child, Family, Hosting, Money, Nanny, Pet, Submission }
 import ./week { Day, Hours }
-
-fn with_server(scene: fn()) {
-  scenarios.run(main, settings: ["AGENCY_NAME=agency", "AGENCY_PASSWORD=agency password"], scene)
-}
-
-fn sign_up(name: Str) -> TestClient {
-  as_user(name).with_login(anonymous().post("/join", "name={name}&password={name}+password", :form))
-}
-
-fn log_in(name: Str) -> TestClient {
-  as_user(name)
-    .with_login(anonymous().post("/login", "name={name}&password={name}+password", :form))
-}
-
-fn round_body(name: Str, closes_at: Moment) -> Text {
-  json.object().put("name", name).put("closes_at", "{closes_at}").finish()
-}
-
-fn open_until(agency: TestClient, closes_at: Str) -> Reply {
-  agency.post("/rounds", json.object().put("name", "Far").put("closes_at", closes_at).finish())
-}
-
-// A round that closes in a day.
-data TestRound { agency: TestClient, path: Text }
-
-data Person { name: Text, client: TestClient, id: Text }
-
-fn open_round(name: Str = "Spring") -> TestRound {
-  agency = log_in("agency")
-  id = agency.post("/rounds", round_body(name, Clock.now() + day)).text_at("id")
-  TestRound { agency, path: "/rounds/{id}" }
-}
-
-fn TestRound.enroll(self, name: Str, role: Str) -> Reply {
-  @agency.post("{@path}/parties", json.object().put("name", name).put("role", role).finish())
-}
-
-fn TestRound.add(self, name: Str, role: Str) -> Person {
-  client = sign_up(name)
-  Person { name, client, id: @enroll(name, role).text_at("id") }
-}
-
-fn TestRound.submit(self, person: Person, submission: Submission) -> Reply {
-  person.client.put("{@path}/submission", json.encode(submission))
-}
-
-fn TestRound.take_out(self, person: Person) {
-  expect @agency.delete("{@path}/parties/{person.id}").status() == 204
-}
-
-fn TestRound.wait_for_matching(self) {
-  expect becomes_true(1m, () => @agency.get(@path).text_at("status") == "matched")
-}
-
-fn TestRound.close(self) {
-  expect @agency.post("{@path}/close", "").status() == 202
-  @wait_for_matching()
-}
-
-fn TestRound.outcome(self, person: Person) -> Reply { person.client.get("{@path}/proposal") }
-
-// Adds a host, a guest and a nanny who suit each other, and has them submit.
-fn TestRound.add_trio(self, host: Str, guest: Str, carer: Str) -> (Person, Person, Person) {
-  // All three sign up first, so that the access test can have each of them try to enroll someone.
-  clients = [host, guest, carer].map(sign_up)
-  ann = Person { name: host, client: clients[0], id: @enroll(host, "family").text_at("id") }
-  bo = Person { name: guest, client: clients[1], id: @enroll(guest, "family").text_at("id") }
-  nina = Person { name: carer, client: clients[2], id: @enroll(carer, "nanny").text_at("id") }
-  early = Family {
-    ..family([nina.id], [bo.id]),
-    children: [child(10, "08:00", "15:30")],
-    hosting: :host_only,
-  }
-
-  expect @submit(ann, :family(early)).status() == 204
-  expect @submit(bo, :family(family([nina.id], [ann.id]))).status() == 204
-  expect @submit(nina, :nanny(nanny([ann.id, bo.id]))).status() == 204
-  (ann, bo, nina)
-}
 
 test "only the agency opens a round, and it has to close in the future" with scenarios {
   with_server(() => {
@@ -186,11 +112,6 @@ test "the agency enrolls a member once, and can change the roster until closing"
     expect round.enroll("ann", "family").text_at("error") == "closed"
     expect round.agency.delete("{round.path}/parties/{bo.id}").text_at("error") == "closed"
   })
-}
-
-// Like `sign_up` and `log_in`, for a name that a form would have to escape.
-fn enter(path: Str, name: Str) -> Reply {
-  anonymous().post(path, json.object().put("name", name).put("password", "one password").finish())
 }
 
 test "a member who is named by an email address is enrolled by it" with scenarios {
@@ -708,52 +629,6 @@ test "if all of the agency's accounts ask to leave at once, just one is refused"
   })
 }
 
-fn ids_of(people: [Person]) -> List<Text> { people.map(person => person.id) }
-
-// Has each of them list all the others, in this order.
-fn TestRound.submit_all(self, families: [Person], nannies: [Person], hours: Hours = monday()) {
-  for person in families {
-    others = ids_of(families).filter(id => id != person.id)
-    expect @submit(person, :family(usual_family(ids_of(nannies), others, hours))).status() == 204
-  }
-
-  for person in nannies {
-    expect @submit(person, :nanny(usual_nanny(ids_of(families)))).status() == 204
-  }
-}
-
-// Adds Ann, Bo and Nina, and has them submit.
-fn TestRound.add_usual_trio(self, hours: Hours = monday()) -> (Person, Person, Person) {
-  (ann, bo, nina) = (@add("ann", "family"), @add("bo", "family"), @add("nina", "nanny"))
-  @submit_all([ann, bo], [nina], hours)
-  (ann, bo, nina)
-}
-
-fn TestRound.accept(self, person: Person) -> Reply {
-  person.client.post("{@path}/proposal/accept", "")
-}
-
-fn TestRound.decline(self, person: Person) -> Reply {
-  person.client.post("{@path}/proposal/decline", "")
-}
-
-fn TestRound.report(self) -> Reply { @agency.get("{@path}/proposals") }
-
-fn is_conflict(reply: Reply, code: Str) -> Bool {
-  reply.status() == 409 and reply.text_at("error") == code
-}
-
-fn shows(reply: Reply, status: Str, accepted: [Person]) -> Bool {
-  reply.status() == 200
-    and reply.text_at("status") == status
-    and reply.json_at("proposal.accepted") == json.encode(ids_of(accepted))
-}
-
-fn restart() {
-  kill()
-  start([])
-}
-
 test "only a member of a trio can answer" with scenarios {
   answer = each("accept", "decline")
   with_server(() => {
@@ -875,29 +750,6 @@ test "a wrong password deletes nothing, even just after logging in" with scenari
   })
 }
 
-// Opens another round, with these members in it.
-fn round_with(families: [Person], nannies: [Person]) -> TestRound {
-  round = open_round("Another")
-  for person in families { expect round.enroll(person.name, "family").status() == 201 }
-  for person in nannies { expect round.enroll(person.name, "nanny").status() == 201 }
-  round
-}
-
-// Returns another round, which proposes Nina with Cy and Di, and returns Cy.
-fn second_share(
-  nina: Person,
-  hours: Hours,
-  limits: Nanny = usual_nanny([]),
-) -> (TestRound, Person) {
-  round = round_with([], [nina])
-  (cy, di) = (round.add("cy", "family"), round.add("di", "family"))
-  round.submit_all([cy, di], [nina], hours)
-  expect round.submit(nina, :nanny(Nanny { ..limits, ranked_families: [cy.id, di.id] })).status()
-    == 204
-  round.close()
-  (round, cy)
-}
-
 test "a nanny can't accept two shares for the same time, until the first is declined"
     with scenarios {
   with_server(() => {
@@ -974,23 +826,6 @@ fn morning_at_anns() -> (TestRound, Person, Person) {
   round.close()
   expect round.trios() == "nina ann bo"
   (round, ann, bo)
-}
-
-// Returns another round, which proposes Ann with Cy and Olga, and returns those two.
-fn share_with_cy(
-  ann: Person,
-  anns_hours: Hours,
-  cys_hours: Hours,
-  hosting: Hosting = :either,
-) -> (TestRound, Person, Person) {
-  round = round_with([ann], [])
-  (cy, olga) = (round.add("cy", "family"), round.add("olga", "nanny"))
-  round.submit_all([ann, cy], [olga], cys_hours)
-  own = Family { ..usual_family([olga.id], [cy.id], anns_hours), hosting }
-  expect round.submit(ann, :family(own)).status() == 204
-  round.close()
-  expect round.trios() == if hosting is :guest_only { "olga cy ann" } else { "olga ann cy" }
-  (round, cy, olga)
 }
 
 test "a host can't accept two shares in her home at once, until the first is declined"
@@ -1091,31 +926,6 @@ test "a clash dissolves nothing, and declining that share leaves the other accep
     expect third.trios() == ""
   })
 }
-
-fn TestRound.ask_for_follow_up(self, sender: TestClient) -> Reply {
-  sender.post("{@path}/follow-up", round_body("Again", Clock.now() + day))
-}
-
-fn TestRound.follow_up(self) -> TestRound {
-  reply = @ask_for_follow_up(@agency)
-  expect reply.status() == 201 and reply.text_at("status") == "open"
-  expect "/rounds/{reply.text_at("follows")}" == @path
-  TestRound { agency: @agency, path: "/rounds/{reply.text_at("id")}" }
-}
-
-// Each party's name and role.
-fn TestRound.roster(self) -> Text {
-  roster = json.decode<parties.RosterView>(@agency.get("{@path}/parties").body)
-  roster.parties.map(party => "{party.name} {party.role}").join(", ")
-}
-
-// The names in each proposal, in the order nanny, host, guest.
-fn TestRound.trios(self) -> Text {
-  report = json.decode<proposals.Report>(@report().body)
-  report.proposals.map(it => "{it.nanny.name} {it.host.name} {it.guest.name}").join(", ")
-}
-
-fn TestRound.submission(self, person: Person) -> Reply { person.client.get("{@path}/submission") }
 
 test "only the agency follows up, once the round is matched, and just once" with scenarios {
   with_server(() => {
@@ -1246,16 +1056,6 @@ test "whatever fails, a follow-up is opened in full or not at all" with scenario
   })
 }
 
-// Matches a round of Ann, Bo, Cy and Nina, who are returned in that order.
-fn round_with_one_left_over() -> (TestRound, List<Person>) {
-  round = open_round()
-  people = ["ann", "bo", "cy"].map(it => round.add(it, "family")) + [round.add("nina", "nanny")]
-  round.submit_all(people[..3], people[3..])
-  round.close()
-  expect round.trios() == "nina ann bo"
-  (round, people)
-}
-
 test "no follow-up proposes a trio that was declined in its chain, but other rounds do"
     with scenarios {
   with_server(() => {
@@ -1356,8 +1156,6 @@ fn TestRound.close_amid(self, count: Int, call: concurrent fn(Int)) {
   })
 }
 
-fn TestRound.status(self) -> Text { @agency.get(@path).text_at("status") }
-
 const two_matchings = 2.5s
 
 test "a follow-up is matched soon after the last of a run of declines" with scenarios {
@@ -1413,16 +1211,6 @@ test "three who declined are kept apart if the other would host, or their roles 
     second.close()
     expect second.trios() == ""
   })
-}
-
-fn is_dissolved(reply: Reply) -> Bool {
-  reply.status() == 200 and reply.body == `{"status":"dissolved"}`
-}
-
-// Sends back the family's saved submission, with another budget.
-fn TestRound.set_budget(self, person: Person, weekly_budget: Money) {
-  :family(saved) = json.decode<Submission>(@submission(person).body) else panic("not a family")
-  expect @submit(person, :family(Family { ..saved, weekly_budget })).status() == 204
 }
 
 const all_four = "ann family, bo family, cy family, nina nanny"
@@ -1486,8 +1274,6 @@ test "nobody joins a follow-up that has closed, or a later round of its chain" w
     }
   })
 }
-
-fn TestRound.size(self) -> Int { @agency.get("{@path}/parties").int_at("parties.size") }
 
 fn TestRound.add_newcomers(self, count: Int) {
   for number in 0..count { _ = @add("newcomer{number}", "family") }

@@ -1,0 +1,234 @@
+// The steps that scenes share. A scene runs the real server on a simulated network, disk and clock.
+import json
+import server/scenarios { Reply, TestClient, anonymous, as_user, becomes_true, day, kill, start }
+import ../main
+import ../parties { RosterView }
+import ../proposals { Report }
+import ../samples { child, family, monday, nanny, usual_family, usual_nanny }
+import ../submission { Family, Hosting, Money, Nanny, Submission }
+import ../week { Hours }
+
+pub fn with_server(scene: fn()) {
+  scenarios.run(
+    main.main,
+    settings: ["AGENCY_NAME=agency", "AGENCY_PASSWORD=agency password"],
+    scene,
+  )
+}
+
+pub fn restart() {
+  kill()
+  start([])
+}
+
+// Like `sign_up` and `log_in`, for a name that a form would have to escape.
+pub fn enter(path: Str, name: Str) -> Reply {
+  anonymous().post(path, json.object().put("name", name).put("password", "one password").finish())
+}
+
+pub fn sign_up(name: Str) -> TestClient {
+  as_user(name).with_login(anonymous().post("/join", "name={name}&password={name}+password", :form))
+}
+
+pub fn log_in(name: Str) -> TestClient {
+  as_user(name)
+    .with_login(anonymous().post("/login", "name={name}&password={name}+password", :form))
+}
+
+pub data Person { name: Text, client: TestClient, id: Text }
+
+pub fn ids_of(people: [Person]) -> List<Text> { people.map(person => person.id) }
+
+pub fn is_conflict(reply: Reply, code: Str) -> Bool {
+  reply.status() == 409 and reply.text_at("error") == code
+}
+
+pub fn is_dissolved(reply: Reply) -> Bool {
+  reply.status() == 200 and reply.body == `{"status":"dissolved"}`
+}
+
+pub fn shows(reply: Reply, status: Str, accepted: [Person]) -> Bool {
+  reply.status() == 200
+    and reply.text_at("status") == status
+    and reply.json_at("proposal.accepted") == json.encode(ids_of(accepted))
+}
+
+pub fn round_body(name: Str, closes_at: Moment) -> Text {
+  json.object().put("name", name).put("closes_at", "{closes_at}").finish()
+}
+
+pub fn open_until(agency: TestClient, closes_at: Str) -> Reply {
+  agency.post("/rounds", json.object().put("name", "Far").put("closes_at", closes_at).finish())
+}
+
+// A round that closes in a day.
+pub data TestRound { agency: TestClient, path: Text }
+
+pub fn open_round(name: Str = "Spring") -> TestRound {
+  agency = log_in("agency")
+  id = agency.post("/rounds", round_body(name, Clock.now() + day)).text_at("id")
+  TestRound { agency, path: "/rounds/{id}" }
+}
+
+// Opens another round, with these members in it.
+pub fn round_with(families: [Person], nannies: [Person]) -> TestRound {
+  round = open_round("Another")
+  for person in families { expect round.enroll(person.name, "family").status() == 201 }
+  for person in nannies { expect round.enroll(person.name, "nanny").status() == 201 }
+  round
+}
+
+pub fn TestRound.enroll(self, name: Str, role: Str) -> Reply {
+  @agency.post("{@path}/parties", json.object().put("name", name).put("role", role).finish())
+}
+
+pub fn TestRound.add(self, name: Str, role: Str) -> Person {
+  client = sign_up(name)
+  Person { name, client, id: @enroll(name, role).text_at("id") }
+}
+
+pub fn TestRound.take_out(self, person: Person) {
+  expect @agency.delete("{@path}/parties/{person.id}").status() == 204
+}
+
+// Each party's name and role.
+pub fn TestRound.roster(self) -> Text {
+  roster = json.decode<RosterView>(@agency.get("{@path}/parties").body)
+  roster.parties.map(party => "{party.name} {party.role}").join(", ")
+}
+
+pub fn TestRound.size(self) -> Int { @agency.get("{@path}/parties").int_at("parties.size") }
+
+pub fn TestRound.submit(self, person: Person, submission: Submission) -> Reply {
+  person.client.put("{@path}/submission", json.encode(submission))
+}
+
+// Has each of them list all the others, in this order.
+pub fn TestRound.submit_all(self, families: [Person], nannies: [Person], hours: Hours = monday()) {
+  for person in families {
+    others = ids_of(families).filter(id => id != person.id)
+    expect @submit(person, :family(usual_family(ids_of(nannies), others, hours))).status() == 204
+  }
+
+  for person in nannies {
+    expect @submit(person, :nanny(usual_nanny(ids_of(families)))).status() == 204
+  }
+}
+
+// Sends back the family's saved submission, with another budget.
+pub fn TestRound.set_budget(self, person: Person, weekly_budget: Money) {
+  :family(saved) = json.decode<Submission>(@submission(person).body) else panic("not a family")
+  expect @submit(person, :family(Family { ..saved, weekly_budget })).status() == 204
+}
+
+pub fn TestRound.submission(self, person: Person) -> Reply {
+  person.client.get("{@path}/submission")
+}
+
+// Adds a host, a guest and a nanny who suit each other, and has them submit.
+pub fn TestRound.add_trio(self, host: Str, guest: Str, carer: Str) -> (Person, Person, Person) {
+  // All three sign up first, so that the access test can have each of them try to enroll someone.
+  clients = [host, guest, carer].map(sign_up)
+  ann = Person { name: host, client: clients[0], id: @enroll(host, "family").text_at("id") }
+  bo = Person { name: guest, client: clients[1], id: @enroll(guest, "family").text_at("id") }
+  nina = Person { name: carer, client: clients[2], id: @enroll(carer, "nanny").text_at("id") }
+  early = Family {
+    ..family([nina.id], [bo.id]),
+    children: [child(10, "08:00", "15:30")],
+    hosting: :host_only,
+  }
+
+  expect @submit(ann, :family(early)).status() == 204
+  expect @submit(bo, :family(family([nina.id], [ann.id]))).status() == 204
+  expect @submit(nina, :nanny(nanny([ann.id, bo.id]))).status() == 204
+  (ann, bo, nina)
+}
+
+// Adds Ann, Bo and Nina, and has them submit.
+pub fn TestRound.add_usual_trio(self, hours: Hours = monday()) -> (Person, Person, Person) {
+  (ann, bo, nina) = (@add("ann", "family"), @add("bo", "family"), @add("nina", "nanny"))
+  @submit_all([ann, bo], [nina], hours)
+  (ann, bo, nina)
+}
+
+pub fn TestRound.status(self) -> Text { @agency.get(@path).text_at("status") }
+
+pub fn TestRound.wait_for_matching(self) {
+  expect becomes_true(1m, () => @agency.get(@path).text_at("status") == "matched")
+}
+
+pub fn TestRound.close(self) {
+  expect @agency.post("{@path}/close", "").status() == 202
+  @wait_for_matching()
+}
+
+pub fn TestRound.outcome(self, person: Person) -> Reply { person.client.get("{@path}/proposal") }
+
+pub fn TestRound.report(self) -> Reply { @agency.get("{@path}/proposals") }
+
+// The names in each proposal, in the order nanny, host, guest.
+pub fn TestRound.trios(self) -> Text {
+  report = json.decode<Report>(@report().body)
+  report.proposals.map(it => "{it.nanny.name} {it.host.name} {it.guest.name}").join(", ")
+}
+
+pub fn TestRound.accept(self, person: Person) -> Reply {
+  person.client.post("{@path}/proposal/accept", "")
+}
+
+pub fn TestRound.decline(self, person: Person) -> Reply {
+  person.client.post("{@path}/proposal/decline", "")
+}
+
+pub fn TestRound.ask_for_follow_up(self, sender: TestClient) -> Reply {
+  sender.post("{@path}/follow-up", round_body("Again", Clock.now() + day))
+}
+
+pub fn TestRound.follow_up(self) -> TestRound {
+  reply = @ask_for_follow_up(@agency)
+  expect reply.status() == 201 and reply.text_at("status") == "open"
+  expect "/rounds/{reply.text_at("follows")}" == @path
+  TestRound { agency: @agency, path: "/rounds/{reply.text_at("id")}" }
+}
+
+// Returns another round, which proposes Nina with Cy and Di, and returns Cy.
+pub fn second_share(
+  nina: Person,
+  hours: Hours,
+  limits: Nanny = usual_nanny([]),
+) -> (TestRound, Person) {
+  round = round_with([], [nina])
+  (cy, di) = (round.add("cy", "family"), round.add("di", "family"))
+  round.submit_all([cy, di], [nina], hours)
+  expect round.submit(nina, :nanny(Nanny { ..limits, ranked_families: [cy.id, di.id] })).status()
+    == 204
+  round.close()
+  (round, cy)
+}
+
+// Returns another round, which proposes Ann with Cy and Olga, and returns those two.
+pub fn share_with_cy(
+  ann: Person,
+  anns_hours: Hours,
+  cys_hours: Hours,
+  hosting: Hosting = :either,
+) -> (TestRound, Person, Person) {
+  round = round_with([ann], [])
+  (cy, olga) = (round.add("cy", "family"), round.add("olga", "nanny"))
+  round.submit_all([ann, cy], [olga], cys_hours)
+  own = Family { ..usual_family([olga.id], [cy.id], anns_hours), hosting }
+  expect round.submit(ann, :family(own)).status() == 204
+  round.close()
+  expect round.trios() == if hosting is :guest_only { "olga cy ann" } else { "olga ann cy" }
+  (round, cy, olga)
+}
+
+// Matches a round of Ann, Bo, Cy and Nina, who are returned in that order.
+pub fn round_with_one_left_over() -> (TestRound, List<Person>) {
+  round = open_round()
+  people = ["ann", "bo", "cy"].map(it => round.add(it, "family")) + [round.add("nina", "nanny")]
+  round.submit_all(people[..3], people[3..])
+  round.close()
+  expect round.trios() == "nina ann bo"
+  (round, people)
+}
