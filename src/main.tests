@@ -102,15 +102,15 @@ test "the agency enrolls a member once, and can change the roster until closing"
   with_server(() => {
     round = open_round()
     (ann, bo) = (round.add("ann", "family"), round.add("bo", "family"))
-    expect round.enroll("ANN", "nanny").text_at("error") == "enrolled"
+    expect is_conflict(round.enroll("ANN", "nanny"), "enrolled")
     expect round.enroll("nobody", "nanny").status() == 400
     expect bo.client.delete("{round.path}/parties/{ann.id}").status() == 403
-    expect round.agency.delete("{round.path}/parties/{ann.id}").status() == 204
+    round.take_out(ann)
     expect ann.client.get(round.path).status() == 404
 
     wait(day)
-    expect round.enroll("ann", "family").text_at("error") == "closed"
-    expect round.agency.delete("{round.path}/parties/{bo.id}").text_at("error") == "closed"
+    expect is_conflict(round.enroll("ann", "family"), "closed")
+    expect is_conflict(round.agency.delete("{round.path}/parties/{bo.id}"), "closed")
   })
 }
 
@@ -171,7 +171,7 @@ test "a name enrolls just the member whom it logs in, however it's written" with
       }
 
       expect reply.status() == 201 and reply.text_at("id") == login.text_at("id")
-      expect round.agency.delete("{round.path}/parties/{reply.text_at("id")}").status() == 204
+      round.take_out(Person { name, client: as_user(name), id: reply.text_at("id") })
       enrolled += 1
     }
 
@@ -182,18 +182,18 @@ test "a name enrolls just the member whom it logs in, however it's written" with
 test "a party can read, replace and withdraw their own submission until closing" with scenarios {
   with_server(() => {
     round = open_round()
-    (ann, nina, path) =
-      (round.add("ann", "family"), round.add("nina", "nanny"), "{round.path}/submission")
+    (ann, nina) = (round.add("ann", "family"), round.add("nina", "nanny"))
     expect round.submit(ann, :family(family())).status() == 204
-    expect ann.client.delete(path).status() == 204 and ann.client.get(path).status() == 404
+    expect round.withdraw(ann).status() == 204 and round.submission(ann).status() == 404
     expect round.submit(ann, :family(family())).status() == 204
     expect round.submit(ann, :family(family([nina.id]))).status() == 204
-    expect nina.client.get(path).status() == 404 and round.agency.get(path).status() == 404
+    expect round.submission(nina).status() == 404
+    expect round.agency.get("{round.path}/submission").status() == 404
 
     wait(day)
-    expect round.submit(ann, :family(family())).text_at("error") == "closed"
-    expect ann.client.delete(path).text_at("error") == "closed"
-    expect json.decode<Submission>(ann.client.get(path).body) == :family(family([nina.id]))
+    expect is_conflict(round.submit(ann, :family(family())), "closed")
+    expect is_conflict(round.withdraw(ann), "closed")
+    expect json.decode<Submission>(round.submission(ann).body) == :family(family([nina.id]))
   })
 }
 
@@ -219,9 +219,9 @@ test "a party who is taken out of a round starts afresh if they come back" with 
     round = open_round()
     ann = round.add("ann", "family")
     expect round.submit(ann, :family(family())).status() == 204
-    expect round.agency.delete("{round.path}/parties/{ann.id}").status() == 204
+    round.take_out(ann)
     expect round.enroll("ann", "nanny").status() == 201
-    expect ann.client.get("{round.path}/submission").status() == 404
+    expect round.submission(ann).status() == 404
   })
 }
 
@@ -231,12 +231,11 @@ test "a submission can be sent back as it was saved, though it names someone who
     round = open_round()
     (ann, bo, nina) = round.add_trio("ann", "bo", "nina")
     (sender, leaver) = [(ann, bo), (ann, nina), (nina, bo)][each(0..3)]
-    path = "{round.path}/submission"
-    saved = sender.client.get(path).body
+    saved = round.submission(sender).body
     round.take_out(leaver)
-    expect sender.client.get(path).body == saved
-    expect sender.client.put(path, saved).status() == 204
-    expect sender.client.get(path).body == saved
+    expect round.submission(sender).body == saved
+    expect sender.client.put("{round.path}/submission", saved).status() == 204
+    expect round.submission(sender).body == saved
   })
 }
 
@@ -304,7 +303,7 @@ test "a round is matched at its deadline, even if the server was down then" with
   with_server(() => {
     round = open_round()
     wait(day - 1m)
-    expect round.agency.get(round.path).text_at("status") == "open"
+    expect round.status() == "open"
     if each(true, false) {
       kill()
       wait(1h)
@@ -322,12 +321,9 @@ test "the agency can close a round early, and just once" with scenarios {
     round = open_round()
     ann = round.add("ann", "family")
     expect ann.client.post("{round.path}/close", "").status() == 403
-    statuses = simulate(
-      only: [],
-      () => tasks.map_index(2, _ => round.agency.post("{round.path}/close", "").status()),
-    )
+    statuses = simulate(only: [], () => tasks.map_index(2, _ => round.ask_to_close().status()))
     expect statuses.sorted() == [202, 409]
-    expect round.submit(ann, :family(family())).text_at("error") == "closed"
+    expect is_conflict(round.submit(ann, :family(family())), "closed")
     round.wait_for_matching()
   })
 }
@@ -339,7 +335,7 @@ test "a trio is sent its schedule and costs, and nobody else is" with scenarios 
     cy = round.add("cy", "family")
     expect round.submit(cy, :family(family([nina.id], [ann.id]))).status() == 204
     expect round.outcome(ann).body == `{"status":"pending"}`
-    expect round.agency.get("{round.path}/proposals").status() == 409
+    expect round.report().status() == 409
     round.close()
 
     sent = round.outcome(ann)
@@ -359,7 +355,7 @@ test "a trio is sent its schedule and costs, and nobody else is" with scenarios 
     expect round.outcome(bo).body == sent.body and round.outcome(nina).body == sent.body
     expect round.outcome(cy).body == `{"status":"unplaced"}`
 
-    report = round.agency.get("{round.path}/proposals")
+    report = round.report()
     expect report.json_at("proposals") == "[{sent.json_at("proposal")}]"
     expect report.json_at("is_fairest") == "true"
     expect report.int_at("unplaced.size") == 1 and report.text_at("unplaced.0.name") == "cy"
@@ -373,7 +369,7 @@ test "a submission that races with closing counts only if it was accepted" with 
     (ann, bo, _) = round.add_trio("ann", "bo", "nina")
     statuses = simulate(only: [], () => tasks.map_index(2, i => {
       if i == 0 { return round.submit(ann, :family(family())).status() }
-      round.agency.post("{round.path}/close", "").status()
+      round.ask_to_close().status()
     }))
 
     round.wait_for_matching()
@@ -388,7 +384,7 @@ test "whatever fails during closing, the round is matched in full" with scenario
     round = open_round()
     (ann, bo, nina) = round.add_trio("ann", "bo", "nina")
     reply = simulate(() => {
-      sent = round.agency.post("{round.path}/close", "")
+      sent = round.ask_to_close()
       wait(5s)
       sent
     })
@@ -408,11 +404,11 @@ test "a deleted account leaves its rounds, and the rest of its trio is told" wit
     (cy, _, _) = round.add_trio("cy", "di", "olga")
     round.close()
     expect ann.client.delete("/me").status() == 204
-    expect becomes_true(1m, () => round.outcome(bo).body == `{"status":"dissolved"}`)
-    expect round.outcome(nina).text_at("status") == "dissolved"
+    expect becomes_true(1m, () => is_dissolved(round.outcome(bo)))
+    expect is_dissolved(round.outcome(nina))
     expect round.outcome(cy).text_at("status") == "proposed"
     expect not round.agency.get("{round.path}/parties").contains(ann.id)
-    expect round.agency.get("{round.path}/proposals").int_at("unplaced.size") == 2
+    expect round.report().int_at("unplaced.size") == 2
   })
 }
 
@@ -423,7 +419,7 @@ test "someone who leaves as their round is matched ends up in no proposal" with 
     simulate(only: [], () => {
       statuses = tasks.map_index(2, i => {
         if i == 0 { return ann.client.delete("/me").status() }
-        round.agency.post("{round.path}/close", "").status()
+        round.ask_to_close().status()
       })
 
       expect statuses == [204, 202]
@@ -431,7 +427,7 @@ test "someone who leaves as their round is matched ends up in no proposal" with 
     })
 
     expect round.outcome(bo).text_at("status") is "unplaced" | "dissolved"
-    expect round.agency.get("{round.path}/proposals").int_at("proposals.size") == 0
+    expect round.report().int_at("proposals.size") == 0
   })
 }
 
@@ -585,19 +581,17 @@ test "the agency's only account can't be deleted, and nothing changes if it trie
     round = open_round()
     (agency, ann) = (round.agency, sign_up("ann"))
     expect round.enroll("agency", "family").status() == 201
-    refusal = agency.delete("/me")
-    expect refusal.status() == 409 and refusal.text_at("error") == "last_agency"
+    expect is_conflict(agency.delete("/me"), "last_agency")
     expect agency.post("/rounds", round_body("Fall", Clock.now() + day)).status() == 201
-    expect agency.get("{round.path}/parties").int_at("parties.size") == 1
+    expect round.size() == 1
     expect anonymous().post("/join", "name=agency&password=a+stranger's+own", :form).status() == 409
     expect ann.delete("/me").status() == 204
 
     // The password is checked first.
     wait(1h)
-    expect agency.delete("/me").status() == 403
-    expect agency.call("DELETE", "/me", `{"password":"not the password"}`).status() == 403
-    expect agency.call("DELETE", "/me", `{"password":"agency password"}`).text_at("error")
-      == "last_agency"
+    expect is_bad_password(agency.delete("/me"))
+    expect is_bad_password(leave_with(agency, "not the password"))
+    expect is_conflict(leave_with(agency, "agency password"), "last_agency")
   })
 }
 
@@ -605,11 +599,11 @@ test "one of two agency accounts may leave, and then the other may not" with sce
   with_server(() => {
     (agency, office) = (log_in("agency"), add_agency("office"))
     expect agency.delete("/me").status() == 204
-    expect office.delete("/me").text_at("error") == "last_agency"
+    expect is_conflict(office.delete("/me"), "last_agency")
 
     // Whoever takes the name that was freed is an ordinary member.
     _ = sign_up("agency")
-    expect office.delete("/me").text_at("error") == "last_agency"
+    expect is_conflict(office.delete("/me"), "last_agency")
   })
 }
 
@@ -682,14 +676,13 @@ test "any of the three can decline, even after confirmation, and that's final" w
     round.close()
     trio = [nina, ann, bo]
     for person in trio[..acceptances] { expect round.accept(person).status() == 200 }
-    reply = round.decline(trio[decliner])
-    expect reply.status() == 200 and reply.body == `{"status":"dissolved"}`
+    expect is_dissolved(round.decline(trio[decliner]))
 
     restart()
     expect round.report().int_at("proposals.size") == 0
     expect round.report().int_at("unplaced.size") == 3
     for person in trio {
-      expect round.outcome(person).body == reply.body
+      expect is_dissolved(round.outcome(person))
       expect is_conflict(round.accept(person), "no_proposal")
       expect is_conflict(round.decline(person), "no_proposal")
     }
@@ -710,9 +703,7 @@ test "a decline that races with the last accept and another decline still dissol
     }))
 
     expect statuses[..2].sorted() == [200, 409]
-    for person in [ann, bo, nina] {
-      expect round.outcome(person).body == `{"status":"dissolved"}`
-    }
+    for person in [ann, bo, nina] { expect is_dissolved(round.outcome(person)) }
   })
 }
 
@@ -725,9 +716,7 @@ test "a deleted account dissolves a confirmed trio, and a repeated accept doesn'
     retrying = Person { ..ann, client: ann.client.with_header("idempotency-key", "the same key") }
     for person in [bo, nina, retrying] { expect round.accept(person).status() == 200 }
     expect bo.client.delete("/me").status() == 204
-    for person in [ann, nina] {
-      expect round.outcome(person).body == `{"status":"dissolved"}`
-    }
+    for person in [ann, nina] { expect is_dissolved(round.outcome(person)) }
 
     expect is_conflict(round.accept(retrying), "no_proposal")
   })
@@ -763,7 +752,7 @@ test "a nanny can't accept two shares for the same time, until the first is decl
     expect is_conflict(second.accept(nina), "clash")
     expect shows(second.outcome(nina), "proposed", [cy])
 
-    expect first.decline(ann).status() == 200
+    expect is_dissolved(first.decline(ann))
     expect shows(second.accept(nina), "proposed", [nina, cy])
   })
 }
@@ -969,7 +958,7 @@ test "a follow-up has those who are unplaced, with copies that are their own" wi
       ["ann", "bo", "cy", "di"].map(it => first.add(it, "family")) else panic("there are four")
     (nina, olga) = (first.add("nina", "nanny"), first.add("olga", "nanny"))
     first.submit_all([ann, bo, cy, di], [nina, olga])
-    expect olga.client.delete("{first.path}/submission").status() == 204
+    expect first.withdraw(olga).status() == 204
     first.close()
     expect first.trios() == "nina ann bo"
     (report, sent) = (first.report().body, first.submission(cy).body)
@@ -1003,10 +992,10 @@ test "a copy can be withdrawn, and isn't made again for someone who is enrolled 
     first = open_round()
     (ann, bo, nina) = first.add_usual_trio()
     first.close()
-    expect first.decline(bo).status() == 200
+    expect is_dissolved(first.decline(bo))
     second = first.follow_up()
     expect second.outcome(ann).body == `{"status":"pending"}`
-    expect ann.client.delete("{second.path}/submission").status() == 204
+    expect second.withdraw(ann).status() == 204
     second.take_out(nina)
     expect second.enroll("nina", "nanny").status() == 201
     for person in [ann, nina] {
@@ -1039,7 +1028,7 @@ test "whatever fails, a follow-up is opened in full or not at all" with scenario
     first = open_round()
     (ann, bo, nina) = first.add_usual_trio()
     first.close()
-    expect first.decline(bo).status() == 200
+    expect is_dissolved(first.decline(bo))
     reply = simulate(() => first.ask_for_follow_up(first.agency))
     listed = json.decode<rounds.RoundsView>(first.agency.get("/rounds").body).rounds
     opened = listed.first_where(round => round.follows is not none)
@@ -1062,7 +1051,7 @@ test "no follow-up proposes a trio that was declined in its chain, but other rou
     (first, people) = round_with_one_left_over()
     var round = copy first
     for (decliner, expected) in [(1, "nina ann cy"), (2, "nina bo cy"), (3, "")] {
-      expect round.decline(people[decliner]).status() == 200
+      expect is_dissolved(round.decline(people[decliner]))
       round = round.follow_up()
       restart()
       expect round.roster() == "ann family, bo family, cy family, nina nanny"
@@ -1092,10 +1081,10 @@ test "a decline counts if it comes after the follow-up opens, but not after it's
       expect second.enroll(name, role).status() == 201
     }
 
-    if is_in_time { expect first.decline(people[0]).status() == 200 }
+    if is_in_time { expect is_dissolved(first.decline(people[0])) }
     second.submit_all([people[0], people[1], people[2]], people[3..])
     second.close()
-    if not is_in_time { expect first.decline(people[0]).status() == 200 }
+    if not is_in_time { expect is_dissolved(first.decline(people[0])) }
     expect second.trios() == if is_in_time { "nina ann cy" } else { "nina ann bo" }
   })
 }
@@ -1112,12 +1101,10 @@ test "a decline that's answered before the follow-up is matched always counts" w
 
     second.submit_all([ann, bo], [nina])
     seen = simulate(only: [], () => tasks.map_index(2, at => {
-      if at == 0 {
-        return "{second.agency.post("{second.path}/close", "").status()}"
-      }
+      if at == 0 { return "{second.ask_to_close().status()}" }
 
-      expect first.decline(bo).status() == 200
-      second.agency.get(second.path).text_at("status")
+      expect is_dissolved(first.decline(bo))
+      second.status()
     }))
 
     second.wait_for_matching()
@@ -1152,7 +1139,7 @@ fn TestRound.close_amid(self, count: Int, call: concurrent fn(Int)) {
   set_disk_fault(:slow(1s))
   _ = tasks.map_index(count + 1, at => {
     _ = tasks.sleep(500ms * at)
-    if at == 0 { expect @agency.post("{@path}/close", "").status() == 202 } else { call(at - 1) }
+    if at == 0 { expect @ask_to_close().status() == 202 } else { call(at - 1) }
   })
 }
 
@@ -1194,7 +1181,7 @@ test "three who declined are kept apart if the other would host, or their roles 
     first = open_round()
     (ann, bo, nina) = first.add_usual_trio()
     first.close()
-    expect first.decline(nina).status() == 200
+    expect is_dissolved(first.decline(nina))
     second = first.follow_up()
     if swaps_roles {
       for (person, role) in [(ann, "nanny"), (nina, "family")] {
@@ -1252,7 +1239,7 @@ test "a confirmed trio joins too, with copies that are their own and nothing acc
     if each(true, false) {
       second.set_budget(ann, 127.99)
     } else {
-      expect ann.client.delete("{second.path}/submission").status() == 204
+      expect second.withdraw(ann).status() == 204
     }
 
     expect first.submission(ann).json_at("weekly_budget") == "2000.00"
@@ -1453,9 +1440,7 @@ test "a trio that's declined as the follow-up closes is matched there, or doesn'
     (first, people) = round_with_one_left_over()
     second = first.follow_up()
     statuses = simulate(only: [], () => tasks.map_index(2, at => {
-      if at == 0 {
-        return second.agency.post("{second.path}/close", "").status()
-      }
+      if at == 0 { return second.ask_to_close().status() }
 
       first.decline(people[0]).status()
     }))
@@ -1565,10 +1550,9 @@ test "no sequence of requests breaks a rule" (seed: request_search.Seed) with sc
 // Has an outsider send, replace and withdraw a submission, and try to take the owner out.
 // two_worlds can't make up these writes by itself.
 fn TestRound.try_writes(self, outsider: Person, submissions: [Submission], owner: Person) {
-  path = "{@path}/submission"
-  expect outsider.client.delete(path).status() == 404
+  expect @withdraw(outsider).status() == 404
   for submission in submissions { expect @submit(outsider, submission).status() == 204 }
-  expect outsider.client.delete(path).status() == 204
+  expect @withdraw(outsider).status() == 204
   expect outsider.client.delete("{@path}/parties/{owner.id}").status() == 403
 }
 
@@ -1578,7 +1562,7 @@ fn TestRound.try_answers(self, outsiders: [Person]) {
   other = open_round("Other")
   (eve, _, _) = other.add_trio("eve", "flo", "pia")
   other.close()
-  expect other.accept(eve).status() == 200 and other.decline(eve).status() == 200
+  expect other.accept(eve).status() == 200 and is_dissolved(other.decline(eve))
   for outsider in outsiders {
     expect is_conflict(@accept(outsider), "no_proposal")
     expect is_conflict(@decline(outsider), "no_proposal")
@@ -1587,7 +1571,7 @@ fn TestRound.try_answers(self, outsiders: [Person]) {
 
 // This deletes the secret, so its owner reads it first.
 fn TestRound.take_out_owner(self, owner: Person) {
-  _ = owner.client.get("{@path}/submission")
+  _ = @submission(owner)
   expect @agency.delete("{@path}/submission").status() == 404
   @take_out(owner)
 }
@@ -1673,7 +1657,7 @@ test "a trio's late joining doesn't show Ann's budget" with scenarios {
     first.close()
     second = first.follow_up()
     expect is_dissolved(first.decline(bo)) and second.submission(ann).status() == 200
-    expect bo.client.delete("{second.path}/submission").status() == 204
+    expect second.withdraw(bo).status() == 204
     second.try_writes(bo, [:family(family([], [ann.id]))], ann)
     second.try_answers([bo, nina])
     second.take_out(bo)
@@ -1687,9 +1671,7 @@ fn TestRound.close_amid_deletes(self, outsiders: [Person], owner: Person) {
   @try_writes(spare, [:family(family())], owner)
   @take_out(spare)
   @close()
-  for outsider in outsiders {
-    expect outsider.client.delete("{@path}/submission").status() == 409
-  }
+  for outsider in outsiders { expect @withdraw(outsider).status() == 409 }
 
   expect @agency.delete("{@path}/parties/{owner.id}").status() == 409
 }
@@ -1769,7 +1751,7 @@ test "a trio that isn't formed can't tell whether Nina turned them down, or why"
         "pay" => round.submit(nina, :nanny(Nanny { ..willing, min_weekly_pay: 1225.01 }))
         "hours" => round.submit(nina, :nanny(Nanny { ..willing, max_weekly_hours: 44 }))
         "children" => round.submit(nina, :nanny(Nanny { ..willing, max_children: 1 }))
-        else => nina.client.delete("{round.path}/submission")
+        else => round.withdraw(nina)
       },
     )
     round.close_amid_deletes([ann, bo], nina)

@@ -125,6 +125,10 @@ pub fn TestRound.submission(self, person: Person) -> Reply {
   person.client.get("{@path}/submission")
 }
 
+pub fn TestRound.withdraw(self, person: Person) -> Reply {
+  person.client.delete("{@path}/submission")
+}
+
 // Adds a host, a guest and a nanny who suit each other, and has them submit.
 pub fn TestRound.add_trio(self, host: Str, guest: Str, carer: Str) -> (Person, Person, Person) {
   // All three sign up first, so that the access test can have each of them try to enroll someone.
@@ -153,12 +157,12 @@ pub fn TestRound.add_usual_trio(self, hours: Hours = monday()) -> (Person, Perso
 
 pub fn TestRound.status(self) -> Text { @agency.get(@path).text_at("status") }
 
-pub fn TestRound.wait_for_matching(self) {
-  expect becomes_true(1m, () => @agency.get(@path).text_at("status") == "matched")
-}
+pub fn TestRound.wait_for_matching(self) { expect becomes_true(1m, () => @status() == "matched") }
+
+pub fn TestRound.ask_to_close(self) -> Reply { @agency.post("{@path}/close", "") }
 
 pub fn TestRound.close(self) {
-  expect @agency.post("{@path}/close", "").status() == 202
+  expect @ask_to_close().status() == 202
   @wait_for_matching()
 }
 
