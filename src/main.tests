@@ -14,7 +14,7 @@ import ./samples {
   weekdays,
 }
 import ./scenes/helpers {
-  Person, TestRound, enter, is_conflict, is_dissolved, log_in, open_round, open_until, restart,
+  Person, TestRound, enter, is_conflict, is_dissolved, log_in, open_round, tomorrow, restart,
   round_body, round_with, round_with_one_left_over, second_share, share_with_cy, shows, sign_up,
   with_server,
 }
@@ -23,34 +23,34 @@ import ./week { Day, Hours }
 
 test "only the agency opens a round, and it has to close in the future" with scenarios {
   with_server(() => {
-    (agency, spring) = (log_in("agency"), round_body("Spring", Clock.now() + day))
+    (agency, spring) = (log_in("agency").client, round_body("Spring", tomorrow()))
     expect anonymous().post("/rounds", spring).status() == 401
-    expect sign_up("ann").post("/rounds", spring).status() == 403
-    expect agency.post("/rounds", round_body("Past", Clock.now() - 1s)).status() == 400
+    expect sign_up("ann").client.post("/rounds", spring).status() == 403
+    expect agency.post("/rounds", round_body("Past", "{Clock.now() - 1s}")).status() == 400
     expect agency.post("/rounds", spring).text_at("name") == "Spring"
   })
 }
 
 test "a deadline can't be after the year 9999 in UTC" with scenarios {
   with_server(() => {
-    agency = log_in("agency")
-    refusal = open_until(agency, "9999-12-31T23:59:59-23:59")
+    agency = log_in("agency").client
+    refusal = agency.post("/rounds", round_body("Far", "9999-12-31T23:59:59-23:59"))
     expect refusal.status() == 400 and refusal.text_at("field") == "closes_at"
     expect agency.get("/rounds").int_at("rounds.size") == 0
-    expect open_until(agency, "9999-12-31T23:59:59Z").status() == 201
+    expect agency.post("/rounds", round_body("Far", "9999-12-31T23:59:59Z")).status() == 201
   })
 }
 
 // `time.parse` is as strict as an ordinary client, and JSON's own reader isn't.
 test "a deadline is accepted just when it can be shown in RFC 3339" with scenarios {
   with_server(() => {
-    agency = log_in("agency")
+    agency = log_in("agency").client
     var opened = 0
     for date in ["2999-01-01", "9999-12-30", "9999-12-31", "+010000-01-01", "+019999-06-01"] {
       for clock in ["00:00:00", "23:59:00", "23:59:59.999999", "23:59:60"] {
         for offset in ["Z", "+00:01", "-00:01", "+23:59", "-23:59"] {
           sent = "{date}T{clock}{offset}"
-          reply = open_until(agency, sent)
+          reply = agency.post("/rounds", round_body("Far", sent))
           if json.try_decode<Moment>(json.quote(sent)) is some(moment)
               and time.parse("{moment}") == moment {
             expect reply.status() == 201 and time.parse(reply.text_at("closes_at")) == moment
@@ -84,9 +84,9 @@ test "a round and its roster are only shown to the agency and its parties" with 
 
 test "rounds are listed 50 at a time, unless a limit from 1 to 200 is given" with scenarios {
   with_server(() => {
-    agency = log_in("agency")
+    agency = log_in("agency").client
     for _ in 0..51 {
-      expect open_until(agency, "2999-01-01T00:00:00Z").status() == 201
+      expect agency.post("/rounds", round_body("Far", "2999-01-01T00:00:00Z")).status() == 201
     }
 
     first = agency.get("/rounds")
@@ -117,7 +117,7 @@ test "the agency enrolls a member once, and can change the roster until closing"
 test "a member who is named by an email address is enrolled by it" with scenarios {
   with_server(() => {
     round = open_round()
-    id = enter("/join", "ann@example.com").text_at("id")
+    id = sign_up("ann@example.com").id
     reply = round.enroll("ANN@example.com", "family")
     expect reply.status() == 201 and reply.text_at("id") == id
     expect reply.text_at("name") == "ann@example.com" and round.roster() == "ann@example.com family"
@@ -132,11 +132,7 @@ test "a member who is named by an email address is enrolled by it" with scenario
 test "members who already have an @ in their names are matched without logging in again"
     with scenarios {
   with_server(() => {
-    people = ["ann@home", "Bo @ Home", "nina@example.com"].map(name => {
-      reply = enter("/join", name)
-      Person { name, client: as_user(name).with_login(reply), id: reply.text_at("id") }
-    })
-
+    people = ["ann@home", "Bo @ Home", "nina@example.com"].map(sign_up)
     restart()
     round = round_with(people[..2], people[2..])
     round.submit_all(people[..2], people[2..])
@@ -160,11 +156,11 @@ test "a name enrolls just the member whom it logs in, however it's written" with
 
     // Some of these are refused, as taken or as no name at all, and some are left to nobody.
     for at, name in names {
-      if at % 3 != 0 { _ = enter("/join", name) }
+      if at % 3 != 0 { _ = enter("/join", name, "one password") }
     }
 
     for name in names {
-      (login, reply) = (enter("/login", name), round.enroll(name, "family"))
+      (login, reply) = (enter("/login", name, "one password"), round.enroll(name, "family"))
       if login.status() != 200 {
         expect reply.status() == 400 and reply.text_at("field") == "name"
         continue
@@ -476,7 +472,7 @@ test "from the moment that an account is deleted, none of its rounds has it" wit
 
 test "an old session needs the password to delete the account" with scenarios {
   with_server(() => {
-    ann = sign_up("ann")
+    ann = sign_up("ann").client
     wait(day)
     expect ann.delete("/me").status() == 403
     expect ann.call("DELETE", "/me", `{"password":"ann password"}`).status() == 204
@@ -507,7 +503,7 @@ test "an account is deleted just with its password, or with none soon after logg
     ]
   ((body, body_type, sent), age) = (bodies[each(0..16)], each(0s, 599s, 601s))
   with_server(() => {
-    ann = sign_up("ann")
+    ann = sign_up("ann").client
     wait(age)
     reply = ann.call("DELETE", "/me", body, body_type)
     if sent == "right" or (sent == "none" and age < 10m) {
@@ -520,7 +516,7 @@ test "an account is deleted just with its password, or with none soon after logg
 
 test "a wrong password is refused ahead of last_agency, even just after logging in" with scenarios {
   with_server(() => {
-    agency = log_in("agency")
+    agency = log_in("agency").client
     expect is_bad_password(leave_with(agency, "wrong wrong"))
     expect is_conflict(leave_with(agency, "agency password"), "last_agency")
   })
@@ -528,10 +524,21 @@ test "a wrong password is refused ahead of last_agency, even just after logging 
 
 test "a cut-off body deletes nothing, and a misspelled field counts as no password" with scenarios {
   with_server(() => {
-    bo = sign_up("bo")
+    bo = sign_up("bo").client
     expect bo.call("DELETE", "/me", `{"password": "wrong wrong"`).status() == 400
     expect bo.get("/rounds").status() == 200
     expect bo.call("DELETE", "/me", `{"Password": "wrong wrong"}`).status() == 204
+  })
+}
+
+test "a name and a password can be sent as a form too" with scenarios {
+  with_server(() => {
+    for path in ["/join", "/login"] {
+      reply = anonymous().post(path, "name=ann&password=ann+password", :form)
+      expect as_user("ann").with_login(reply).get("/rounds").status() == 200
+    }
+
+    expect enter("/login", "ann", "ann password").status() == 200
   })
 }
 
@@ -539,7 +546,7 @@ test "logging out ends just that session, and leaves the member's submission" wi
   with_server(() => {
     round = open_round()
     (ann, _, _) = round.add_usual_trio()
-    (sent, again) = (round.submission(ann).body, Person { ..ann, client: log_in("ann") })
+    (sent, again) = (round.submission(ann).body, log_in("ann"))
     expect ann.client.post("/logout", "").status() == 204
     expect ann.client.get("/rounds").status() == 401 and round.submission(again).body == sent
     round.close()
@@ -553,15 +560,13 @@ test "a newcomer who takes a deleted account's name gets nothing else of it" wit
     (ann, bo, nina) = first.add_usual_trio()
     first.close()
     expect bo.client.delete("/me").status() == 204
-    client = sign_up("bo")
-    expect client.get("/rounds").int_at("rounds.size") == 0
-    expect client.get(first.path).status() == 404
+    newcomer = sign_up("bo")
+    expect newcomer.id != bo.id and newcomer.client.get("/rounds").int_at("rounds.size") == 0
+    expect newcomer.client.get(first.path).status() == 404
 
     second = first.follow_up()
     expect second.roster() == "ann family, nina nanny"
-    enrolled = second.enroll("bo", "family")
-    newcomer = Person { name: "bo", client, id: enrolled.text_at("id") }
-    expect enrolled.status() == 201 and newcomer.id != bo.id
+    second.admit(newcomer, "family")
     expect second.submission(newcomer).status() == 404
     expect second.submit(newcomer, :family(usual_family([nina.id], [ann.id], monday()))).status()
       == 204
@@ -573,16 +578,16 @@ test "a newcomer who takes a deleted account's name gets nothing else of it" wit
 // Restarts the server with this name in its settings, which adds another agency account.
 fn add_agency(name: Str) -> TestClient {
   start(["AGENCY_NAME={name}", "AGENCY_PASSWORD={name} password"])
-  log_in(name)
+  log_in(name).client
 }
 
 test "the agency's only account can't be deleted, and nothing changes if it tries" with scenarios {
   with_server(() => {
     round = open_round()
-    (agency, ann) = (round.agency, sign_up("ann"))
+    (agency, ann) = (round.agency, sign_up("ann").client)
     expect round.enroll("agency", "family").status() == 201
     expect is_conflict(agency.delete("/me"), "last_agency")
-    expect agency.post("/rounds", round_body("Fall", Clock.now() + day)).status() == 201
+    expect agency.post("/rounds", round_body("Fall", tomorrow())).status() == 201
     expect round.size() == 1
     expect anonymous().post("/join", "name=agency&password=a+stranger's+own", :form).status() == 409
     expect ann.delete("/me").status() == 204
@@ -597,7 +602,7 @@ test "the agency's only account can't be deleted, and nothing changes if it trie
 
 test "one of two agency accounts may leave, and then the other may not" with scenarios {
   with_server(() => {
-    (agency, office) = (log_in("agency"), add_agency("office"))
+    (agency, office) = (log_in("agency").client, add_agency("office"))
     expect agency.delete("/me").status() == 204
     expect is_conflict(office.delete("/me"), "last_agency")
 
@@ -611,15 +616,15 @@ test "if all of the agency's accounts ask to leave at once, just one is refused"
   set_time_limit(120s)
   other_names = each(["office"], ["office", "desk"])
   with_server(() => {
-    agencies = [log_in("agency")] + other_names.map(add_agency)
-    leavers = agencies + [sign_up("ann")]
+    agencies = [log_in("agency").client] + other_names.map(add_agency)
+    leavers = agencies + [sign_up("ann").client]
     statuses = simulate(
       only: [],
       () => tasks.map_index(leavers.size, at => leavers[at].delete("/me").status()),
     )
     expect statuses.count(status => status == 204) == leavers.size - 1
     refused = statuses.find(409) else panic("nobody was refused")
-    expect leavers[refused].post("/rounds", round_body("Fall", Clock.now() + day)).status() == 201
+    expect leavers[refused].post("/rounds", round_body("Fall", tomorrow())).status() == 201
   })
 }
 
@@ -628,7 +633,7 @@ test "only a member of a trio can answer" with scenarios {
   with_server(() => {
     round = open_round()
     (ann, _, _) = round.add_usual_trio()
-    (cy, di) = (sign_up("cy"), round.add("di", "family"))
+    (cy, di) = (sign_up("cy").client, round.add("di", "family"))
     path = "{round.path}/proposal/{answer}"
     expect is_conflict(ann.client.post(path, ""), "no_proposal")
     round.close()
@@ -925,7 +930,7 @@ test "only the agency follows up, once the round is matched, and just once" with
     expect round.ask_for_follow_up(cy.client).status() == 403
     expect TestRound { agency, path: "/rounds/none" }.ask_for_follow_up(agency).status() == 404
     for closes_at in [Clock.now() - 1s, Moment.from_seconds(253_402_300_800)] {
-      expect agency.post("{round.path}/follow-up", round_body("Bad", closes_at)).status() == 400
+      expect agency.post("{round.path}/follow-up", round_body("Bad", "{closes_at}")).status() == 400
     }
 
     replies = simulate(only: [], () => tasks.map_index(2, _ => round.ask_for_follow_up(agency)))
@@ -941,7 +946,7 @@ test "a follow-up's 404 and 409s come before the 400 for a deadline that has pas
     with scenarios {
   with_server(() => {
     round = open_round()
-    (path, past) = ("{round.path}/follow-up", `{"name":"Late","closes_at":"2001-01-01T00:00:00Z"}`)
+    (path, past) = ("{round.path}/follow-up", round_body("Late", "2001-01-01T00:00:00Z"))
     expect round.agency.post("/rounds/none/follow-up", past).status() == 404
     expect is_conflict(round.agency.post(path, past), "pending")
     round.close()
@@ -1121,7 +1126,7 @@ fn standing_trios_in_follow_up(count: Int) -> (TestRound, TestRound, List<Person
   second = first.follow_up()
   for (host, guest, carer) in trios {
     for (person, role) in [(host, "family"), (guest, "family"), (carer, "nanny")] {
-      expect second.enroll(person.name, role).status() == 201
+      second.admit(person, role)
     }
 
     for person in [host, guest, carer] {
@@ -1186,7 +1191,7 @@ test "three who declined are kept apart if the other would host, or their roles 
     if swaps_roles {
       for (person, role) in [(ann, "nanny"), (nina, "family")] {
         second.take_out(person)
-        expect second.enroll(person.name, role).status() == 201
+        second.admit(person, role)
       }
 
       second.submit_all([bo, nina], [ann])

@@ -21,21 +21,21 @@ pub fn restart() {
   start([])
 }
 
-// Like `sign_up` and `log_in`, for a name that a form would have to escape.
-pub fn enter(path: Str, name: Str) -> Reply {
-  anonymous().post(path, json.object().put("name", name).put("password", "one password").finish())
-}
-
-pub fn sign_up(name: Str) -> TestClient {
-  as_user(name).with_login(anonymous().post("/join", "name={name}&password={name}+password", :form))
-}
-
-pub fn log_in(name: Str) -> TestClient {
-  as_user(name)
-    .with_login(anonymous().post("/login", "name={name}&password={name}+password", :form))
-}
-
 pub data Person { name: Text, client: TestClient, id: Text }
+
+// Sends a name and a password to /join or /login.
+pub fn enter(path: Str, name: Str, password: Str) -> Reply {
+  anonymous().post(path, json.object().put("name", name).put("password", password).finish())
+}
+
+fn person_from(path: Str, name: Str) -> Person {
+  reply = enter(path, name, "{name} password")
+  Person { name, client: as_user(name).with_login(reply), id: reply.text_at("id") }
+}
+
+pub fn sign_up(name: Str) -> Person { person_from("/join", name) }
+
+pub fn log_in(name: Str) -> Person { person_from("/login", name) }
 
 pub fn ids_of(people: [Person]) -> List<Text> { people.map(person => person.id) }
 
@@ -53,28 +53,26 @@ pub fn shows(reply: Reply, status: Str, accepted: [Person]) -> Bool {
     and reply.json_at("proposal.accepted") == json.encode(ids_of(accepted))
 }
 
-pub fn round_body(name: Str, closes_at: Moment) -> Text {
-  json.object().put("name", name).put("closes_at", "{closes_at}").finish()
-}
+pub fn tomorrow() -> Text { "{Clock.now() + day}" }
 
-pub fn open_until(agency: TestClient, closes_at: Str) -> Reply {
-  agency.post("/rounds", json.object().put("name", "Far").put("closes_at", closes_at).finish())
+pub fn round_body(name: Str, closes_at: Str) -> Text {
+  json.object().put("name", name).put("closes_at", closes_at).finish()
 }
 
 // A round that closes in a day.
 pub data TestRound { agency: TestClient, path: Text }
 
 pub fn open_round(name: Str = "Spring") -> TestRound {
-  agency = log_in("agency")
-  id = agency.post("/rounds", round_body(name, Clock.now() + day)).text_at("id")
+  agency = log_in("agency").client
+  id = agency.post("/rounds", round_body(name, tomorrow())).text_at("id")
   TestRound { agency, path: "/rounds/{id}" }
 }
 
 // Opens another round, with these members in it.
 pub fn round_with(families: [Person], nannies: [Person]) -> TestRound {
   round = open_round("Another")
-  for person in families { expect round.enroll(person.name, "family").status() == 201 }
-  for person in nannies { expect round.enroll(person.name, "nanny").status() == 201 }
+  for person in families { round.admit(person, "family") }
+  for person in nannies { round.admit(person, "nanny") }
   round
 }
 
@@ -82,9 +80,16 @@ pub fn TestRound.enroll(self, name: Str, role: Str) -> Reply {
   @agency.post("{@path}/parties", json.object().put("name", name).put("role", role).finish())
 }
 
+pub fn TestRound.admit(self, person: Person, role: Str) {
+  reply = @enroll(person.name, role)
+  expect reply.status() == 201 and reply.text_at("id") == person.id
+}
+
+// Signs up a new member, and enrolls them.
 pub fn TestRound.add(self, name: Str, role: Str) -> Person {
-  client = sign_up(name)
-  Person { name, client, id: @enroll(name, role).text_at("id") }
+  person = sign_up(name)
+  @admit(person, role)
+  person
 }
 
 pub fn TestRound.take_out(self, person: Person) {
@@ -132,10 +137,8 @@ pub fn TestRound.withdraw(self, person: Person) -> Reply {
 // Adds a host, a guest and a nanny who suit each other, and has them submit.
 pub fn TestRound.add_trio(self, host: Str, guest: Str, carer: Str) -> (Person, Person, Person) {
   // All three sign up first, so that the access test can have each of them try to enroll someone.
-  clients = [host, guest, carer].map(sign_up)
-  ann = Person { name: host, client: clients[0], id: @enroll(host, "family").text_at("id") }
-  bo = Person { name: guest, client: clients[1], id: @enroll(guest, "family").text_at("id") }
-  nina = Person { name: carer, client: clients[2], id: @enroll(carer, "nanny").text_at("id") }
+  (ann, bo, nina) = (sign_up(host), sign_up(guest), sign_up(carer))
+  for (person, role) in [(ann, "family"), (bo, "family"), (nina, "nanny")] { @admit(person, role) }
   early = Family {
     ..family([nina.id], [bo.id]),
     children: [child(10, "08:00", "15:30")],
@@ -185,7 +188,7 @@ pub fn TestRound.decline(self, person: Person) -> Reply {
 }
 
 pub fn TestRound.ask_for_follow_up(self, sender: TestClient) -> Reply {
-  sender.post("{@path}/follow-up", round_body("Again", Clock.now() + day))
+  sender.post("{@path}/follow-up", round_body("Again", tomorrow()))
 }
 
 pub fn TestRound.follow_up(self) -> TestRound {
