@@ -10,13 +10,12 @@ import server/scenarios {
   wait,
 }
 import ./samples {
-  child, family, monday, nanny, span, unusual_family, unusual_nanny, usual_family, usual_nanny,
-  weekdays,
+  Terms, family, monday, uneven_terms, usual_terms, nanny, span, unusual_family, unusual_nanny,
+  usual_family, usual_nanny, weekdays,
 }
 import ./scenes/helpers {
   Person, TestRound, enter, is_conflict, is_dissolved, log_in, open_round, tomorrow, restart,
-  round_body, round_with, round_with_one_left_over, second_share, share_with_cy, shows, sign_up,
-  with_server,
+  round_body, round_with, round_with_one_left_over, share_of, shows, sign_up, with_server,
 }
 import ./submission { AgeRange, Child, Family, Hosting, Money, Nanny, Pet, Submission }
 import ./week { Day, Hours }
@@ -225,7 +224,7 @@ test "a submission can be sent back as it was saved, though it names someone who
     with scenarios {
   with_server(() => {
     round = open_round()
-    (ann, bo, nina) = round.add_trio("ann", "bo", "nina")
+    (ann, bo, nina) = round.add_trio()
     (sender, leaver) = [(ann, bo), (ann, nina), (nina, bo)][each(0..3)]
     saved = round.submission(sender).body
     round.take_out(leaver)
@@ -238,7 +237,7 @@ test "a submission can be sent back as it was saved, though it names someone who
 test "someone who has left can stay in a ranking, but can't be added to one" with scenarios {
   with_server(() => {
     round = open_round()
-    (ann, bo, _) = round.add_trio("ann", "bo", "nina")
+    (ann, bo, _) = round.add_trio()
     cy = round.add("cy", "family")
     round.take_out(bo)
     expect round.submit(cy, :family(family([], [bo.id]))).text_at("field") == "ranked_families"
@@ -288,7 +287,7 @@ test "someone who has left a round no longer counts toward anyone's regret" with
 test "a party who is taken out is in no trio, though the others still list them" with scenarios {
   with_server(() => {
     round = open_round()
-    (ann, bo, nina) = round.add_trio("ann", "bo", "nina")
+    (ann, bo, nina) = round.add_trio()
     round.take_out(bo)
     round.close()
     for person in [ann, nina] { expect round.outcome(person).body == `{"status":"unplaced"}` }
@@ -327,7 +326,7 @@ test "the agency can close a round early, and just once" with scenarios {
 test "a trio is sent its schedule and costs, and nobody else is" with scenarios {
   with_server(() => {
     round = open_round()
-    (ann, bo, nina) = round.add_trio("ann", "bo", "nina")
+    (ann, bo, nina) = round.add_trio(uneven_terms())
     cy = round.add("cy", "family")
     expect round.submit(cy, :family(family([nina.id], [ann.id]))).status() == 204
     expect round.outcome(ann).body == `{"status":"pending"}`
@@ -362,7 +361,7 @@ test "a trio is sent its schedule and costs, and nobody else is" with scenarios 
 test "a submission that races with closing counts only if it was accepted" with scenarios {
   with_server(() => {
     round = open_round()
-    (ann, bo, _) = round.add_trio("ann", "bo", "nina")
+    (ann, bo, _) = round.add_trio()
     statuses = simulate(only: [], () => tasks.map_index(2, i => {
       if i == 0 { return round.submit(ann, :family(family())).status() }
       round.ask_to_close().status()
@@ -378,7 +377,7 @@ test "a submission that races with closing counts only if it was accepted" with 
 test "whatever fails during closing, the round is matched in full" with scenarios {
   with_server(() => {
     round = open_round()
-    (ann, bo, nina) = round.add_trio("ann", "bo", "nina")
+    (ann, bo, nina) = round.add_trio(uneven_terms())
     reply = simulate(() => {
       sent = round.ask_to_close()
       wait(5s)
@@ -396,8 +395,8 @@ test "whatever fails during closing, the round is matched in full" with scenario
 test "a deleted account leaves its rounds, and the rest of its trio is told" with scenarios {
   with_server(() => {
     round = open_round()
-    (ann, bo, nina) = round.add_trio("ann", "bo", "nina")
-    (cy, _, _) = round.add_trio("cy", "di", "olga")
+    (ann, bo, nina) = round.add_trio()
+    (cy, _, _) = round.add_trio(names: ["cy", "di", "olga"])
     round.close()
     expect ann.client.delete("/me").status() == 204
     expect becomes_true(1m, () => is_dissolved(round.outcome(bo)))
@@ -411,7 +410,7 @@ test "a deleted account leaves its rounds, and the rest of its trio is told" wit
 test "someone who leaves as their round is matched ends up in no proposal" with scenarios {
   with_server(() => {
     round = open_round()
-    (ann, bo, _) = round.add_trio("ann", "bo", "nina")
+    (ann, bo, _) = round.add_trio()
     simulate(only: [], () => {
       statuses = tasks.map_index(2, i => {
         if i == 0 { return ann.client.delete("/me").status() }
@@ -431,7 +430,7 @@ test "someone who deletes their account just before closing doesn't cost the oth
     with scenarios {
   with_server(() => {
     round = open_round()
-    (ann, bo, nina) = round.add_trio("ann", "bo", "nina")
+    (ann, bo, nina) = round.add_trio(uneven_terms())
     cy = round.add("cy", "family")
     expect round.submit(ann, :family(family([nina.id], [bo.id, cy.id]))).status() == 204
     expect round.submit(cy, :family(family([nina.id], [ann.id]))).status() == 204
@@ -450,7 +449,7 @@ test "from the moment that an account is deleted, none of its rounds has it" wit
   set_time_limit(120s)
   with_server(() => {
     (spring, fall) = (open_round("Spring"), open_round("Fall"))
-    (ann, bo, nina) = spring.add_trio("ann", "bo", "nina")
+    (ann, bo, nina) = spring.add_trio()
     cy = spring.add("cy", "family")
     (name, leaver) = [("bo", bo), ("nina", nina), ("cy", cy)][each(0..3)]
     expect fall.enroll(name, "family").status() == 201
@@ -545,7 +544,7 @@ test "a name and a password can be sent as a form too" with scenarios {
 test "logging out ends just that session, and leaves the member's submission" with scenarios {
   with_server(() => {
     round = open_round()
-    (ann, _, _) = round.add_usual_trio()
+    (ann, _, _) = round.add_trio()
     (sent, again) = (round.submission(ann).body, log_in("ann"))
     expect ann.client.post("/logout", "").status() == 204
     expect ann.client.get("/rounds").status() == 401 and round.submission(again).body == sent
@@ -557,7 +556,7 @@ test "logging out ends just that session, and leaves the member's submission" wi
 test "a newcomer who takes a deleted account's name gets nothing else of it" with scenarios {
   with_server(() => {
     first = open_round()
-    (ann, bo, nina) = first.add_usual_trio()
+    (ann, bo, nina) = first.add_trio()
     first.close()
     expect bo.client.delete("/me").status() == 204
     newcomer = sign_up("bo")
@@ -568,8 +567,7 @@ test "a newcomer who takes a deleted account's name gets nothing else of it" wit
     expect second.roster() == "ann family, nina nanny"
     second.admit(newcomer, "family")
     expect second.submission(newcomer).status() == 404
-    expect second.submit(newcomer, :family(usual_family([nina.id], [ann.id], monday()))).status()
-      == 204
+    expect second.submit(newcomer, :family(usual_family([nina.id], [ann.id]))).status() == 204
     second.close()
     expect second.trios() == ""
   })
@@ -632,7 +630,7 @@ test "only a member of a trio can answer" with scenarios {
   answer = each("accept", "decline")
   with_server(() => {
     round = open_round()
-    (ann, _, _) = round.add_usual_trio()
+    (ann, _, _) = round.add_trio()
     (cy, di) = (sign_up("cy").client, round.add("di", "family"))
     path = "{round.path}/proposal/{answer}"
     expect is_conflict(ann.client.post(path, ""), "no_proposal")
@@ -646,7 +644,7 @@ test "only a member of a trio can answer" with scenarios {
 test "a share is confirmed once all three have accepted it" with scenarios {
   with_server(() => {
     round = open_round()
-    (ann, bo, nina) = round.add_usual_trio()
+    (ann, bo, nina) = round.add_trio()
     round.close()
     for _ in 0..2 { expect shows(round.accept(bo), "proposed", [bo]) }
     expect shows(round.accept(ann), "proposed", [ann, bo])
@@ -663,7 +661,7 @@ test "a share is confirmed once all three have accepted it" with scenarios {
 test "if all three accept at once, just the last is told that it's confirmed" with scenarios {
   with_server(() => {
     round = open_round()
-    (ann, bo, nina) = round.add_usual_trio()
+    (ann, bo, nina) = round.add_trio()
     round.close()
     trio = [nina, ann, bo]
     statuses =
@@ -677,7 +675,7 @@ test "any of the three can decline, even after confirmation, and that's final" w
   (decliner, acceptances) = (each(0..3), each(0, 3))
   with_server(() => {
     round = open_round()
-    (ann, bo, nina) = round.add_usual_trio()
+    (ann, bo, nina) = round.add_trio()
     round.close()
     trio = [nina, ann, bo]
     for person in trio[..acceptances] { expect round.accept(person).status() == 200 }
@@ -698,7 +696,7 @@ test "a decline that races with the last accept and another decline still dissol
     with scenarios {
   with_server(() => {
     round = open_round()
-    (ann, bo, nina) = round.add_usual_trio()
+    (ann, bo, nina) = round.add_trio()
     round.close()
     for person in [ann, bo] { expect round.accept(person).status() == 200 }
     statuses = simulate(only: [], () => tasks.map_index(3, at => match at {
@@ -716,7 +714,7 @@ test "a deleted account dissolves a confirmed trio, and a repeated accept doesn'
     with scenarios {
   with_server(() => {
     round = open_round()
-    (ann, bo, nina) = round.add_usual_trio()
+    (ann, bo, nina) = round.add_trio()
     round.close()
     retrying = Person { ..ann, client: ann.client.with_header("idempotency-key", "the same key") }
     for person in [bo, nina, retrying] { expect round.accept(person).status() == 200 }
@@ -730,7 +728,7 @@ test "a deleted account dissolves a confirmed trio, and a repeated accept doesn'
 test "a wrong password deletes nothing, even just after logging in" with scenarios {
   with_server(() => {
     round = open_round()
-    (ann, bo, nina) = round.add_usual_trio()
+    (ann, bo, nina) = round.add_trio()
     round.close()
     for person in [ann, bo, nina] { expect round.accept(person).status() == 200 }
     for password in ["wrong wrong", ""] {
@@ -748,10 +746,11 @@ test "a nanny can't accept two shares for the same time, until the first is decl
     with scenarios {
   with_server(() => {
     first = open_round()
-    (ann, _, nina) = first.add_usual_trio()
+    (ann, _, nina) = first.add_trio()
     first.close()
     expect first.accept(nina).status() == 200
-    (second, cy) = second_share(nina, monday("15:45", "17:00"))
+    cy = sign_up("cy")
+    second = share_of(cy, sign_up("di"), nina, usual_terms(monday("15:45", "17:00")))
     if each(false, true) { restart() }
     expect second.accept(cy).status() == 200
     expect is_conflict(second.accept(nina), "clash")
@@ -765,9 +764,10 @@ test "a nanny can't accept two shares for the same time, until the first is decl
 test "if a nanny accepts two shares that clash at once, just one is accepted" with scenarios {
   with_server(() => {
     first = open_round()
-    (_, _, nina) = first.add_usual_trio()
+    (_, _, nina) = first.add_trio()
     first.close()
-    both = [first, second_share(nina, monday("15:45", "17:00")).0]
+    terms = usual_terms(monday("15:45", "17:00"))
+    both = [first, share_of(sign_up("cy"), sign_up("di"), nina, terms)]
     statuses = simulate(only: [], () => tasks.map_index(2, at => both[at].accept(nina).status()))
     expect statuses.sorted() == [200, 409]
     for at, round in both {
@@ -790,11 +790,12 @@ test "a nanny's limits in each round cover all the shares that she accepts" with
   (accepted, other, max_daily_hours, max_weekly_hours, does_fit) = rows[each(0..6)]
   with_server(() => {
     first = open_round()
-    (_, _, nina) = first.add_usual_trio(accepted)
+    (_, _, nina) = first.add_trio(usual_terms(accepted))
     first.close()
     expect first.accept(nina).status() == 200
-    (second, _) =
-      second_share(nina, other, Nanny { ..usual_nanny([]), max_daily_hours, max_weekly_hours })
+    limits = Nanny { ..usual_nanny(), max_daily_hours, max_weekly_hours }
+    second =
+      share_of(sign_up("cy"), sign_up("di"), nina, Terms { ..usual_terms(other), nanny: limits })
     reply = second.accept(nina)
     expect if does_fit { shows(reply, "proposed", [nina]) } else { is_conflict(reply, "clash") }
   })
@@ -805,28 +806,26 @@ test "a family's shares in two homes clash only where both have its own children
   with_server(() => {
     (first, ann, _) = morning_at_anns()
     expect first.accept(ann).status() == 200
-    hours = monday(from, "16:00")
-    reply = share_with_cy(ann, hours, hours, :guest_only).0.accept(ann)
+    var terms = usual_terms(monday(from, "16:00"))
+    terms.first.hosting = :guest_only
+    reply = share_of(ann, sign_up("cy"), sign_up("olga"), terms).accept(ann)
     expect if does_fit { shows(reply, "proposed", [ann]) } else { is_conflict(reply, "clash") }
   })
 }
 
 // Ann hosts this share from 08:00 to 16:00, and her own child is only there until 12:00.
 fn morning_at_anns() -> (TestRound, Person, Person) {
-  round = open_round()
-  (ann, bo, nina) = round.add_usual_trio()
-  morning = usual_family([nina.id], [bo.id], monday("08:00", "12:00"))
-  expect round.submit(ann, :family(morning)).status() == 204
-  round.close()
-  expect round.trios() == "nina ann bo"
-  (round, ann, bo)
+  (ann, bo) = (sign_up("ann"), sign_up("bo"))
+  terms = Terms { ..usual_terms(), first: usual_family(hours: monday("08:00", "12:00")) }
+  (share_of(ann, bo, sign_up("nina"), terms), ann, bo)
 }
 
 test "a host can't accept two shares in her home at once, until the first is declined"
     with scenarios {
   with_server(() => {
     (first, ann, bo) = morning_at_anns()
-    (second, cy, olga) = share_with_cy(ann, monday("12:00", "16:00"), monday("12:00", "16:00"))
+    (cy, olga) = (sign_up("cy"), sign_up("olga"))
+    second = share_of(ann, cy, olga, usual_terms(monday("12:00", "16:00")))
     expect first.accept(ann).status() == 200
     if each(false, true) { restart() }
     expect is_conflict(second.accept(ann), "clash")
@@ -843,7 +842,8 @@ test "whichever share in her home a host accepts first, even at once, the other 
   is_at_once = each(false, true)
   with_server(() => {
     (first, ann, _) = morning_at_anns()
-    both = [share_with_cy(ann, monday("12:00", "16:00"), monday("12:00", "16:00")).0, first]
+    terms = usual_terms(monday("12:00", "16:00"))
+    both = [share_of(ann, sign_up("cy"), sign_up("olga"), terms), first]
     statuses = if is_at_once {
       simulate(only: [], () => tasks.map_index(2, at => both[at].accept(ann).status()))
     } else {
@@ -867,7 +867,9 @@ test "one share in a home may begin as another ends, and its host may be a guest
   with_server(() => {
     (first, ann, _) = morning_at_anns()
     expect first.accept(ann).status() == 200
-    reply = share_with_cy(ann, anns_hours, cys_hours, hosting).0.accept(ann)
+    anns = Family { ..usual_family(hours: anns_hours), hosting }
+    terms = Terms { ..usual_terms(cys_hours), first: anns }
+    reply = share_of(ann, sign_up("cy"), sign_up("olga"), terms).accept(ann)
     expect if does_fit { shows(reply, "proposed", [ann]) } else { is_conflict(reply, "clash") }
   })
 }
@@ -875,9 +877,9 @@ test "one share in a home may begin as another ends, and its host may be a guest
 test "a share as a family doesn't clash with one as a nanny" with scenarios {
   with_server(() => {
     first = open_round()
-    (ann, _, _) = first.add_usual_trio()
+    (ann, _, _) = first.add_trio()
     first.close()
-    (second, _) = second_share(ann, monday())
+    second = share_of(sign_up("cy"), sign_up("di"), ann)
     for round in if each(false, true) { [first, second] } else { [second, first] } {
       expect shows(round.accept(ann), "proposed", [ann])
     }
@@ -886,16 +888,12 @@ test "a share as a family doesn't clash with one as a nanny" with scenarios {
 
 test "a budget applies to each share alone" with scenarios {
   with_server(() => {
-    first = open_round()
-    (ann, _, _) = first.add_usual_trio()
-    second = round_with([ann], [])
-    (cy, olga) = (second.add("cy", "family"), second.add("olga", "nanny"))
-    second.submit_all([ann, cy], [olga], [span(:tuesday, "08:00", "16:00")])
-    for (round, trio) in [(first, "nina ann bo"), (second, "olga ann cy")] {
-      round.set_budget(ann, 128)
-      round.close()
-      reply = round.accept(ann)
-      expect round.trios() == trio and shows(reply, "proposed", [ann])
+    ann = sign_up("ann")
+    for (weekday, guest, carer) in [(Day.monday, "bo", "nina"), (Day.tuesday, "cy", "olga")] {
+      var terms = usual_terms([span(weekday, "08:00", "16:00")])
+      terms.first.weekly_budget = 128
+      reply = share_of(ann, sign_up(guest), sign_up(carer), terms).accept(ann)
+      expect shows(reply, "proposed", [ann])
       expect reply.json_at("proposal.host.weekly_cost") == "128.00"
     }
   })
@@ -905,10 +903,11 @@ test "a clash dissolves nothing, and declining that share leaves the other accep
     with scenarios {
   with_server(() => {
     first = open_round()
-    (_, _, nina) = first.add_usual_trio()
+    (_, _, nina) = first.add_trio()
     first.close()
     expect first.accept(nina).status() == 200
-    (second, cy) = second_share(nina, monday())
+    cy = sign_up("cy")
+    second = share_of(cy, sign_up("di"), nina)
     third = second.follow_up()
     expect is_conflict(second.accept(nina), "clash")
     expect shows(second.outcome(cy), "proposed", []) and third.roster() == ""
@@ -977,7 +976,7 @@ test "a follow-up has those who are unplaced, with copies that are their own" wi
     expect ann.client.get(second.path).status() == 404
     expect second.submission(olga).status() == 404 and second.submission(cy).body == sent
 
-    poorer = usual_family([nina.id, olga.id], [ann.id, bo.id, di.id], monday())
+    poorer = usual_family([nina.id, olga.id], [ann.id, bo.id, di.id])
     expect second.submit(cy, :family(Family { ..poorer, weekly_budget: 128 })).status() == 204
     expect first.submission(cy).body == sent and first.report().body == report
     expect second.submit(olga, :nanny(usual_nanny([cy.id, di.id]))).status() == 204
@@ -995,7 +994,7 @@ test "a copy can be withdrawn, and isn't made again for someone who is enrolled 
     with scenarios {
   with_server(() => {
     first = open_round()
-    (ann, bo, nina) = first.add_usual_trio()
+    (ann, bo, nina) = first.add_trio()
     first.close()
     expect is_dissolved(first.decline(bo))
     second = first.follow_up()
@@ -1012,7 +1011,7 @@ test "a copy can be withdrawn, and isn't made again for someone who is enrolled 
 test "those whom a deleted account leaves behind are followed up" with scenarios {
   with_server(() => {
     first = open_round()
-    (ann, bo, nina) = first.add_usual_trio()
+    (ann, bo, nina) = first.add_trio()
     first.close()
     for person in [ann, bo, nina] { expect first.accept(person).status() == 200 }
     expect bo.client.delete("/me").status() == 204
@@ -1031,7 +1030,7 @@ test "those whom a deleted account leaves behind are followed up" with scenarios
 test "whatever fails, a follow-up is opened in full or not at all" with scenarios {
   with_server(() => {
     first = open_round()
-    (ann, bo, nina) = first.add_usual_trio()
+    (ann, bo, nina) = first.add_trio()
     first.close()
     expect is_dissolved(first.decline(bo))
     reply = simulate(() => first.ask_for_follow_up(first.agency))
@@ -1097,7 +1096,7 @@ test "a decline counts if it comes after the follow-up opens, but not after it's
 test "a decline that's answered before the follow-up is matched always counts" with scenarios {
   with_server(() => {
     first = open_round()
-    (ann, bo, nina) = first.add_usual_trio()
+    (ann, bo, nina) = first.add_trio()
     first.close()
     second = first.follow_up()
     for (name, role) in [("ann", "family"), ("bo", "family"), ("nina", "nanny")] {
@@ -1121,7 +1120,7 @@ test "a decline that's answered before the follow-up is matched always counts" w
 // the same. Returns both rounds, and each trio's host.
 fn standing_trios_in_follow_up(count: Int) -> (TestRound, TestRound, List<Person>) {
   first = open_round()
-  trios = List.filled_by(count, at => first.add_trio("host{at}", "guest{at}", "nanny{at}"))
+  trios = List.filled_by(count, at => first.add_trio(names: ["host{at}", "guest{at}", "nanny{at}"]))
   first.close()
   second = first.follow_up()
   for (host, guest, carer) in trios {
@@ -1184,7 +1183,7 @@ test "three who declined are kept apart if the other would host, or their roles 
   swaps_roles = each(false, true)
   with_server(() => {
     first = open_round()
-    (ann, bo, nina) = first.add_usual_trio()
+    (ann, bo, nina) = first.add_trio()
     first.close()
     expect is_dissolved(first.decline(nina))
     second = first.follow_up()
@@ -1196,7 +1195,7 @@ test "three who declined are kept apart if the other would host, or their roles 
 
       second.submit_all([bo, nina], [ann])
     } else {
-      visiting = Family { ..usual_family([nina.id], [bo.id], monday()), hosting: :guest_only }
+      visiting = Family { ..usual_family([nina.id], [bo.id]), hosting: :guest_only }
       expect second.submit(ann, :family(visiting)).status() == 204
     }
 
@@ -1376,9 +1375,10 @@ test "those whom a deleted account leaves behind join the open follow-up" with s
 test "a deleted account's trios each join their own round's follow-up" with scenarios {
   with_server(() => {
     first = open_round()
-    (_, _, nina) = first.add_usual_trio()
+    (_, _, nina) = first.add_trio()
     first.close()
-    follow_ups = [first, second_share(nina, monday()).0].map(round => round.follow_up())
+    second = share_of(sign_up("cy"), sign_up("di"), nina)
+    follow_ups = [first, second].map(round => round.follow_up())
     expect nina.client.delete("/me").status() == 204
     expect follow_ups.map(round => round.roster())
       == ["ann family, bo family", "cy family, di family"]
@@ -1475,7 +1475,7 @@ test "if two trios dissolve at once with room for one, just one joins" with scen
   set_time_limit(120s)
   with_server(() => {
     first = open_round()
-    hosts = [first.add_trio("ann", "bo", "nina").0, first.add_trio("cy", "di", "olga").0]
+    hosts = [first.add_trio().0, first.add_trio(names: ["cy", "di", "olga"]).0]
     first.close()
     second = first.follow_up()
     second.add_newcomers(495)
@@ -1488,7 +1488,7 @@ test "if two trios dissolve at once with room for one, just one joins" with scen
 // A customer here is a trio with rounds of its own, of which one has been matched and one is open.
 fn set_up_customer(name: Str) -> Customer {
   past = open_round("{name} past")
-  (host, guest, carer) = past.add_trio("{name}host", "{name}guest", "{name}nanny")
+  (host, guest, carer) = past.add_trio(uneven_terms(), ["{name}host", "{name}guest", "{name}nanny"])
   past.close()
 
   next = open_round("{name} next")
@@ -1565,7 +1565,7 @@ fn TestRound.try_writes(self, outsider: Person, submissions: [Submission], owner
 // work once, so that's done in another round.
 fn TestRound.try_answers(self, outsiders: [Person]) {
   other = open_round("Other")
-  (eve, _, _) = other.add_trio("eve", "flo", "pia")
+  (eve, _, _) = other.add_trio(uneven_terms(), ["eve", "flo", "pia"])
   other.close()
   expect other.accept(eve).status() == 200 and is_dissolved(other.decline(eve))
   for outsider in outsiders {
@@ -1651,8 +1651,8 @@ test "a trio's late joining doesn't show Ann's budget" with scenarios {
   set_time_limit(5m)
   two_worlds.run(with_server, worlds => {
     first = open_round()
-    (ann, bo, nina) = first.add_usual_trio()
-    usual = usual_family([nina.id], [bo.id], monday())
+    (ann, bo, nina) = first.add_trio()
+    usual = usual_family([nina.id], [bo.id])
     _ = worlds.secretly_either(
       owner: ann.client,
       outsiders: [bo.client, nina.client, first.agency],
@@ -1686,7 +1686,7 @@ test "after matching, Bo's trio and the agency can't tell his budget or his othe
   set_time_limit(5m)
   two_worlds.run(with_server, worlds => {
     round = open_round()
-    (ann, bo, nina) = round.add_trio("ann", "bo", "nina")
+    (ann, bo, nina) = round.add_trio(uneven_terms())
     cy = round.add("cy", "family")
     _ = worlds.secretly_either(
       owner: bo.client,
@@ -1708,7 +1708,7 @@ test "after matching, Nina's trio and the agency can't tell her minimum pay, lim
   set_time_limit(5m)
   two_worlds.run(with_server, worlds => {
     round = open_round()
-    (ann, bo, nina) = round.add_trio("ann", "bo", "nina")
+    (ann, bo, nina) = round.add_trio(uneven_terms())
     cy = round.add("cy", "family")
     expect round.submit(cy, :family(family([nina.id], [ann.id]))).status() == 204
     strict = Nanny {
@@ -1746,7 +1746,7 @@ test "a trio that isn't formed can't tell whether Nina turned them down, or why"
   reason = each("pay", "hours", "children", "no submission")
   two_worlds.run(with_server, worlds => {
     round = open_round()
-    (ann, bo, nina) = round.add_trio("ann", "bo", "nina")
+    (ann, bo, nina) = round.add_trio(uneven_terms())
     willing = nanny([ann.id, bo.id])
     _ = worlds.secretly_either(
       owner: nina.client,

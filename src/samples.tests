@@ -1,5 +1,5 @@
 // Submissions for tests to start from.
-import ./submission { AgeRange, Child, Family, Months, Nanny, Pet, Ranking }
+import ./submission { AgeRange, Child, Family, Months, Nanny, Pet, Ranking, Submission }
 import ./week { Day, Hours, Span, TimeOfDay }
 
 pub fn span(day: Day, from: Str, to: Str) -> Span {
@@ -47,7 +47,11 @@ pub fn nanny(ranked_families: Ranking = []) -> Nanny {
 }
 
 // A family with one child of 30 months, who needs these hours.
-pub fn usual_family(nannies: [Text], families: [Text], hours: Hours) -> Family {
+pub fn usual_family(
+  nannies: [Text] = [],
+  families: [Text] = [],
+  hours: Hours = monday(),
+) -> Family {
   Family {
     ..family(nannies, families),
     children: [Child { age_months: 30, hours }],
@@ -56,7 +60,7 @@ pub fn usual_family(nannies: [Text], families: [Text], hours: Hours) -> Family {
 }
 
 // A nanny who is free at any time of the week.
-pub fn usual_nanny(families: [Text]) -> Nanny {
+pub fn usual_nanny(families: [Text] = []) -> Nanny {
   Nanny {
     ..nanny(families),
     available: every_day("00:00", "24:00"),
@@ -65,6 +69,33 @@ pub fn usual_nanny(families: [Text]) -> Nanny {
     solo_rate: 22,
     shared_rate: 32,
   }
+}
+
+// What two families and a nanny submit, apart from their rankings.
+pub data Terms { first: Family, second: Family, nanny: Nanny }
+
+pub fn usual_terms(hours: Hours = monday()) -> Terms {
+  Terms {
+    first: usual_family(hours: hours),
+    second: usual_family(hours: hours),
+    nanny: usual_nanny(),
+  }
+}
+
+// The first family's infant comes and goes earlier than the other child, so both pay for solo
+// hours.
+pub fn uneven_terms() -> Terms {
+  early = Family { ..family(), children: [child(10, "08:00", "15:30")], hosting: :host_only }
+  Terms { first: early, second: family(), nanny: nanny() }
+}
+
+// The submissions of the members with these ids, who each list the other two.
+pub fn Terms.submissions(self, first: Str, second: Str, carer: Str) -> Map<Text, Submission> {
+  var sent = Map<Text, Submission>()
+  sent[first] = :family(Family { ..@first, ranked_nannies: [carer], ranked_families: [second] })
+  sent[second] = :family(Family { ..@second, ranked_nannies: [carer], ranked_families: [first] })
+  sent[carer] = :nanny(Nanny { ..@nanny, ranked_families: [first, second] })
+  sent
 }
 
 // These two use every day, every pet and every optional field.

@@ -4,8 +4,8 @@ import server/scenarios { Reply, TestClient, anonymous, as_user, becomes_true, d
 import ../main
 import ../parties { RosterView }
 import ../proposals { Report }
-import ../samples { child, family, monday, nanny, usual_family, usual_nanny }
-import ../submission { Family, Hosting, Money, Nanny, Submission }
+import ../samples { Terms, monday, usual_family, usual_nanny, usual_terms }
+import ../submission { Family, Money, Submission }
 import ../week { Hours }
 
 pub fn with_server(scene: fn()) {
@@ -134,28 +134,23 @@ pub fn TestRound.withdraw(self, person: Person) -> Reply {
   person.client.delete("{@path}/submission")
 }
 
-// Adds a host, a guest and a nanny who suit each other, and has them submit.
-pub fn TestRound.add_trio(self, host: Str, guest: Str, carer: Str) -> (Person, Person, Person) {
-  // All three sign up first, so that the access test can have each of them try to enroll someone.
-  (ann, bo, nina) = (sign_up(host), sign_up(guest), sign_up(carer))
-  for (person, role) in [(ann, "family"), (bo, "family"), (nina, "nanny")] { @admit(person, role) }
-  early = Family {
-    ..family([nina.id], [bo.id]),
-    children: [child(10, "08:00", "15:30")],
-    hosting: :host_only,
-  }
-
-  expect @submit(ann, :family(early)).status() == 204
-  expect @submit(bo, :family(family([nina.id], [ann.id]))).status() == 204
-  expect @submit(nina, :nanny(nanny([ann.id, bo.id]))).status() == 204
-  (ann, bo, nina)
+// Enrolls two families and a nanny, and has them submit these terms.
+fn TestRound.admit_trio(self, first: Person, second: Person, carer: Person, terms: Terms) {
+  sent = terms.submissions(first.id, second.id, carer.id)
+  for person in [first, second, carer] { @admit(person, sent[person.id].role().name) }
+  for person in [first, second, carer] { expect @submit(person, sent[person.id]).status() == 204 }
 }
 
-// Adds Ann, Bo and Nina, and has them submit.
-pub fn TestRound.add_usual_trio(self, hours: Hours = monday()) -> (Person, Person, Person) {
-  (ann, bo, nina) = (@add("ann", "family"), @add("bo", "family"), @add("nina", "nanny"))
-  @submit_all([ann, bo], [nina], hours)
-  (ann, bo, nina)
+// The same for three new members.
+pub fn TestRound.add_trio(
+  self,
+  terms: Terms = usual_terms(),
+  names: [Text] = ["ann", "bo", "nina"],
+) -> (Person, Person, Person) {
+  // All three sign up first, so that the access test can have each of them try to enroll someone.
+  (first, second, carer) = (sign_up(names[0]), sign_up(names[1]), sign_up(names[2]))
+  @admit_trio(first, second, carer, terms)
+  (first, second, carer)
 }
 
 pub fn TestRound.status(self) -> Text { @agency.get(@path).text_at("status") }
@@ -198,36 +193,20 @@ pub fn TestRound.follow_up(self) -> TestRound {
   TestRound { agency: @agency, path: "/rounds/{reply.text_at("id")}" }
 }
 
-// Returns another round, which proposes Nina with Cy and Di, and returns Cy.
-pub fn second_share(
-  nina: Person,
-  hours: Hours,
-  limits: Nanny = usual_nanny([]),
-) -> (TestRound, Person) {
-  round = round_with([], [nina])
-  (cy, di) = (round.add("cy", "family"), round.add("di", "family"))
-  round.submit_all([cy, di], [nina], hours)
-  expect round.submit(nina, :nanny(Nanny { ..limits, ranked_families: [cy.id, di.id] })).status()
-    == 204
+// Matches a round of just these three. The first has to have signed up before the second, and hosts
+// unless it won't.
+pub fn share_of(
+  first: Person,
+  second: Person,
+  carer: Person,
+  terms: Terms = usual_terms(),
+) -> TestRound {
+  round = open_round("Another")
+  round.admit_trio(first, second, carer, terms)
   round.close()
-  (round, cy)
-}
-
-// Returns another round, which proposes Ann with Cy and Olga, and returns those two.
-pub fn share_with_cy(
-  ann: Person,
-  anns_hours: Hours,
-  cys_hours: Hours,
-  hosting: Hosting = :either,
-) -> (TestRound, Person, Person) {
-  round = round_with([ann], [])
-  (cy, olga) = (round.add("cy", "family"), round.add("olga", "nanny"))
-  round.submit_all([ann, cy], [olga], cys_hours)
-  own = Family { ..usual_family([olga.id], [cy.id], anns_hours), hosting }
-  expect round.submit(ann, :family(own)).status() == 204
-  round.close()
-  expect round.trios() == if hosting is :guest_only { "olga cy ann" } else { "olga ann cy" }
-  (round, cy, olga)
+  (host, guest) = if terms.first.hosting is :guest_only { (second, first) } else { (first, second) }
+  expect round.trios() == "{carer.name} {host.name} {guest.name}"
+  round
 }
 
 // Matches a round of Ann, Bo, Cy and Nina, who are returned in that order.
