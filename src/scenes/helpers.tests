@@ -92,6 +92,10 @@ pub fn TestRound.add(self, name: Str, role: Str) -> Person {
   person
 }
 
+pub fn TestRound.add_newcomers(self, count: Int) {
+  for number in 0..count { _ = @add("newcomer{number}", "family") }
+}
+
 pub fn TestRound.take_out(self, person: Person) {
   expect @agency.delete("{@path}/parties/{person.id}").status() == 204
 }
