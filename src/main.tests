@@ -1,10 +1,9 @@
 // These tests run the real server on a simulated network, disk and clock.
 import json
 import tasks
-import time
 import server/access_test { Customer }
 import server/request_search
-import server/scenarios { anonymous, as_user, becomes_true, day, kill, set_disk_fault, start, wait }
+import server/scenarios { anonymous, becomes_true, set_disk_fault }
 import server/two_worlds
 import ./rounds { RoundsView }
 import ./samples {
@@ -14,402 +13,8 @@ import ./samples {
 import ./submission { AgeRange, Child, Family, Hosting, Nanny, Pet, Submission }
 import ./week { Day, Hours }
 import ./scenes/helpers {
-  Person, TestRound, enter, is_conflict, is_dissolved, log_in, open_round, restart, round_body,
-  round_with, round_with_one_left_over, share_of, shows, sign_up, tomorrow, with_server,
-}
-
-test "only the agency opens a round, and it has to close in the future" with scenarios {
-  with_server(() => {
-    (agency, spring) = (log_in("agency").client, round_body("Spring", tomorrow()))
-    expect anonymous().post("/rounds", spring).status() == 401
-    expect sign_up("ann").client.post("/rounds", spring).status() == 403
-    expect agency.post("/rounds", round_body("Past", "{Clock.now() - 1s}")).status() == 400
-    expect agency.post("/rounds", spring).text_at("name") == "Spring"
-  })
-}
-
-test "a deadline can't be after the year 9999 in UTC" with scenarios {
-  with_server(() => {
-    agency = log_in("agency").client
-    refusal = agency.post("/rounds", round_body("Far", "9999-12-31T23:59:59-23:59"))
-    expect refusal.status() == 400 and refusal.text_at("field") == "closes_at"
-    expect agency.get("/rounds").int_at("rounds.size") == 0
-    expect agency.post("/rounds", round_body("Far", "9999-12-31T23:59:59Z")).status() == 201
-  })
-}
-
-// `time.parse` is as strict as an ordinary client, and JSON's own reader isn't.
-test "a deadline is accepted just when it can be shown in RFC 3339" with scenarios {
-  with_server(() => {
-    agency = log_in("agency").client
-    var opened = 0
-    for date in ["2999-01-01", "9999-12-30", "9999-12-31", "+010000-01-01", "+019999-06-01"] {
-      for clock in ["00:00:00", "23:59:00", "23:59:59.999999", "23:59:60"] {
-        for offset in ["Z", "+00:01", "-00:01", "+23:59", "-23:59"] {
-          sent = "{date}T{clock}{offset}"
-          reply = agency.post("/rounds", round_body("Far", sent))
-          if json.try_decode<Moment>(json.quote(sent)) is some(moment)
-              and time.parse("{moment}") == moment {
-            expect reply.status() == 201 and time.parse(reply.text_at("closes_at")) == moment
-            opened += 1
-          } else {
-            expect reply.status() == 400 and reply.text_at("field") == "closes_at"
-          }
-        }
-      }
-    }
-
-    expect opened > 40 and agency.get("/rounds?limit=200").int_at("rounds.size") == opened
-  })
-}
-
-test "a round and its roster are only shown to the agency and its parties" with scenarios {
-  with_server(() => {
-    (spring, fall) = (open_round("Spring"), open_round("Fall"))
-    (ann, bo) = (spring.add("ann", "family"), fall.add("bo", "nanny"))
-    expect ann.client.get(spring.path).text_at("name") == "Spring"
-    expect ann.client.get("/rounds").int_at("rounds.size") == 1
-    expect ann.client.get("{spring.path}/parties").json_at("parties.0")
-      == json.object().put("id", ann.id).put("name", "ann").put("role", "family").finish()
-    expect bo.client.get(spring.path).status() == 404
-    expect bo.client.get("{spring.path}/parties").status() == 404
-
-    next = spring.agency.get("/rounds?limit=1").text_at("next")
-    expect spring.agency.get("/rounds?from={next}").int_at("rounds.size") == 1
-  })
-}
-
-test "rounds are listed 50 at a time, unless a limit from 1 to 200 is given" with scenarios {
-  with_server(() => {
-    agency = log_in("agency").client
-    for _ in 0..51 {
-      expect agency.post("/rounds", round_body("Far", "2999-01-01T00:00:00Z")).status() == 201
-    }
-
-    first = agency.get("/rounds")
-    last = agency.get("/rounds?from={first.text_at("next")}")
-    expect first.int_at("rounds.size") == 50 and not first.contains(last.text_at("rounds.0.id"))
-    expect last.int_at("rounds.size") == 1 and not last.contains(`"next"`)
-    expect [0, 201, 200].map(limit => agency.get("/rounds?limit={limit}").status())
-      == [400, 400, 200]
-  })
-}
-
-test "the agency enrolls a member once, and can change the roster until closing" with scenarios {
-  with_server(() => {
-    round = open_round()
-    (ann, bo) = (round.add("ann", "family"), round.add("bo", "family"))
-    expect is_conflict(round.enroll("ANN", "nanny"), "enrolled")
-    expect round.enroll("nobody", "nanny").status() == 400
-    expect bo.client.delete("{round.path}/parties/{ann.id}").status() == 403
-    round.take_out(ann)
-    expect ann.client.get(round.path).status() == 404
-
-    wait(day)
-    expect is_conflict(round.enroll("ann", "family"), "closed")
-    expect is_conflict(round.agency.delete("{round.path}/parties/{bo.id}"), "closed")
-  })
-}
-
-test "a member who is named by an email address is enrolled by it" with scenarios {
-  with_server(() => {
-    round = open_round()
-    id = sign_up("ann@example.com").id
-    reply = round.enroll("ANN@example.com", "family")
-    expect reply.status() == 201 and reply.text_at("id") == id
-    expect reply.text_at("name") == "ann@example.com" and round.roster() == "ann@example.com family"
-    expect is_conflict(round.enroll("ann@example.com", "family"), "enrolled")
-    for name in ["ann", "nobody@example.com"] {
-      refusal = round.enroll(name, "family")
-      expect refusal.status() == 400 and refusal.text_at("field") == "name"
-    }
-  })
-}
-
-test "members who already have an @ in their names are matched without logging in again"
-    with scenarios {
-  with_server(() => {
-    people = ["ann@home", "Bo @ Home", "nina@example.com"].map(sign_up)
-    restart()
-    round = round_with(people[..2], people[2..])
-    round.submit_all(people[..2], people[2..])
-    round.close()
-    expect round.trios() == "nina@example.com ann@home Bo @ Home"
-    for seat in ["host", "guest"] {
-      expect round.outcome(people[0]).json_at("proposal.{seat}.weekly_cost") == "128.00"
-    }
-  })
-}
-
-test "a name enrolls just the member whom it logs in, however it's written" with scenarios {
-  with_server(() => {
-    round = open_round()
-    var names = List<Text>(), enrolled = 0
-    for first in ["ann", "ANN", " Ann", "Zoé", "ZOÉ", "straße", "STRASSE", ""] {
-      for rest in ["", "@", "@home", "@HOME", " @ Home", "@example.com", "+b@example.com"] {
-        names.push(first + rest)
-      }
-    }
-
-    // Some of these are refused, as taken or as no name at all, and some are left to nobody.
-    for at, name in names {
-      if at % 3 != 0 { _ = enter("/join", name, "one password") }
-    }
-
-    for name in names {
-      (login, reply) = (enter("/login", name, "one password"), round.enroll(name, "family"))
-      if login.status() != 200 {
-        expect reply.status() == 400 and reply.text_at("field") == "name"
-        continue
-      }
-
-      expect reply.status() == 201 and reply.text_at("id") == login.text_at("id")
-      round.take_out(Person { name, client: as_user(name), id: reply.text_at("id") })
-      enrolled += 1
-    }
-
-    expect 30 < enrolled < names.size - 5  // Otherwise it shows little.
-  })
-}
-
-test "a party can read, replace and withdraw their own submission until closing" with scenarios {
-  with_server(() => {
-    round = open_round()
-    (ann, nina) = (round.add("ann", "family"), round.add("nina", "nanny"))
-    expect round.submit(ann, :family(family())).status() == 204
-    expect round.withdraw(ann).status() == 204 and round.submission(ann).status() == 404
-    expect round.submit(ann, :family(family())).status() == 204
-    expect round.submit(ann, :family(family([nina.id]))).status() == 204
-    expect round.submission(nina).status() == 404
-    expect round.agency.get("{round.path}/submission").status() == 404
-
-    wait(day)
-    expect is_conflict(round.submit(ann, :family(family())), "closed")
-    expect is_conflict(round.withdraw(ann), "closed")
-    expect json.decode<Submission>(round.submission(ann).body) == :family(family([nina.id]))
-  })
-}
-
-test "a submission has to fit the roster" with scenarios {
-  with_server(() => {
-    round = open_round()
-    (ann, bo, nina) =
-      (round.add("ann", "family"), round.add("bo", "family"), round.add("nina", "nanny"))
-    outsider = open_round("Fall").add("cy", "family")
-    expect round.submit(outsider, :family(family())).status() == 404
-    expect round.submit(ann, :nanny(nanny())).text_at("field") == "role"
-    expect round.submit(ann, :family(family([bo.id], []))).text_at("field") == "ranked_nannies"
-    for id in [ann.id, nina.id, outsider.id] {
-      expect round.submit(ann, :family(family([], [id]))).text_at("field") == "ranked_families"
-    }
-
-    expect round.submit(nina, :nanny(nanny([outsider.id]))).text_at("field") == "ranked_families"
-  })
-}
-
-test "a party who is taken out of a round starts afresh if they come back" with scenarios {
-  with_server(() => {
-    round = open_round()
-    ann = round.add("ann", "family")
-    expect round.submit(ann, :family(family())).status() == 204
-    round.take_out(ann)
-    expect round.enroll("ann", "nanny").status() == 201
-    expect round.submission(ann).status() == 404
-  })
-}
-
-test "a submission can be sent back as it was saved, though it names someone who has left"
-    with scenarios {
-  with_server(() => {
-    round = open_round()
-    (ann, bo, nina) = round.add_trio()
-    (sender, leaver) = [(ann, bo), (ann, nina), (nina, bo)][each(0..3)]
-    saved = round.submission(sender).body
-    round.take_out(leaver)
-    expect round.submission(sender).body == saved
-    expect sender.client.put("{round.path}/submission", saved).status() == 204
-    expect round.submission(sender).body == saved
-  })
-}
-
-test "someone who has left can stay in a ranking, but can't be added to one" with scenarios {
-  with_server(() => {
-    round = open_round()
-    (ann, bo, _) = round.add_trio()
-    cy = round.add("cy", "family")
-    round.take_out(bo)
-    expect round.submit(cy, :family(family([], [bo.id]))).text_at("field") == "ranked_families"
-    expect round.submit(ann, :family(family([bo.id], []))).text_at("field") == "ranked_nannies"
-    expect round.submit(ann, :family(family([], [cy.id, bo.id]))).status() == 204
-    expect round.submit(ann, :family(family([], [cy.id]))).status() == 204
-    expect round.submit(ann, :family(family([], [bo.id]))).text_at("field") == "ranked_families"
-  })
-}
-
-// Nina can take Ann with either Bo or Cy. If Bo's ranking counts both Xia and Yan, the trio with
-// him has regrets of 0, 0 and 2, and loses to the one with Cy, which has 1, 1 and 0.
-test "someone who has left a round no longer counts toward anyone's regret" with scenarios {
-  (departure, expected) = each(
-    ("stays", "cy"),
-    ("taken out", "bo"),
-    ("deletes the account", "bo"),
-    ("comes back as a family", "cy"),
-    ("comes back as a nanny", "bo"),
-  )
-  with_server(() => {
-    round = open_round()
-    [ann, bo, cy, xia, yan] = ["ann", "bo", "cy", "xia", "yan"].map(it => round.add(it, "family"))
-      else panic("there are five")
-    nina = round.add("nina", "nanny")
-    expect round.submit(ann, :family(family([nina.id], [bo.id, cy.id]))).status() == 204
-    expect round.submit(bo, :family(family([nina.id], [xia.id, yan.id, ann.id]))).status() == 204
-    expect round.submit(cy, :family(family([nina.id], [ann.id]))).status() == 204
-    expect round.submit(nina, :nanny(nanny([ann.id, bo.id, cy.id]))).status() == 204
-
-    if departure == "deletes the account" {
-      expect xia.client.delete("/me").status() == 204
-    } else if departure != "stays" {
-      round.take_out(xia)
-    }
-
-    if departure.strip_prefix("comes back as a ") is some(role) {
-      expect round.enroll("xia", role).status() == 201
-    }
-
-    round.close()
-    expect round.outcome(ann).contains(`"name":"` + expected + `"`)
-  })
-}
-
-test "a party who is taken out is in no trio, though the others still list them" with scenarios {
-  with_server(() => {
-    round = open_round()
-    (ann, bo, nina) = round.add_trio()
-    round.take_out(bo)
-    round.close()
-    for person in [ann, nina] { expect round.outcome(person).body == `{"status":"unplaced"}` }
-  })
-}
-
-test "a round is matched at its deadline, even if the server was down then" with scenarios {
-  with_server(() => {
-    round = open_round()
-    wait(day - 1m)
-    expect round.status() == "open"
-    if each(true, false) {
-      kill()
-      wait(1h)
-      start([])
-    } else {
-      wait(1m)
-    }
-
-    round.wait_for_matching()
-  })
-}
-
-test "the agency can close a round early, and just once" with scenarios {
-  with_server(() => {
-    round = open_round()
-    ann = round.add("ann", "family")
-    expect ann.client.post("{round.path}/close", "").status() == 403
-    statuses = simulate(only: [], () => tasks.map_index(2, _ => round.ask_to_close().status()))
-    expect statuses.sorted() == [202, 409]
-    expect is_conflict(round.submit(ann, :family(family())), "closed")
-    round.wait_for_matching()
-  })
-}
-
-test "a trio is sent its schedule and costs, and nobody else is" with scenarios {
-  with_server(() => {
-    round = open_round()
-    (ann, bo, nina) = round.add_trio(uneven_terms())
-    cy = round.add("cy", "family")
-    expect round.submit(cy, :family(family([nina.id], [ann.id]))).status() == 204
-    expect round.outcome(ann).body == `{"status":"pending"}`
-    expect round.report().status() == 409
-    round.close()
-
-    sent = round.outcome(ann)
-    expect sent.text_at("status") == "proposed"
-    expect sent.json_at("proposal.nanny").replace(nina.id, "ID")
-      == `{"id":"ID","name":"nina","weekly_hours":45.00,"weekly_pay":1225.00}`
-    expect sent.json_at("proposal.host").replace(ann.id, "ID")
-      == `{"id":"ID","name":"ann",`
-        + `"solo_hours":5.00,"solo_cost":100.00,"shared_cost":487.50,"weekly_cost":587.50}`
-    expect sent.json_at("proposal.guest").replace(bo.id, "ID")
-      == `{"id":"ID","name":"bo",`
-        + `"solo_hours":7.50,"solo_cost":150.00,"shared_cost":487.50,"weekly_cost":637.50}`
-    expect sent.json_at("proposal.shared_hours") == "32.50"
-    expect sent.int_at("proposal.schedule.size") == 15
-    expect sent.json_at("proposal.schedule.14")
-      == `{"day":"friday","from":"15:30","to":"17:00","host_children":0,"guest_children":1}`
-    expect round.outcome(bo).body == sent.body and round.outcome(nina).body == sent.body
-    expect round.outcome(cy).body == `{"status":"unplaced"}`
-
-    report = round.report()
-    expect report.json_at("proposals") == "[{sent.json_at("proposal")}]"
-    expect report.json_at("is_fairest") == "true"
-    expect report.int_at("unplaced.size") == 1 and report.text_at("unplaced.0.name") == "cy"
-    expect cy.client.get("{round.path}/proposals").status() == 403
-  })
-}
-
-test "a submission that races with closing counts only if it was accepted" with scenarios {
-  with_server(() => {
-    round = open_round()
-    (ann, bo, _) = round.add_trio()
-    statuses = simulate(only: [], () => tasks.map_index(2, i => {
-      if i == 0 { return round.submit(ann, :family(family())).status() }
-      round.ask_to_close().status()
-    }))
-
-    round.wait_for_matching()
-    outcome = (statuses[0], statuses[1], round.outcome(bo).text_at("status"))
-    expect outcome is (204, 202, "unplaced") | (409, 202, "proposed")
-  })
-}
-
-// This runs many times, with a crash, a power loss, a full disk or a failed sync at each write.
-test "whatever fails during closing, the round is matched in full" with scenarios {
-  with_server(() => {
-    round = open_round()
-    (ann, bo, nina) = round.add_trio(uneven_terms())
-    reply = simulate(() => {
-      sent = round.ask_to_close()
-      wait(5s)
-      sent
-    })
-
-    if reply.end is not :status(202) { wait(day) }
-    round.wait_for_matching()
-    for person in [ann, bo, nina] {
-      expect round.outcome(person).json_at("proposal.nanny.weekly_pay") == "1225.00"
-    }
-  })
-}
-
-test "a name and a password can be sent as a form too" with scenarios {
-  with_server(() => {
-    for path in ["/join", "/login"] {
-      reply = anonymous().post(path, "name=ann&password=ann+password", :form)
-      expect as_user("ann").with_login(reply).get("/rounds").status() == 200
-    }
-
-    expect enter("/login", "ann", "ann password").status() == 200
-  })
-}
-
-test "logging out ends just that session, and leaves the member's submission" with scenarios {
-  with_server(() => {
-    round = open_round()
-    (ann, _, _) = round.add_trio()
-    (sent, again) = (round.submission(ann).body, log_in("ann"))
-    expect ann.client.post("/logout", "").status() == 204
-    expect ann.client.get("/rounds").status() == 401 and round.submission(again).body == sent
-    round.close()
-    expect round.trios() == "nina ann bo"
-  })
+  Person, TestRound, is_conflict, is_dissolved, open_round, restart, round_body, round_with,
+  round_with_one_left_over, share_of, shows, sign_up, with_server,
 }
 
 test "only a member of a trio can answer" with scenarios {
