@@ -2,7 +2,7 @@
 """Runs the largest round that the limits allow through the built server, and kills the server as
 it matches. Then every trio accepts and declines, and all 500 are followed up. That round's trios
 dissolve after its own follow-up has opened, and join it late. Behavior, races and other failures
-are tested in src/main.tests."""
+are tested in src/scenes/."""
 import json
 import os
 import random
