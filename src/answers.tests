@@ -1,51 +1,9 @@
 import random
-import server/private_rows { Private }
-import server/saved_state
-import ./fairness { Roster }
-import ./matching
 import ./model
-import ./samples { every_day, family, nanny, span }
-import ./state { Party, Round }
-import ./submission { Child, Family, Submission }
-import ./week { Day, Hours, Span }
-
-// Saves a matched round that proposes these three. Nina's limits aren't looked at, as if an earlier
-// build had matched it.
-fn propose(edit state: State, round: Str, ann: Hours, bo: Hours, nina: Nanny, host: Str = "ann") {
-  var submissions = Map<Text, Submission>()
-  for (id, other, hours) in [("ann", "bo", ann), ("bo", "ann", bo)] {
-    submissions[id] = :family(Family {
-      ..family(["nina"], [other]),
-      children: [Child { age_months: 30, hours }],
-      weekly_budget: 100_000,
-      hosting: if id == host { :host_only } else { :guest_only },
-    })
-  }
-
-  submissions["nina"] = :nanny(nina)
-  state.rounds.put(round, Round { name: "Any", closes_at: Moment.epoch(), stage: :matched(true) })
-  for id, submission in submissions {
-    state.parties.put((round, id), Party { name: id, role: submission.role() })
-    state.submissions.put((round, id), Private(id, submission))
-  }
-
-  submissions["nina"] = :nanny(limited_to(24, 168))
-  state.proposals.put(
-    (round, "nina"),
-    matching.match_submissions(submissions, Roster {}).proposals[0],
-  )
-}
-
-fn limited_to(max_daily_hours: Int, max_weekly_hours: Int) -> Nanny {
-  Nanny {
-    ..nanny(["ann", "bo"]),
-    available: every_day("00:00", "24:00"),
-    max_daily_hours,
-    max_weekly_hours,
-  }
-}
-
-fn viewer(id: Str) -> Viewer { access.writer_for(saved_state.fake_tx(id, Moment.epoch())) }
+import ./sample_states { put_share, viewer }
+import ./samples { Terms, span, usual_family, usual_nanny, usual_terms }
+import ./submission { Family }
+import ./week { Day, Span }
 
 fn accepts(edit state: State, id: Str, round: Str) -> Bool {
   _ = accept_own(edit state, viewer(id), round) catch error.Error { status: 409, .. } {
@@ -58,7 +16,7 @@ fn accepts(edit state: State, id: Str, round: Str) -> Bool {
 test "a nanny can't accept a saved proposal whose own stretch is over her limit" {
   night = [span(:monday, "14:00", "24:00"), span(:tuesday, "00:00", "10:00")]
   var state = State {}
-  propose(edit state, "old", night, night, limited_to(10, 50))
+  put_share(edit state, "old", usual_terms(night))
   expect accepts(edit state, "ann", "old") and not accepts(edit state, "nina", "old")
 }
 
@@ -71,7 +29,7 @@ test "two shares that were accepted in one home stay, and a third has to fit wit
     ("late", ("16:00", "18:00"), ("16:00", "18:00")),
   ] {
     (anns, bos) = ([span(:monday, ann.0, ann.1)], [span(:monday, bo.0, bo.1)])
-    propose(edit state, round, anns, bos, limited_to(10, 50))
+    put_share(edit state, round, Terms { ..usual_terms(bos), first: usual_family(hours: anns) })
   }
 
   // An earlier build allowed this.
@@ -99,9 +57,24 @@ fn draw(edit rng: random.Rng) -> Drawn {
   Drawn {
     ann: [both, own][..1 + rng.below(2)],
     bo: [both, other][..1 + rng.below(2)],
-    nina: limited_to([4, 6, 8, 10, 24][rng.below(5)], 8 + rng.below(16)),
+    nina: Nanny {
+      ..usual_nanny(),
+      max_daily_hours: [4, 6, 8, 10, 24][rng.below(5)],
+      max_weekly_hours: 8 + rng.below(16),
+    },
     host: ["ann", "bo"][rng.below(2)],
   }
+}
+
+fn Drawn.family(self, id: Str, hours: List<Span>) -> Family {
+  Family {
+    ..usual_family(hours: hours),
+    hosting: if id == @host { :host_only } else { :guest_only },
+  }
+}
+
+fn Drawn.terms(self) -> Terms {
+  Terms { first: @family("ann", @ann), second: @family("bo", @bo), nanny: @nina }
 }
 
 fn fit_in_model(id: Str, shares: [Drawn]) -> Bool {
@@ -128,9 +101,7 @@ test "in any order of answers, an accept is refused just when the plain model sa
   for _ in 0..150 {
     shares = List.filled_by(5, _ => draw(edit rng))
     var state = State {}, accepted = Set<(Text, Int)>(), declined = Set<Int>()
-    for at, share in shares {
-      propose(edit state, "{at}", share.ann, share.bo, share.nina, share.host)
-    }
+    for at, share in shares { put_share(edit state, "{at}", share.terms()) }
 
     for _ in 0..25 {
       (id, at) = (["nina", "nina", "ann", "bo"][rng.below(4)], rng.below(5))

@@ -1,26 +1,19 @@
-import server/private_rows { Private }
 import ./proposals
+import ./sample_states { enroll, enroll_and_seal, put_round, seal }
+import ./samples { family, nanny, usual_terms }
+import ./state { Link }
 import ./submission { Role }
-import ./samples { family, nanny }
-import ./state { Link, Party, Round }
-
-fn submit(edit state: State, id: Str, submission: Submission) {
-  state.submissions.put(("spring", id), Private(id, submission))
-}
-
-fn enroll(edit state: State, id: Str, role: Role) {
-  state.parties.put(("spring", id), Party { name: id, role })
-}
 
 fn attempt_on(state: State) -> Attempt { Attempt(entries_of(state, "spring")) }
 
 // A round with one workable trio, and the answer that its job has worked out.
 fn round_being_matched() -> (State, Attempt) {
   var state = State {}
-  state.rounds.put("spring", Round { name: "Spring", closes_at: Moment.epoch(), stage: :matching })
-  submit(edit state, "ann", :family(family(["nina"], ["bo"])))
-  submit(edit state, "bo", :family(family(["nina"], ["ann"])))
-  submit(edit state, "nina", :nanny(nanny(["ann", "bo"])))
+  put_round(edit state, "spring", :matching)
+  for id, submission in usual_terms().submissions("ann", "bo", "nina") {
+    seal(edit state, "spring", id, submission)
+  }
+
   (state, attempt_on(state))
 }
 
@@ -46,7 +39,7 @@ test "a matching isn't saved if someone has left since it began, or a submission
   (before, attempt) = round_being_matched()
   var state = copy before
   state.submissions.remove(("spring", "bo"))
-  if each(false, true) { submit(edit state, "bo", :family(family())) }
+  if each(false, true) { seal(edit state, "spring", "bo") }
   expect starts_again(edit state, attempt)
 }
 
@@ -54,13 +47,13 @@ test "a matching isn't saved if someone has left since it began, or a submission
 // have submitted nothing, and Bo once either has left.
 fn contested_round() -> State {
   var state = State {}
-  state.rounds.put("spring", Round { name: "Spring", closes_at: Moment.epoch(), stage: :matching })
-  for id in ["ann", "bo", "cy", "xia", "yan"] { enroll(edit state, id, :family) }
-  enroll(edit state, "nina", :nanny)
-  submit(edit state, "ann", :family(family(["nina"], ["bo", "cy"])))
-  submit(edit state, "bo", :family(family(["nina"], ["xia", "yan", "ann"])))
-  submit(edit state, "cy", :family(family(["nina"], ["ann"])))
-  submit(edit state, "nina", :nanny(nanny(["ann", "bo", "cy"])))
+  put_round(edit state, "spring", :matching)
+  for id in ["ann", "bo", "cy", "xia", "yan"] { enroll(edit state, "spring", id) }
+  enroll(edit state, "spring", "nina", :nanny)
+  seal(edit state, "spring", "ann", :family(family(["nina"], ["bo", "cy"])))
+  seal(edit state, "spring", "bo", :family(family(["nina"], ["xia", "yan", "ann"])))
+  seal(edit state, "spring", "cy", :family(family(["nina"], ["ann"])))
+  seal(edit state, "spring", "nina", :nanny(nanny(["ann", "bo", "cy"])))
   state
 }
 
@@ -77,7 +70,7 @@ fn trios_if_they_leave(before: State, leavers: [Text]) -> List<Text> {
 
 test "someone who leaves during matching stops counting, whether or not they had submitted" {
   var state = contested_round()
-  if each(true, false) { submit(edit state, "xia", :family(family())) }
+  if each(true, false) { seal(edit state, "spring", "xia") }
   expect trios_if_they_leave(state, []) == ["nina ann cy"]
   expect trios_if_they_leave(state, ["xia"]) == ["nina ann bo"]
 }
@@ -85,7 +78,7 @@ test "someone who leaves during matching stops counting, whether or not they had
 test "whoever leaves during matching, the trios are those of a round that they had left before" {
   var state = contested_round()
   for id in ["xia", "yan"] {
-    if each(true, false) { submit(edit state, id, :family(family())) }
+    if each(true, false) { seal(edit state, "spring", id) }
   }
 
   var without = copy state, leavers = List<Text>()
@@ -100,12 +93,7 @@ test "whoever leaves during matching, the trios are those of a round that they h
 
 // Makes the round a follow-up of one whose trio has just been declined.
 fn decline_earlier(edit state: State, trio: Trio) {
-  state.rounds.put("winter", Round {
-    name: "Winter",
-    closes_at: Moment.epoch(),
-    stage: :matched(true),
-  })
-
+  put_round(edit state, "winter", :matched(true))
   link = Link { follows: "winter", first: "winter", depth: 1 }
   _ = state.rounds.update("spring", round => { round.link = link })
   state.declines.put(("winter", trio.nanny), trio)
@@ -143,16 +131,19 @@ fn neighbors(role: Role, number: Int) -> List<Text> {
 test "the agency is told when the search was cut short" {
   set_time_limit(5m)
   var state = State {}, tx = saved_state.fake_tx("", Moment.epoch())
-  state.rounds.put("spring", Round { name: "Spring", closes_at: Moment.epoch(), stage: :matching })
+  put_round(edit state, "spring", :matching)
   for number in 0..100 {
     (family_id, nanny_id) = ("family{number.zero_pad(2)}", "nanny{number.zero_pad(2)}")
     families = neighbors(:family, number)
     others = families.filter(id => id != family_id)
-    enroll(edit state, family_id, :family)
-    submit(edit state, family_id, :family(family(neighbors(:nanny, number), others)))
+    enroll_and_seal(
+      edit state,
+      "spring",
+      family_id,
+      :family(family(neighbors(:nanny, number), others)),
+    )
     if number % 2 == 0 {
-      enroll(edit state, nanny_id, :nanny)
-      submit(edit state, nanny_id, :nanny(nanny(families)))
+      enroll_and_seal(edit state, "spring", nanny_id, :nanny(nanny(families)))
     }
   }
 

@@ -1,8 +1,7 @@
 // These tests break each rule in `State.rules` on purpose. The routes never do, so nothing else
 // would notice if a rule were weakened or removed.
-import ./matching
-import ./pool { Pool }
-import ./samples
+import ./sample_states { enroll, enroll_and_seal, propose, put_round, seal }
+import ./samples { usual_terms }
 
 const proposal_rule = "a proposal is made at matching, and stays until a member declines or leaves"
 const enrolling_rule = "only the agency or a dissolving trio enrolls a party"
@@ -10,28 +9,12 @@ const closing = Moment.epoch() + 24h
 
 fn open_round() -> State {
   var state = State {}
-  state.rounds.put("spring", Round { name: "Spring", closes_at: closing })
+  put_round(edit state, "spring", :open, closing)
   state
-}
-
-fn enroll(edit state: State, id: Str) {
-  state.parties.put(("spring", id), Party { name: id, role: :family })
-}
-
-fn submit(edit state: State, id: Str, owner: Str) {
-  state.submissions.put(("spring", id), Private(owner, Submission.family(samples.family())))
 }
 
 fn set_stage(edit state: State, stage: Stage) {
   _ = state.rounds.update("spring", round => { round.stage = stage })
-}
-
-fn propose(edit state: State) {
-  var pool = Pool {}
-  pool.add("ann", :family(samples.family(["nina"], ["bo"])))
-  pool.add("bo", :family(samples.family(["nina"], ["ann"])))
-  pool.add("nina", :nanny(samples.nanny(["ann", "bo"])))
-  state.proposals.put(("spring", "nina"), matching.match_pool(pool).proposals[0])
 }
 
 // Adds an agency account, and returns its id.
@@ -76,26 +59,28 @@ test "only the agency opens a round" {
 
 test "only the agency enrolls a party, and only 500 of them" {
   var before = open_round()
-  for number in 0..499 { enroll(edit before, "{number}") }
-  expect broken_rule(before, "ann", Moment.epoch(), state => enroll(edit state, "ann"))
+  for number in 0..499 { enroll(edit before, "spring", "{number}") }
+  expect broken_rule(before, "ann", Moment.epoch(), state => enroll(edit state, "spring", "ann"))
     == enrolling_rule
-  expect broken_rule(before, "agency", Moment.epoch(), state => enroll(edit state, "ann")) == ""
+  expect broken_rule(before, "agency", Moment.epoch(), state => enroll(edit state, "spring", "ann"))
+    == ""
 
-  enroll(edit before, "ann")
-  expect broken_rule(before, "agency", Moment.epoch(), state => enroll(edit state, "bo"))
+  enroll(edit before, "spring", "ann")
+  expect broken_rule(before, "agency", Moment.epoch(), state => enroll(edit state, "spring", "bo"))
     == "The round is full."
 }
 
 test "a submission is only changed by its owner" {
   var before = open_round()
-  enroll(edit before, "ann")
-  submit(edit before, "ann", "ann")
+  enroll_and_seal(edit before, "spring", "ann")
   (other, now, rule) =
     (each("bo", "agency"), Moment.epoch(), "a submission is only changed by its owner")
-  expect broken_rule(before, other, now, state => submit(edit state, "ann", other)) == rule
+  expect broken_rule(before, other, now, state => seal(edit state, "spring", "ann", owner: other))
+    == rule
   expect broken_rule(before, other, now, state => state.submissions.remove(("spring", "ann")))
     == rule
-  expect broken_rule(before, "ann", now, state => submit(edit state, "ann", other)) == rule
+  expect broken_rule(before, "ann", now, state => seal(edit state, "spring", "ann", owner: other))
+    == rule
 }
 
 fn follow_up(edit state: State) {
@@ -105,62 +90,53 @@ fn follow_up(edit state: State) {
 
 test "the agency can only copy a submission exactly, to its owner, as a follow-up opens" {
   var before = open_round()
-  submit(edit before, "ann", "ann")
+  seal(edit before, "spring", "ann")
   set_stage(edit before, :matched(true))
   (sent, changed) = (samples.family(), samples.family(["nina"]))
   (rule, slip) = ("a submission is only changed by its owner", each("", "changed", "bo", "late"))
   if slip == "late" { follow_up(edit before) }
   expect broken_rule(before, "agency", closing, state => {
     follow_up(edit state)
-    state.submissions.put(
-      ("fall", if slip == "bo" { "bo" } else { "ann" }),
-      Private("ann", Submission.family(if slip == "changed" { changed } else { sent })),
-    )
+    id = if slip == "bo" { "bo" } else { "ann" }
+    seal(edit state, "fall", id, :family(if slip == "changed" { changed } else { sent }), "ann")
   }) == if slip == "" { "" } else { rule }
 }
 
 // Ann, Bo and Nina have a trio and Cy has none, and the round's follow-up is open and empty.
 fn followed_round() -> State {
   var state = open_round()
-  for id in ["ann", "bo", "nina", "cy"] {
-    enroll(edit state, id)
-    submit(edit state, id, id)
-  }
+  for id in ["ann", "bo", "nina", "cy"] { enroll_and_seal(edit state, "spring", id) }
 
   set_stage(edit state, :matched(true))
-  propose(edit state)
+  propose(edit state, "spring", usual_terms())
   follow_up(edit state)
   state
 }
 
 test "a member's change only enrolls the trio that it dissolves, in its roles and its follow-up" {
   var before = followed_round()
-  before.rounds.put("other", Round { name: "Other", closes_at: closing + 24h })
+  put_round(edit before, "other", :open, closing + 24h)
   slip = each("", "no decline", "outsider", "role", "round")
   expect broken_rule(before, "bo", closing, state => {
     if slip != "no decline" { state.decline(closing, "spring", "bo") }
-    key: PartyKey = (
+    enroll(
+      edit state,
       if slip == "round" { "other" } else { "fall" },
       if slip == "outsider" { "cy" } else { "ann" },
+      if slip == "role" { :nanny } else { :family },
     )
-    state.parties.put(key, Party {
-      name: key.1,
-      role: if slip == "role" { :nanny } else { :family },
-    })
   }) == if slip == "" { "" } else { enrolling_rule }
 }
 
 test "a decline only copies a submission exactly, and only for someone who joins" {
   var before = followed_round()
   slip = each("", "changed", "enrolled")
-  if slip == "enrolled" {
-    before.parties.put(("fall", "ann"), Party { name: "ann", role: :family })
-  }
+  if slip == "enrolled" { enroll(edit before, "fall", "ann") }
 
   sent = if slip == "changed" { samples.family(["nina"]) } else { samples.family() }
   expect broken_rule(before, "bo", closing, state => {
     state.decline(closing, "spring", "bo")
-    state.submissions.put(("fall", "ann"), Private("ann", Submission.family(sent)))
+    seal(edit state, "fall", "ann", :family(sent))
   }) == if slip == "" { "" } else { "a submission is only changed by its owner" }
 }
 
@@ -179,9 +155,7 @@ test "a deleted account's place in the follow-up is free for its trio, whichever
   round = before.rounds.get("fall") else panic("it has a follow-up")
   before.rounds.remove("fall")
   before.rounds.put(next, round)
-  for id in List.filled_by(498, number => "{number}") + ["bo"] {
-    before.parties.put((next, id), Party { name: id, role: :family })
-  }
+  for id in List.filled_by(498, number => "{number}") + ["bo"] { enroll(edit before, next, id) }
 
   var after = copy before, tx = saved_state.fake_tx("bo", closing)
   after.remove_member(tx.now, tx.user_id)
@@ -205,9 +179,9 @@ test "a follow-up is of a matched round, and stays so" {
 
 test "submissions don't change from the moment of closing" {
   var before = open_round()
-  enroll(edit before, "ann")
-  expect broken_rule(before, "ann", closing - 1ms, state => submit(edit state, "ann", "ann")) == ""
-  expect broken_rule(before, "ann", closing, state => submit(edit state, "ann", "ann"))
+  enroll(edit before, "spring", "ann")
+  expect broken_rule(before, "ann", closing - 1ms, state => seal(edit state, "spring", "ann")) == ""
+  expect broken_rule(before, "ann", closing, state => seal(edit state, "spring", "ann"))
     == "submissions don't change after closing"
 }
 
@@ -232,16 +206,12 @@ test "a deadline can't be put off once it has passed" {
 
 test "the roster doesn't change from the moment of closing" {
   var before = open_round()
-  enroll(edit before, "ann")
-  (id, party) = each(
-    ("ann", none),
-    ("ann", some(Party { name: "ann", role: :nanny })),
-    ("bo", some(Party { name: "bo", role: :family })),
-  )
+  enroll(edit before, "spring", "ann")
+  (id, new_role) = each(("ann", none), ("ann", some(Role.nanny)), ("bo", some(Role.family)))
   (now, rule) = each((closing - 1ms, ""), (closing, "the roster doesn't change after closing"))
   expect broken_rule(before, "agency", now, state => {
-    if party is some(row) {
-      state.parties.put(("spring", id), row)
+    if new_role is some(role) {
+      enroll(edit state, "spring", id, role)
     } else {
       state.remove_party("spring", id)
     }
@@ -251,12 +221,17 @@ test "the roster doesn't change from the moment of closing" {
 test "proposals are only made as their round is matched" {
   var before = open_round()
   set_stage(edit before, each(Stage.open, Stage.matching, Stage.matched(true)))
-  expect broken_rule(before, "agency", closing, state => propose(edit state)) == proposal_rule
+  expect broken_rule(
+    before,
+    "agency",
+    closing,
+    state => propose(edit state, "spring", usual_terms()),
+  ) == proposal_rule
 }
 
 test "a member who had no trio can't be told that theirs has dissolved" {
   var before = open_round()
-  enroll(edit before, "cy")
+  enroll(edit before, "spring", "cy")
   set_stage(edit before, :matched(true))
   expect broken_rule(before, "agency", closing, state => {
     _ = state.parties.update(("spring", "cy"), party => { party.has_lost_trio = true })
@@ -265,7 +240,7 @@ test "a member who had no trio can't be told that theirs has dissolved" {
 
 test "nobody accepts for someone else" {
   var before = open_round()
-  enroll(edit before, "ann")
+  enroll(edit before, "spring", "ann")
   (sender, rule) = each(
     ("ann", ""),
     ("bo", "nobody accepts for someone else"),
@@ -278,9 +253,9 @@ test "nobody accepts for someone else" {
 
 test "only one of its members dissolves a trio" {
   var before = open_round()
-  for id in ["ann", "bo", "nina", "cy"] { enroll(edit before, id) }
+  for id in ["ann", "bo", "nina", "cy"] { enroll(edit before, "spring", id) }
   set_stage(edit before, :matched(true))
-  propose(edit before)
+  propose(edit before, "spring", usual_terms())
   (sender, rule) = each(("bo", ""), ("cy", proposal_rule), ("agency", proposal_rule))
   expect broken_rule(before, sender, closing, state => state.decline(closing, "spring", "bo"))
     == rule
@@ -288,9 +263,9 @@ test "only one of its members dissolves a trio" {
 
 test "a decline is recorded, isn't made up, and only goes with a member's account" {
   var before = open_round()
-  for id in ["ann", "bo", "nina"] { enroll(edit before, id) }
+  for id in ["ann", "bo", "nina"] { enroll(edit before, "spring", id) }
   set_stage(edit before, :matched(true))
-  propose(edit before)
+  propose(edit before, "spring", usual_terms())
   key: PartyKey = ("spring", "nina")
   trio = Trio { nanny: "nina", host: "ann", guest: "bo" }
   rule = "a decline ends a proposal, and stays until a member leaves"
@@ -310,13 +285,10 @@ test "a decline is recorded, isn't made up, and only goes with a member's accoun
 
 test "after closing, a submission only goes as its owner leaves, and a proposal as it dissolves" {
   var before = open_round()
-  for id in ["ann", "bo", "nina", "cy"] {
-    enroll(edit before, id)
-    submit(edit before, id, id)
-  }
+  for id in ["ann", "bo", "nina", "cy"] { enroll_and_seal(edit before, "spring", id) }
 
   set_stage(edit before, :matched(true))
-  propose(edit before)
+  propose(edit before, "spring", usual_terms())
   expect broken_rule(before, "ann", closing, state => state.submissions.remove(("spring", "ann")))
     == "submissions don't change after closing"
   expect broken_rule(before, each("ann", "agency"), closing, state => {
