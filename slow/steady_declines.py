@@ -3,32 +3,18 @@
 matched, and times the matching after the last. It takes about two minutes, so the gate skips it:
 
     stet build && PROGRAM=tmp/main slow/steady_declines.py"""
-import json
-import os
 import random
 import subprocess
+import sys
 import tempfile
 import time
-import urllib.request
 from concurrent.futures import ThreadPoolExecutor
+from pathlib import Path
 
-PASSWORD = "a long password"
-PORT = os.environ.get("PORT", "8080")
+sys.path.insert(0, str(Path(__file__).resolve().parent.parent / "test"))
+from harness import call, join, log_in_agency, start, trios_in
+
 NANNIES, FAMILIES = 166, 332
-opener = urllib.request.build_opener(urllib.request.ProxyHandler({}))
-
-
-def call(token, method, path, body=None):
-    headers = {"content-type": "application/json"}
-    if token:
-        headers["authorization"] = "Bearer " + token
-    data = None if body is None else json.dumps(body).encode()
-    text = opener.open(urllib.request.Request(f"http://127.0.0.1:{PORT}{path}", data, headers, method=method)).read()
-    return json.loads(text) if text else None
-
-
-def join(name):
-    return call(None, "POST", "/join", {"name": name, "password": PASSWORD})
 
 
 def nearest(members, at, offsets):
@@ -57,10 +43,10 @@ def fill_and_close(agency, path, sent):
     enrolled = {party["id"] for party in call(agency, "GET", path + "/parties")["parties"]}
     for member, submission in sent:
         if member["id"] not in enrolled:
-            call(agency, "POST", path + "/parties", {"name": member["name"], "role": submission["role"]})
+            call(agency, "POST", path + "/parties", {"name": member["name"], "role": submission["role"]}, 201)
     for member, submission in sent:
-        call(member["token"], "PUT", path + "/submission", submission)
-    call(agency, "POST", path + "/close")
+        call(member["token"], "PUT", path + "/submission", submission, 204)
+    call(agency, "POST", path + "/close", status=202)
 
 
 def is_matched(agency, path):
@@ -75,43 +61,37 @@ def seconds_until_matched(agency, path):
     return time.monotonic() - began
 
 
-def trios_in(agency, path):
-    proposals = call(agency, "GET", path + "/proposals")["proposals"]
-    return [sorted(trio[seat]["id"] for seat in ["nanny", "host", "guest"]) for trio in proposals]
-
-
 def check():
-    agency = call(None, "POST", "/login", {"name": "agency", "password": PASSWORD})["token"]
+    agency = log_in_agency()
     with ThreadPoolExecutor(3) as workers:
         members = list(workers.map(join, [f"party{n}" for n in range(FAMILIES + NANNIES)]))
     token_of = {member["id"]: member["token"] for member in members}
     sent = list(submissions(members[:FAMILIES], members[FAMILIES:]))
     new_round = {"name": "Ring", "closes_at": "2999-01-01T00:00:00Z"}
-    first = "/rounds/" + call(agency, "POST", "/rounds", new_round)["id"]
+    first = "/rounds/" + call(agency, "POST", "/rounds", new_round, 201)["id"]
     fill_and_close(agency, first, sent)
     one_matching = seconds_until_matched(agency, first)
 
-    second = "/rounds/" + call(agency, "POST", first + "/follow-up", new_round)["id"]
+    second = "/rounds/" + call(agency, "POST", first + "/follow-up", new_round, 201)["id"]
     fill_and_close(agency, second, sent)
     declined = []
-    for trio in random.Random(1).sample(trios_in(agency, first), 100):
+    for trio in random.Random(1).sample(trios_in(call(agency, "GET", first + "/proposals")), 100):
         time.sleep(1)
         call(token_of[trio[0]], "POST", first + "/proposal/decline")
         if is_matched(agency, second):
             break
-        declined.append(trio)
+        declined.append(set(trio))
 
     wait = seconds_until_matched(agency, second)
     print(f"one matching took {one_matching:.1f} s, and the follow-up took {wait:.1f} s after {len(declined)} declines")
     assert wait < 2.5 * one_matching, "the declines held up the follow-up"
-    assert not any(trio in declined for trio in trios_in(agency, second)), "a declined trio is back"
+    proposed = trios_in(call(agency, "GET", second + "/proposals"))
+    assert not any(set(trio) in declined for trio in proposed), "a declined trio is back"
 
 
 with tempfile.TemporaryDirectory() as folder:
-    settings = dict(os.environ, AGENCY_NAME="agency", AGENCY_PASSWORD=PASSWORD, DATA=folder, PORT=PORT)
-    server = subprocess.Popen([os.environ["PROGRAM"]], env=settings, stdout=subprocess.PIPE, stderr=subprocess.DEVNULL)
+    server = start(log=subprocess.DEVNULL, DATA=folder)
     try:
-        assert server.stdout.readline(), "the server didn't start"
         check()
     finally:
         server.kill()

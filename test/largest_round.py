@@ -3,46 +3,15 @@
 it matches. Then every trio accepts and declines, and all 500 are followed up. That round's trios
 dissolve after its own follow-up has opened, and join it late. Behavior, races and other failures
 are tested in src/scenes/."""
-import json
-import os
 import random
-import subprocess
 import time
-import urllib.error
-import urllib.request
 from concurrent.futures import ThreadPoolExecutor
-from decimal import Decimal
 
-PASSWORD = "a long password"
+from harness import PASSWORD, call, join, log_in_agency, start, trios_in
+
 DAYS = ["monday", "tuesday", "wednesday", "thursday", "friday", "saturday", "sunday"]
 EACH_ROLE = 250
 rng = random.Random(1)
-opener = urllib.request.build_opener(urllib.request.ProxyHandler({}))
-
-
-def start():
-    settings = dict(os.environ, AGENCY_NAME="agency", AGENCY_PASSWORD=PASSWORD)
-    child = subprocess.Popen([os.environ["PROGRAM"]], env=settings, stdout=subprocess.PIPE)
-    assert child.stdout.readline(), "the server didn't start"
-    return child
-
-
-def call(token, method, path, body=None, status=200):
-    headers = {"content-type": "application/json"}
-    if token:
-        headers["authorization"] = "Bearer " + token
-    data = None if body is None else json.dumps(body).encode()
-    try:
-        reply = opener.open(urllib.request.Request(os.environ["URL"] + path, data, headers, method=method))
-    except urllib.error.HTTPError as refusal:
-        reply = refusal
-    text = reply.read()
-    assert reply.status == status, (method, path, reply.status, text)
-    return json.loads(text, parse_float=Decimal) if text else None
-
-
-def join(name):
-    return call(None, "POST", "/join", {"name": name, "password": PASSWORD})["token"]
 
 
 def hours():
@@ -86,18 +55,14 @@ def wait_for_report(agency, round_path):
     return call(agency, "GET", round_path + "/proposals")
 
 
-def trios_in(report):
-    return [[trio[seat]["id"] for seat in ["nanny", "host", "guest"]] for trio in report["proposals"]]
-
-
 server = start()
 try:
-    agency = call(None, "POST", "/login", {"name": "agency", "password": PASSWORD})["token"]
+    agency = log_in_agency()
     new_round = {"name": "Largest", "closes_at": "2999-01-01T00:00:00Z"}
     path = "/rounds/" + call(agency, "POST", "/rounds", new_round, 201)["id"]
     names = [f"party{n}" for n in range(2 * EACH_ROLE)]
     with ThreadPoolExecutor(3) as workers:
-        tokens = list(workers.map(join, names))
+        tokens = [member["token"] for member in workers.map(join, names)]
     ids = [call(agency, "POST", path + "/parties", {"name": name, "role": role}, 201)["id"]
            for name, role in zip(names, ["family"] * EACH_ROLE + ["nanny"] * EACH_ROLE)]
     call(agency, "POST", path + "/parties", {"name": "agency", "role": "nanny"}, 409)
