@@ -36,7 +36,7 @@ The owner has settled these:
 - One family hosts for the whole week, and only its pets matter. If either could, the one with the
   lower id does, which is the one that signed up first. That's decided before budgets are looked at.
 - The id of someone who has left a round may stay in a saved ranking, so you can send back what you
-  saved. It counts toward regret again if they're enrolled again in the same role.
+  saved. It counts toward nobody's regret, unless they're enrolled again in the same role.
 - Each round is matched without regard to what anyone has accepted elsewhere, so someone may have
   two proposals that they can't both accept. Rules 2 and 3 are about one proposal.
 - A share has no end date. Once accepted, it counts toward clashes until it dissolves, along with
@@ -44,33 +44,28 @@ The owner has settled these:
 - Whoever runs the server is trusted with its data and its log, so rule 6 is about its callers. The
   data folder isn't encrypted, and deleted rows stay in it for up to a day. The log says who sent or
   withdrew a submission, who accepted or declined, and when.
-- Names that only look alike are different names.
-- A nanny can't accept a proposal from an earlier build that has a stretch over her daily limit. She
-  gets 409 `clash`, even if she has accepted nothing else.
 
 The rest:
-- `DELETE /me` checks the password before it says `last_agency`. A password of `null` counts as none,
-  and any other that isn't a string is wrong. After five wrong ones, tries wait or get 429.
+- `DELETE /me` checks the password before it says `last_agency`. After five wrong passwords, tries
+  wait or get 429.
 - Deleting an account, even after closing, deletes its submissions and their copies, and dissolves
   its trios at once, confirmed or not. A round that's being matched is matched without it.
 - Anyone may take the name of a deleted account, even the agency's, as a new and ordinary member.
-- A round that you aren't in gets 404. Its roster and its submissions can't be changed from the moment
-  of closing (409 `closed`).
+- A round that you aren't in gets 404. From the moment that a round closes, a change to its roster or
+  a submission gets 409 `closed`.
 - Only other parties of that round, in the right role, can be added to a ranking. An empty ranking
   accepts nobody, and a party who submits nothing is unplaced.
 - Ages are as they were submitted, and all times and amounts are in the agency's zone and currency.
 - The nanny is paid, and her hours are counted, only while she has a child. Each family's solo cost
   and the shared cost are rounded up to a cent, and the guest pays an odd cent of the shared cost.
-- Nobody is told why a trio wasn't workable.
 - Two rounds are matched at a time, and one that has to start again takes its turn with any that are
-  waiting. Once its proposals are saved, a round isn't matched again, even if a trio dissolves.
+  waiting. Once its proposals are saved, a round isn't matched again, even if a trio dissolves in it
+  or earlier in its chain.
 - A repeated accept is answered afresh, even if it has the same `idempotency-key`.
 - A follow-up's 404 and 409s come before the 400 for a `closes_at` that has passed. An ordinary
   round has no `follows` field.
 - When a trio dissolves, a place that a deleted account had in the follow-up counts as free. A member
   whom the agency had taken out of the follow-up still joins it.
-- An earlier build's round with a deadline after the year 9999 stays open until the agency closes it.
-  A trio that dissolved under an earlier build isn't brought into a follow-up that was already open.
 - The quotas are 500 parties in a round, 20 ids in a ranking, 6 children in a family, and 28 spans
   in a child's or a nanny's hours. A child is at most 216 months old, an hourly rate at most 100,000
   and a weekly amount at most 100,000,000.
