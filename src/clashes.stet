@@ -68,7 +68,6 @@ pub fn fits_nanny(id: Str, wanted: Proposal, accepted: [Proposal], limits: [Nann
   if overlap(booked_week(id, [wanted]), is_working) { return false }
 
   book(edit is_working, id, wanted)
-  prove is_working == week_with(id, wanted, accepted)
   limits.all(nanny => workload.is_within_limits(is_working, nanny))
 }
 

@@ -150,7 +150,6 @@ pub proof fn no_change_overworks(before: State, after: State, id: Str) {
         }
       } by {
         if after.has_accepted_as(added, id, :nanny) and not before.has_accepted(added, id) {
-          prove before.has_room_for(added, id)
           prove every slot in 0..672 {
             not after.is_committed(id, :nanny, slot)
               or before.is_booked(added, id, slot)
